@@ -1,0 +1,26 @@
+// One apple, and how much its stem can bear. Masses are whole grams and forces are whole
+// millinewtons, so that the rules about them are exact.
+
+// A percentage, from hard and green at 0 to ready to drop at 100.
+pub type Ripeness = Int where 0 <= it <= 100
+pub type AppleGrams = Int where 120 <= it <= 180
+
+pub type Landing = basket | grass
+pub type Place = hanging | falling | gathered(Landing)
+
+// `limb` is the number of the limb that it grew on.
+pub data Apple { limb: Size, grams: AppleGrams, ripeness: Ripeness, place: Place = :hanging }
+
+// The greatest pull that a stem holds.
+pub fn stem_strength(ripeness: Ripeness) -> Int { 9000 - 55 * ripeness }
+
+// The pull on the stem of an apple that hangs still.
+pub fn Apple.weight(self) -> Int { @grams * 981 / 100 }
+
+pub proof fn riper_stems_are_weaker(greener: Ripeness, riper: Ripeness) {
+  claim if greener < riper { stem_strength(riper) < stem_strength(greener) }
+}
+
+pub proof fn every_stem_bears_its_own_apple(apple: Apple) {
+  claim apple.weight() < stem_strength(apple.ripeness)
+}
