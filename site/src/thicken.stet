@@ -1,0 +1,59 @@
+// Gives each limb the thickness at which it swings at a chosen rate, under all that it carries.
+// Nothing else remembers those rates. They come back out of the physics when the tree is shaken.
+import math { tau }
+import random { Rng }
+import ./dice { between }
+import ./tree { Spot, Tree, foliage, lumps, wood_density }
+
+// The branches' rates, in swings a second. They're far enough apart for one to answer alone.
+const branch_rates = [1.22, 1.5, 1.85, 2.3, 2.9]
+
+pub fn tune(edit tree: Tree, edit rng: Rng) {
+  var rates = branch_rates
+  rng.shuffle(edit rates)
+  pitch = between(edit rng, 0.94, 1.06)
+
+  // What each limb has to swing is known once the limbs beyond it are done, so go from the tips.
+  var inertias = List.filled(tree.limbs.size, 0.0)
+  for fruit in tree.fruit {
+    add_mass(edit inertias, tree, fruit.spur(), F64(fruit.apple.grams) / 1000.0)
+  }
+
+  for i in reverse 0..tree.limbs.size {
+    rate = match (tree.limbs[i].rank, tree.limbs[i].ribbon) {
+      (:trunk, _) => 0.48 * pitch
+      (:bough, _) => 5.5
+      (:branch, some(ribbon)) => rates[Int(ribbon)] * pitch
+      (:twig, _) => between(edit rng, 4.0, 5.4)
+      else => 6.0
+    }
+
+    tree.limbs[i].radius = radius_for(tree, i, inertias[i], rate)
+    kilograms = F64(tree.limbs[i].grams()) / 1000.0
+    for (along, share) in lumps {
+      add_mass(edit inertias, tree, Spot { limb: i, along }, kilograms * share)
+    }
+  }
+}
+
+fn add_mass(edit inertias: [F64], tree: Tree, spot: Spot, kilograms: F64) {
+  for lever in tree.levers(spot) {
+    inertias[lever.limb] += kilograms * lever.shift.length_squared()
+  }
+}
+
+// Stiffness grows with the radius to the fourth power, and the limb's own mass with its square. So
+// asking for a rate gives a quadratic equation in the square of the radius.
+fn radius_for(tree: Tree, index: Size, carried_inertia: F64, rate: F64) -> F64 {
+  limb = tree.limbs[index]
+  var inertia_per_kilogram = 0.0
+  for (along, share) in lumps {
+    inertia_per_kilogram += share
+      * tree.levers(Spot { limb: index, along })[0].shift.length_squared()
+  }
+
+  a = limb.rank.modulus / limb.curve.length / (tau * rate).powi(2)
+  b = inertia_per_kilogram * wood_density * limb.curve.length
+  c = inertia_per_kilogram * foliage + carried_inertia
+  ((b + (b * b + 4.0 * a * c).sqrt()) / (2.0 * a)).sqrt()
+}

@@ -1,0 +1,90 @@
+// The shape of a tree at rest, under its full crop.
+import ./apple { Apple }
+import ./crop { Crop }
+import ./load { Wood }
+import ./plane { Vector, direction }
+
+// `modulus` is how stiff the wood is for its thickness, and `damping` is the share of critical
+// damping that it has. The trunk's modulus is low because it includes the give of the roots.
+pub table Rank | modulus: F64 | damping: F64 {
+  trunk        | 2.6e6        | 0.2
+  bough        | 1.6e8        | 0.35
+  branch       | 1.6e8        | 0.035
+  shoot        | 1.6e8        | 0.25
+  twig         | 1.6e8        | 0.05
+}
+
+// Every tree has five fruiting branches, each known by its ribbon. They run from left to right.
+pub table Ribbon | label: Str | color: Literal {
+  blue           | "Blue"     | "#6ec3ff"
+  gold           | "Gold"     | "#ffd04d"
+  pink           | "Pink"     | "#ff8fbf"
+  white          | "White"    | "#f7f5ee"
+  violet         | "Violet"   | "#b79bff"
+}
+
+// A limb's center line. It leaves `base` at the angle `heading`, and turns by `curl` on its way.
+pub data Curve { base: Vector, heading: F64, curl: F64, length: F64 }
+
+// `along` runs from 0 at the base to 1 at the tip.
+pub fn Curve.point(self, along: F64) -> Vector {
+  @base + direction(@heading + @curl * along / 2.0) * (@length * along)
+}
+
+pub fn Curve.heading_at(self, along: F64) -> F64 { @heading + @curl * along }
+
+// A place on a limb, which moves with it.
+pub data Spot { limb: Size, along: F64 }
+
+// `fork` is where it grows from, and `ribbon` is the branch that it's part of.
+pub data Limb { rank: Rank, fork: Spot?, ribbon: Ribbon?, curve: Curve, radius: F64 = 0.0 }
+
+// A limb's mass in kilograms is this, times its length and the square of its radius at the base.
+pub const wood_density = 1700.0
+
+// The kilograms of leaves on each limb.
+pub const foliage = 0.03
+
+pub fn Limb.grams(self) -> Size {
+  kilograms = wood_density * @radius * @radius * @curve.length + foliage
+  (kilograms * 1000.0).round().to_int(0, 1_000_000_000) else panic("a limb has no finite mass")
+}
+
+// As with any round beam, twice the thickness is sixteen times as hard to bend.
+pub fn Limb.stiffness(self) -> F64 { @rank.modulus * @radius.powi(4) / @curve.length }
+
+// An apple as it grew, and the spur that it hangs from.
+pub data Fruit { apple: Apple, along: F64 }
+
+pub fn Fruit.spur(self) -> Spot { Spot { limb: @apple.limb, along: @along } }
+
+// Each limb is listed after its parent, so the trunk comes first.
+pub data Tree { seed: Int, limbs: List<Limb> = [], fruit: List<Fruit> = [] }
+
+pub fn Tree.point(self, spot: Spot) -> Vector { @limbs[spot.limb].curve.point(spot.along) }
+
+pub fn Tree.crop(self) -> Crop {
+  wood = @limbs.map(limb => Wood { parent: limb.fork?.limb, grams: limb.grams() })
+  Crop(wood, @fruit.map(fruit => fruit.apple))
+}
+
+// How far some spot moves for each radian that `limb` bends.
+pub data Lever { limb: Size, shift: Vector }
+
+// The levers of all the limbs that bear a spot, from its own down to the trunk. The part of a limb
+// that lies before a fork turns what's beyond it, as a hinge at that part's middle would.
+pub fn Tree.levers(self, spot: Spot) -> List<Lever> {
+  point = @point(spot)
+  var levers = List<Lever>(), next: Spot? = spot
+  while next is some(fork) {
+    limb = @limbs[fork.limb]
+    hinge = limb.curve.base.mix(@point(fork), 0.5)
+    levers.push(Lever { limb: fork.limb, shift: (point - hinge).perpendicular() * fork.along })
+    next = limb.fork
+  }
+
+  levers
+}
+
+// A limb's mass is taken to lie in two lumps. This has each one's place along it, and its share.
+pub const lumps = [(0.25, 0.6), (0.8, 0.4)]
