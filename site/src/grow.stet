@@ -2,18 +2,18 @@
 import random { Rng }
 import ./apple { Apple }
 import ./dice { between, jitter }
-import ./plane { mix }
+import ./plane { angle_of, direction, mix }
 import ./thicken
 import ./tree { Curve, Fruit, Limb, Rank, Ribbon, Spot, Tree }
 
 // `fan` is the angle from the middle branch to the outermost, `droop` is how far the branches arch
 // toward the ground, and `lean` is how far the whole tree has been blown over.
 pub table Habit | label: Str  | trunk: F64 | fan: F64 | droop: F64 | lean: F64 {
-  round         | "Round"     | 1.75       | 1.3      | -0.1       | 0.05
-  spreading     | "Spreading" | 1.8        | 1.5      | -0.35      | 0.03
-  upright       | "Upright"   | 1.5        | 1.05     | -0.45      | 0.04
-  windswept     | "Windswept" | 1.85       | 1.05     | 0.0        | 0.3
-  weeping       | "Weeping"   | 2.0        | 1.05     | 0.75       | 0.06
+  round         | "Round"     | 1.7        | 1.3      | -0.25      | 0.05
+  spreading     | "Spreading" | 1.85       | 1.45     | -0.5       | 0.03
+  upright       | "Upright"   | 1.55       | 1.0      | -0.8       | 0.04
+  windswept     | "Windswept" | 1.8        | 1.08     | 0.0        | 0.33
+  weeping       | "Weeping"   | 1.9        | 1.25     | 0.75       | 0.06
 }
 
 pub fn habit_of(seed: Int) -> Habit { Habit.all[(seed - 1).floor_mod(Habit.all.size)] }
@@ -53,7 +53,7 @@ fn Grower.bearing(self, ribbon: Ribbon) -> F64 { @habit.fan * (1.0 - F64(Int(rib
 
 fn Grower.add_bough(edit self, ribbons: [Ribbon], lean: F64) {
   middle = (@bearing(ribbons[0]) + @bearing(ribbons[ribbons.size - 1])) / 2.0
-  curl = jitter(edit @rng, 0.45) + middle * 0.25
+  curl = jitter(edit @rng, 0.7) + middle * 0.3
   fork = Spot { limb: 0, along: 0.98 - 0.08 * middle.abs() }
   length = between(edit @rng, 1.1, 1.35)
   bough = @sprout(:bough, fork, none, lean + middle * 0.8 - curl / 2.0, curl, length)
@@ -71,8 +71,10 @@ fn Grower.add_bough(edit self, ribbons: [Ribbon], lean: F64) {
 
 fn Grower.add_branch(edit self, fork: Spot, ribbon: Ribbon, lean: F64) {
   bearing = @bearing(ribbon) + lean + jitter(edit @rng, 0.07)
-  curl = @habit.droop * bearing + lean + jitter(edit @rng, 0.3)
-  branch = @sprout(:branch, fork, ribbon, bearing - curl * 0.25, curl, between(edit @rng, 1.4, 1.7))
+  curl = @habit.droop * bearing + lean + jitter(edit @rng, 0.5)
+  tip = @tree.limbs[0].curve.point(1.0) + direction(bearing) * between(edit @rng, 2.55, 2.75)
+  reach = tip - @tree.point(fork)
+  branch = @sprout(:branch, fork, ribbon, angle_of(reach) - curl / 2.0, curl, reach.length())
 
   var side = if @rng.chance(0.5) { 1.0 } else { -1.0 }
   for i in 0..shoots_on_a_branch {

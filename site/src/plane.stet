@@ -11,6 +11,8 @@ pub fn xy(x: F64, y: F64) -> Vector { vectors.vec2(x, y) }
 // The unit vector at an angle, in radians counterclockwise from straight up.
 pub fn direction(angle: F64) -> Vector { xy(-angle.sin(), angle.cos()) }
 
+pub fn angle_of(vector: Vector) -> F64 { (-vector.x).atan2(vector.y) }
+
 pub fn limited(vector: Vector, length: F64) -> Vector {
   if vector.length() <= length { vector } else { vector * (length / vector.length()) }
 }
