@@ -3,10 +3,10 @@
 import math { tau }
 import random { Rng }
 import ./dice { between }
-import ./tree { Spot, Tree, foliage, lumps, wood_density }
+import ./tree { Spot, Tree, foliage, lumps }
 
 // The branches' rates, in swings a second. They're far enough apart for one to answer alone.
-const branch_rates = [1.22, 1.5, 1.85, 2.3, 2.9]
+const branch_rates = [1.2, 1.48, 1.82, 2.24, 2.78]
 
 pub fn tune(edit tree: Tree, edit rng: Rng) {
   var rates = branch_rates
@@ -22,13 +22,15 @@ pub fn tune(edit tree: Tree, edit rng: Rng) {
   for i in reverse 0..tree.limbs.size {
     rate = match (tree.limbs[i].rank, tree.limbs[i].ribbon) {
       (:trunk, _) => 0.48 * pitch
-      (:bough, _) => 5.5
+      (:bough, _) => 8.5
       (:branch, some(ribbon)) => rates[Int(ribbon)] * pitch
-      (:twig, _) => between(edit rng, 4.0, 5.4)
-      else => 6.0
+      (:twig, _) => between(edit rng, 4.4, 5.8)
+      else => 9.0
     }
 
     tree.limbs[i].radius = radius_for(tree, i, inertias[i], rate)
+    tree.limbs[i].friction =
+      2.0 * tree.limbs[i].rank.damping * tree.limbs[i].stiffness() / (tau * rate)
     kilograms = F64(tree.limbs[i].grams()) / 1000.0
     for (along, share) in lumps {
       add_mass(edit inertias, tree, Spot { limb: i, along }, kilograms * share)
@@ -53,7 +55,7 @@ fn radius_for(tree: Tree, index: Size, carried_inertia: F64, rate: F64) -> F64 {
   }
 
   a = limb.rank.modulus / limb.curve.length / (tau * rate).powi(2)
-  b = inertia_per_kilogram * wood_density * limb.curve.length
+  b = inertia_per_kilogram * limb.rank.density * limb.curve.length
   c = inertia_per_kilogram * foliage + carried_inertia
   ((b + (b * b + 4.0 * a * c).sqrt()) / (2.0 * a)).sqrt()
 }

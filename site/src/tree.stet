@@ -4,14 +4,15 @@ import ./crop { Crop }
 import ./load { Wood }
 import ./plane { Vector, direction }
 
-// `modulus` is how stiff the wood is for its thickness, and `damping` is the share of critical
-// damping that it has. The trunk's modulus is low because it includes the give of the roots.
-pub table Rank | modulus: F64 | damping: F64 {
-  trunk        | 2.6e6        | 0.2
-  bough        | 1.6e8        | 0.35
-  branch       | 1.6e8        | 0.035
-  shoot        | 1.6e8        | 0.25
-  twig         | 1.6e8        | 0.05
+// How each kind of wood behaves. A limb's stiffness is `modulus` times radius⁴ over length, and its
+// mass is `density` times radius² times length. `damping` is its share of critical damping. The
+// trunk's modulus is low because it includes the give of the roots.
+pub table Rank | modulus: F64 | density: F64 | damping: F64 {
+  trunk        | 3.6e6        | 4500.0       | 0.27
+  bough        | 3.6e8        | 4500.0       | 0.25
+  branch       | 1.1e8        | 1300.0       | 0.028
+  shoot        | 4.0e8        | 1300.0       | 0.2
+  twig         | 2.0e8        | 1300.0       | 0.06
 }
 
 // Every tree has five fruiting branches, each known by its ribbon. They run from left to right.
@@ -37,16 +38,20 @@ pub fn Curve.heading_at(self, along: F64) -> F64 { @heading + @curl * along }
 pub data Spot { limb: Size, along: F64 }
 
 // `fork` is where it grows from, and `ribbon` is the branch that it's part of.
-pub data Limb { rank: Rank, fork: Spot?, ribbon: Ribbon?, curve: Curve, radius: F64 = 0.0 }
-
-// A limb's mass in kilograms is this, times its length and the square of its radius at the base.
-pub const wood_density = 1700.0
+pub data Limb {
+  rank: Rank,
+  fork: Spot?,
+  ribbon: Ribbon?,
+  curve: Curve,
+  radius: F64 = 0.0,
+  friction: F64 = 0.0,
+}
 
 // The kilograms of leaves on each limb.
 pub const foliage = 0.03
 
 pub fn Limb.grams(self) -> Size {
-  kilograms = wood_density * @radius * @radius * @curve.length + foliage
+  kilograms = @rank.density * @radius * @radius * @curve.length + foliage
   (kilograms * 1000.0).round().to_int(0, 1_000_000_000) else panic("a limb has no finite mass")
 }
 
@@ -88,3 +93,22 @@ pub fn Tree.levers(self, spot: Spot) -> List<Lever> {
 
 // A limb's mass is taken to lie in two lumps. This has each one's place along it, and its share.
 pub const lumps = [(0.25, 0.6), (0.8, 0.4)]
+
+pub data Mass { spot: Spot, kilograms: F64 }
+
+// All the wood, and the fruit that still hangs.
+pub fn Tree.masses(self, crop: Crop) -> List<Mass> {
+  var masses = List<Mass>()
+  for limb, wood in crop.limbs {
+    for (along, share) in lumps {
+      masses.push(Mass { spot: Spot { limb, along }, kilograms: share * F64(wood.grams) / 1000.0 })
+    }
+  }
+
+  for id, apple in crop.apples {
+    if apple.place != :hanging { continue }
+    masses.push(Mass { spot: @fruit[id].spur(), kilograms: F64(apple.grams) / 1000.0 })
+  }
+
+  masses
+}

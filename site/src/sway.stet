@@ -1,0 +1,87 @@
+// The tree in motion. Each limb is a damped spring with one bend, which is zero in the shape that
+// the tree has at rest under its full crop.
+import ./crop { Crop }
+import ./inertia { Inertia, Solver }
+import ./plane { Vector }
+import ./sag
+import ./tree { Curve, Spot, Tree }
+
+// The seconds in one step of the simulation.
+pub const tick = 1.0 / 120.0
+
+// A force on the tree, in newtons.
+pub data Push { spot: Spot, force: Vector }
+
+// `laden_torque` is what gravity put on the limb under the full crop.
+type Spring { stiffness: F64, friction: F64, laden_torque: F64 }
+
+pub type Sway {
+  springs: List<Spring>,
+  solver: Solver,
+  speeds: List<F64>,
+  pub readonly bends: List<F64>,
+  // The bends at which the tree would come to rest, with the fruit that it has left.
+  pub readonly resting_bends: List<F64>,
+}
+
+pub fn Sway.new(tree: Tree, crop: Crop) -> Sway {
+  zeros = List.filled(tree.limbs.size, 0.0)
+  laden = sag.torques(tree, crop)
+  springs = List.filled_by(tree.limbs.size, i => {
+    limb = tree.limbs[i]
+    Spring { stiffness: limb.stiffness(), friction: limb.friction, laden_torque: laden[i] }
+  })
+
+  solver = solver_for(tree, crop, springs)
+  Sway { springs, solver, speeds: zeros, bends: zeros, resting_bends: zeros }
+}
+
+// Steps go by the trapezoid rule, which is stable for the stiffest limb and takes no energy from a
+// swing. That adds a share of each spring to its limb's inertia.
+fn solver_for(tree: Tree, crop: Crop, springs: [Spring]) -> Solver {
+  diagonal = springs.map(spring => (spring.friction + spring.stiffness * tick / 2.0) * tick / 2.0)
+  var matrix = Inertia(tree, diagonal)
+  for mass in tree.masses(crop) { matrix.add_mass(tree, mass.spot, mass.kilograms) }
+  Solver(matrix)
+}
+
+// Takes account of fruit that has fallen. The limbs that bore it rise, and swing a little faster.
+pub fn Sway.relieve(edit self, tree: Tree, crop: Crop) {
+  @solver = solver_for(tree, crop, @springs)
+  for i, torque in sag.torques(tree, crop) {
+    @resting_bends[i] = (torque - @springs[i].laden_torque) / @springs[i].stiffness
+  }
+}
+
+pub fn Sway.step(edit self, tree: Tree, pushes: [Push]) {
+  var torques = List.filled_by(@springs.size, i => {
+    strain = @bends[i] + @speeds[i] * tick / 2.0 - @resting_bends[i]
+    -@springs[i].stiffness * strain - @springs[i].friction * @speeds[i]
+  })
+
+  for push in pushes {
+    for lever in tree.levers(push.spot) { torques[lever.limb] += lever.shift.dot(push.force) }
+  }
+
+  for i, acceleration in @solver.accelerations(torques) {
+    @bends[i] += (@speeds[i] + acceleration * tick / 2.0) * tick
+    @speeds[i] += acceleration * tick
+  }
+}
+
+// The curve of each limb when it has the given bend, and is carried along by its parent.
+pub fn pose(tree: Tree, bends: [F64]) -> List<Curve> {
+  var curves = List<Curve>()
+  for i, limb in tree.limbs {
+    var curve = Curve { ..limb.curve, curl: limb.curve.curl + bends[i] }
+    if limb.fork is some(fork) {
+      (parent, unbent) = (curves[fork.limb], tree.limbs[fork.limb].curve)
+      curve.base = parent.point(fork.along)
+      curve.heading += parent.heading_at(fork.along) - unbent.heading_at(fork.along)
+    }
+
+    curves.push(curve)
+  }
+
+  curves
+}
