@@ -75,6 +75,7 @@ fn Grower.add_branch(edit self, fork: Spot, ribbon: Ribbon, lean: F64) {
   tip = @tree.limbs[0].curve.point(1.0) + direction(bearing) * between(edit @rng, 2.55, 2.75)
   reach = tip - @tree.point(fork)
   branch = @sprout(:branch, fork, ribbon, angle_of(reach) - curl / 2.0, curl, reach.length())
+  @tree.branches.push(branch)
 
   var side = if @rng.chance(0.5) { 1.0 } else { -1.0 }
   for i in 0..shoots_on_a_branch {

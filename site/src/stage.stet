@@ -1,13 +1,10 @@
 // The picture: one canvas for the scenery, and one over it that's repainted in every frame.
 import browser
 import ./camera { Camera }
-import ./grow
-import ./paint/brush
-import ./paint/fruit
-import ./paint/leaves { Foliage }
+import ./paint/scene { Painter }
 import ./paint/scenery
-import ./paint/wood
-import ./plane { xy }
+import ./plane { Vector, xy }
+import ./play
 
 // A finer canvas than this costs more to paint than it adds to the picture.
 const finest_pixel_ratio = 2.0
@@ -32,33 +29,42 @@ fn show_scenery(canvas: HTMLCanvasElement, seed: Int) {
   ResizeObserver(_ => scenery.paint(pen, fit(canvas), seed)).observe(canvas)
 }
 
-fn animate(canvas: HTMLCanvasElement, seed: Int) {
-  pen = canvas.get_context("2d") else return
-  (shaded, sunlit) = (Foliage(:shaded), Foliage(:sunlit))
-  tree = grow.from_seed(seed)
-  curves = tree.limbs.map(limb => limb.curve)
-  loop {
-    brush.begin(pen, fit(canvas))
-    shaded.paint(pen, tree, curves)
-    wood.paint_shoots(pen, tree, curves)
-    sunlit.paint(pen, tree, curves)
-    wood.paint_frame(pen, tree, curves)
-    for one in tree.fruit {
-      fruit.paint(pen, one.apple, tree.point(one.spur()) - xy(0.0, 0.12), 0.0)
-    }
+live hovered_grip = if play.hover is some(point) { play.harvest.grip_near(point) } else { none }
 
-    _ = await Window.next_frame()
+fn animate(canvas: HTMLCanvasElement) {
+  painter = Painter(canvas.get_context("2d") else return)
+  var last_frame = await Window.next_frame()
+  loop {
+    painter.paint(fit(canvas), play.harvest, @hovered_grip)
+    now = await Window.next_frame()
+
+    // A hidden tab gets no frames, so a long gap counts as a short one.
+    play.advance(min(now - last_frame, 100.0) / 1000.0)
+    last_frame = now
   }
 }
 
-pub view Stage(seed: Int) {
+fn point_of(event: PointerEvent) -> Vector {
+  Camera { width: event.width, height: event.height }.to_point(xy(event.x, event.y))
+}
+
+pub view Stage() {
+  live seed = play.harvest.tree.seed
+
   <div class="stage">
-    <canvas aria-hidden="true" on.mount={show_scenery(element, seed)}></canvas>
+    <canvas key={@seed} aria-hidden="true" on.mount={show_scenery(element, @seed)}></canvas>
     <canvas
       id="tree"
       role="img"
       aria-label="The apple tree"
-      on.mount={await animate(element, seed)}
+      class.in-reach={@hovered_grip is not none}
+      class.held={play.is_dragging}
+      on.mount={await animate(element)}
+      on.pointerdown={if event.button == 0 { play.press(event.id, point_of(event)) }}
+      on.pointermove={play.move(event.id, point_of(event))}
+      on.pointerup={play.release(event.id)}
+      on.pointercancel={play.release(event.id)}
+      on.pointerleave={play.leave()}
     ></canvas>
   </div>
 }

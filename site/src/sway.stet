@@ -18,7 +18,7 @@ type Spring { stiffness: F64, friction: F64, laden_torque: F64 }
 pub type Sway {
   springs: List<Spring>,
   solver: Solver,
-  speeds: List<F64>,
+  pub readonly speeds: List<F64>,
   pub readonly bends: List<F64>,
   // The bends at which the tree would come to rest, with the fruit that it has left.
   pub readonly resting_bends: List<F64>,

@@ -63,8 +63,14 @@ pub data Fruit { apple: Apple, along: F64 }
 
 pub fn Fruit.spur(self) -> Spot { Spot { limb: @apple.limb, along: @along } }
 
-// Each limb is listed after its parent, so the trunk comes first.
-pub data Tree { seed: Int, limbs: List<Limb> = [], fruit: List<Fruit> = [] }
+// Each limb is listed after its parent, so the trunk comes first. `branches` has the number of the
+// limb that each ribbon is tied to.
+pub data Tree {
+  seed: Int,
+  limbs: List<Limb> = [],
+  branches: List<Size> = [],
+  fruit: List<Fruit> = [],
+}
 
 pub fn Tree.point(self, spot: Spot) -> Vector { @limbs[spot.limb].curve.point(spot.along) }
 

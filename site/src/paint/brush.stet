@@ -37,6 +37,14 @@ pub fn disc(pen: Pen, color: Str, center: Vector, radius: F64) {
   oval(pen, color, center, radius, radius)
 }
 
+pub fn ring(pen: Pen, color: Str, width: F64, center: Vector, radius: F64) {
+  pen.stroke_style = color
+  pen.line_width = width
+  pen.begin_path()
+  pen.arc(center.x, center.y, radius, 0, tau)
+  pen.stroke()
+}
+
 pub fn line(pen: Pen, color: Str, width: F64, points: [Vector]) {
   pen.stroke_style = color
   pen.line_width = width

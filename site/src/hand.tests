@@ -1,0 +1,24 @@
+import ./grow
+import ./plane { xy }
+
+test "the hand takes the nearest thick limb, and nothing from far off" {
+  tree = grow.from_seed(1)
+  curves = tree.limbs.map(limb => limb.curve)
+  spot =
+    each(Spot { limb: 0, along: 0.5 }, Spot { limb: 1, along: 0.7 }, Spot { limb: 2, along: 1.0 })
+  expect grip_near(tree, curves, tree.point(spot)) == spot
+  expect grip_near(tree, curves, xy(3.0, 0.0)) is none
+}
+
+test "a long drag pulls no harder than a full pull, and turns round as quickly" {
+  tree = grow.from_seed(1)
+  sway = Sway(tree, tree.crop())
+  var hand = Hand(tree, Spot { limb: 1, along: 0.8 })
+  hand.move_by(xy(full_pull, 0.0))
+  full = hand.push(sway).force.x
+  expect full > 100.0
+  hand.move_by(xy(50.0, 0.0))
+  expect hand.push(sway).force.x.is_near(full, 1e-6)
+  hand.move_by(xy(-1.0, 0.0))
+  expect hand.push(sway).force.x.is_near(-full, 1e-6)
+}

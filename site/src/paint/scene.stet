@@ -1,0 +1,40 @@
+// Paints one frame of all that moves, from the back to the front.
+import ../camera { Camera }
+import ../hand { Hand }
+import ../harvest { Harvest }
+import ../plane { xy }
+import ../tree { Spot }
+import ./brush { Pen }
+import ./fruit
+import ./glove
+import ./leaves { Foliage }
+import ./wood
+
+pub type Painter { pen: Pen, shaded: Foliage, sunlit: Foliage }
+
+pub fn Painter.new(pen: Pen) -> Painter {
+  Painter { pen, shaded: Foliage(:shaded), sunlit: Foliage(:sunlit) }
+}
+
+// `invitation` is a place to mark as one that could be held.
+pub fn Painter.paint(self, camera: Camera, harvest: Harvest, invitation: Spot?) {
+  brush.begin(@pen, camera)
+  @paint_tree(harvest)
+  for one in harvest.tree.fruit {
+    fruit.paint(@pen, one.apple, harvest.point(one.spur()) - xy(0.0, 0.12), 0.0)
+  }
+
+  if harvest.hand is some(hand) {
+    glove.paint(@pen, harvest.point(hand.spot), hand.pull)
+  } else if invitation is some(spot) {
+    across = Hand(harvest.tree, spot).across
+    glove.paint_invitation(@pen, harvest.point(spot), across, harvest.seconds)
+  }
+}
+
+fn Painter.paint_tree(self, harvest: Harvest) {
+  @shaded.paint(@pen, harvest.tree, harvest.curves)
+  wood.paint_shoots(@pen, harvest.tree, harvest.curves)
+  @sunlit.paint(@pen, harvest.tree, harvest.curves)
+  wood.paint_frame(@pen, harvest.tree, harvest.curves)
+}

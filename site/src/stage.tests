@@ -1,0 +1,56 @@
+import test_tabs { BrowserTab, css, wait }
+import ./grow
+import ./helpers { color_at, open_page, picture, pixel_of, point_at }
+import ./tree { Spot }
+
+with test_tabs
+
+test "ripe apples are painted red and unripe ones green, each under its spur" {
+  tab = open_page()
+  tree = grow.from_seed(1)
+  for fruit in tree.fruit {
+    color = color_at(tab, tree.point(fruit.spur()) - xy(0.0, 0.12))
+    if fruit.apple.ripeness > 80 { expect color.r > 2 * color.g }
+    if fruit.apple.ripeness < 38 { expect color.g > color.r > 2 * color.b }
+  }
+}
+
+fn is_held(tab: BrowserTab) -> Bool { tab.count(css("#tree.held")) == 1 }
+
+fn is_bark(tab: BrowserTab, point: Vector) -> Bool {
+  color = color_at(tab, point)
+  color.a == 255 and 150 > color.r > color.g > color.b
+}
+
+test "a pull leans the tree that way, and it comes back when it's let go" {
+  tab = open_page()
+  beside_trunk = grow.from_seed(1).point(Spot { limb: 0, along: 0.8 }) + xy(0.225, 0.0)
+  expect not is_bark(tab, beside_trunk)
+  point_at(tab, xy(0.0, 0.7))
+  tab.pointer_down()
+  point_at(tab, xy(1.0, 0.7))
+  wait(1s)
+  expect is_held(tab) and is_bark(tab, beside_trunk)
+  tab.pointer_up()
+  wait(1s)
+  expect not is_held(tab) and not is_bark(tab, beside_trunk)
+}
+
+test "a press on the meadow holds nothing, even if it's then dragged over the tree" {
+  tab = open_page()
+  point_at(tab, xy(3.0, 0.2))
+  tab.pointer_down()
+  point_at(tab, xy(0.0, 1.0))
+  expect not is_held(tab)
+}
+
+test "a second finger doesn't loosen the first one's hold, but an interruption does" {
+  tab = open_page()
+  trunk = pixel_of(tab, xy(0.0, 1.0))
+  tab.finger_down(picture(), trunk.x, trunk.y)
+  tab.finger_down(picture(), trunk.x, trunk.y - 60.0, finger: 2)
+  tab.finger_up(finger: 2)
+  expect is_held(tab)
+  tab.cancel_touch()
+  expect not is_held(tab)
+}
