@@ -3,7 +3,7 @@
 
 // A percentage, from hard and green at 0 to ready to drop at 100.
 pub type Ripeness = Int where 0 <= it <= 100
-pub type AppleGrams = Int where 120 <= it <= 180
+pub type AppleGrams = Int where 100 <= it <= 120
 
 pub type Landing = basket | grass
 pub type Place = hanging | falling | gathered(Landing)
@@ -11,8 +11,10 @@ pub type Place = hanging | falling | gathered(Landing)
 // `limb` is the number of the limb that it grew on.
 pub data Apple { limb: Size, grams: AppleGrams, ripeness: Ripeness, place: Place = :hanging }
 
-// The greatest pull that a stem holds.
-pub fn stem_strength(ripeness: Ripeness) -> Int { 9000 - 55 * ripeness }
+// The greatest pull that a stem holds. It falls off fastest at the end.
+pub fn stem_strength(ripeness: Ripeness) -> Int {
+  5400 - 9 * ripeness - 3 * ripeness * ripeness / 10
+}
 
 // The pull on the stem of an apple that hangs still.
 pub fn Apple.weight(self) -> Int { @grams * 981 / 100 }

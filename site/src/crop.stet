@@ -1,6 +1,6 @@
 // The ledger of one tree: where each apple is, and what each limb carries. The simulation can only
 // report pulls and landings to it, so no mistake in the physics can break these rules.
-import ./apple { Apple, Landing, stem_strength }
+import ./apple { Apple, Landing, Ripeness, stem_strength }
 import ./load { Wood, fruit_beyond, has_parents_first, wood_beyond }
 
 pub type Crop {
@@ -52,6 +52,19 @@ pub fn Crop.gather(edit self, id: Size, landing: Landing) {
   claim differ_only_at(self, old self, id)
 
   if @apples[id].place == :falling { @apples[id].place = :gathered(landing) }
+}
+
+// Brings each hanging apple up to a ripeness, unless it's there already.
+pub fn Crop.ripen(edit self, least: Ripeness) {
+  claim @limbs == old @limbs and @original_size == old @original_size
+  claim every id, was in old @apples {
+    ripeness = if was.place == :hanging { max(was.ripeness, least) } else { was.ripeness }
+    @apples[id] == Apple { ..was, ripeness }
+  }
+
+  for edit apple in @apples {
+    if apple.place == :hanging and apple.ripeness < least { apple.ripeness = least }
+  }
 }
 
 spec fn differ_only_at(a: Crop, b: Crop, id: Int) -> Bool {

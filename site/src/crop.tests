@@ -8,18 +8,18 @@ fn sapling() -> Crop {
       Wood { parent: 1, grams: 100 },
     ],
     [
-      Apple { limb: 3, grams: 150, ripeness: 100 },
-      Apple { limb: 3, grams: 120, ripeness: 0 },
-      Apple { limb: 2, grams: 180, ripeness: 60 },
+      Apple { limb: 3, grams: 110, ripeness: 100 },
+      Apple { limb: 3, grams: 100, ripeness: 0 },
+      Apple { limb: 2, grams: 120, ripeness: 60 },
     ],
   )
 }
 
-expect sapling().loads == [14_550, 2370, 3180, 370]
+expect sapling().loads == [14_430, 2310, 3120, 310]
 expect Crop([], []).tally() == Tally {}
 
 test "a stem holds a pull equal to its strength, and breaks at any more" {
-  (id, strength) = each((0, 3500), (1, 9000), (2, 5700))
+  (id, strength) = each((0, 1500), (1, 5400), (2, 3780))
   var crop = sapling()
   expect not crop.pull(id, strength)
   expect crop.pull(id, strength + 1)
@@ -30,7 +30,7 @@ test "a fall relieves just the limbs beneath the apple, and only once" {
   var crop = sapling()
   expect crop.pull(0, 50_000)
   expect not crop.pull(0, 50_000)
-  expect crop.loads == [14_400, 2220, 3180, 220]
+  expect crop.loads == [14_320, 2200, 3120, 200]
 }
 
 test "an apple is gathered only after it falls, and stays where it first landed" {

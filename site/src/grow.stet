@@ -22,12 +22,12 @@ pub fn habit_of(seed: Int) -> Habit { Habit.all[(seed - 1).floor_mod(Habit.all.s
 const forkings: List<List<Int>> = [[2, 3], [3, 2], [2, 1, 2], [2, 1, 2], [1, 2, 2], [2, 2, 1]]
 
 const shoots_on_a_branch = 6
-const room_for_an_apple = 0.22
+const room_for_an_apple = 0.2
 
 pub fn from_seed(seed: Int) -> Tree {
   var grower = Grower { tree: Tree { seed }, habit: habit_of(seed), rng: random.new(seed) }
   grower.add_trunk()
-  for ribbon in Ribbon.all { grower.add_fruit(ribbon) }
+  grower.add_fruit()
   thicken.tune(edit grower.tree, edit grower.rng)
   grower.tree
 }
@@ -118,32 +118,31 @@ fn Grower.sprout(
   @tree.limbs.size - 1
 }
 
-// Apples grow on a branch's outer shoots, wherever there's room for one.
-fn Grower.add_fruit(edit self, ribbon: Ribbon) {
-  var spurs = List<Spot>()
+fn Grower.add_fruit(edit self) {
+  var wanted = List.filled_by(Ribbon.all.size, _ => @rng.between(7, 9))
+  for (ribbon, spur) in @spurs() {
+    if wanted[Int(ribbon)] == 0 or not @has_room(spur) { continue }
+    wanted[Int(ribbon)] -= 1
+    (grams, ripeness) = (@rng.between(100, 120), @rng.between(15, 70))
+    @tree.fruit.push(Fruit { apple: Apple { limb: spur.limb, grams, ripeness }, along: spur.along })
+  }
+}
+
+// The places that a branch swings far enough to throw an apple from, with the outer ones first.
+fn Grower.spurs(edit self) -> List<(Ribbon, Spot)> {
+  var ranked = List<(F64, Ribbon, Spot)>()
   for i, limb in @tree.limbs {
-    if limb.ribbon != ribbon or limb.rank != :shoot or (limb.fork?.along else 0.0) < 0.5 {
-      continue
-    }
-
-    for along in [0.2, 0.55, 0.9] {
-      spurs.push(Spot { limb: i, along: along + jitter(edit @rng, 0.1) })
+    if limb.rank != :shoot { continue }
+    ribbon = limb.ribbon else continue
+    for along in [0.1, 0.3, 0.5, 0.7, 0.9] {
+      spur = Spot { limb: i, along: along + jitter(edit @rng, 0.1) }
+      swing = @tree.levers(spur)[1].shift.length()
+      if swing > 0.35 { ranked.push((swing + jitter(edit @rng, 0.2), ribbon, spur)) }
     }
   }
 
-  @rng.shuffle(edit spurs)
-  wanted = @tree.fruit.size + @rng.between(7, 9)
-  for spur in spurs {
-    if @tree.fruit.size == wanted { return }
-    if not @has_room(spur) { continue }
-    apple = Apple {
-      limb: spur.limb,
-      grams: @rng.between(120, 180),
-      ripeness: @rng.between(25, 100),
-    }
-
-    @tree.fruit.push(Fruit { apple, along: spur.along })
-  }
+  ranked.sort_with((a, b) => a.0 > b.0)
+  ranked.map(((_, ribbon, spur)) => (ribbon, spur))
 }
 
 fn Grower.has_room(self, spur: Spot) -> Bool {

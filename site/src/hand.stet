@@ -1,6 +1,6 @@
 // A hand on the tree, and the force that it puts there.
 import ./plane { Vector, limited }
-import ./sway { Push, Sway }
+import ./sway { Push, Sway, tick }
 import ./tree { Curve, Spot, Tree }
 
 // A pointer within this many meters of a limb can take hold of it.
@@ -31,7 +31,10 @@ pub type Hand {
   // How far the hand is being pulled from where it would rest, in meters.
   pub pull: Vector = plane.zero,
   strength: F64,
-  drag: F64,
+  // The seconds that the limb needs to take up a pull, and how much the hand resists its swing.
+  lag: F64 = tick,
+  drag: F64 = 0.0,
+  effort: Vector = plane.zero,
 }
 
 // A hand pulls no harder than it takes to lean the trunk a little, or to bow the branch that it
@@ -41,21 +44,25 @@ pub fn Hand.new(tree: Tree, spot: Spot) -> Hand {
   var strength = F64.infinity()
   for lever in levers {
     bearer = tree.limbs[lever.limb]
-    most_bend = if bearer.rank == :branch { 0.26 } else { 0.105 }
+    most_bend = if bearer.rank == :branch { 0.3 } else { 0.095 }
     strength = min(strength, bearer.stiffness() * most_bend / lever.shift.length())
   }
 
-  // A hand muffles a branch, as a finger does a string. Thicker limbs don't notice.
-  muffling = if limb.rank == :branch { 11.0 * limb.friction } else { 0.0 }
   shift = levers[0].shift
-  Hand { spot, across: shift.normalize_or_zero(), strength, drag: muffling / shift.length() }
+  hand = Hand { spot, across: shift.normalize_or_zero(), strength }
+  if limb.rank != :branch { return hand }
+
+  // A branch is too springy to pass on a sharp tug, and a hand muffles it as a finger does a
+  // string.
+  Hand { ..hand, lag: 0.25, drag: 2.5 * limb.friction / shift.length() }
 }
 
 // Follows a move of the pointer. Any slack beyond a full pull is soon let out, so that a shake
 // which wanders from where it began still pulls both ways.
 pub fn Hand.move_by(edit self, move: Vector) { @pull = limited(@pull + move, 1.5 * full_pull) }
 
-pub fn Hand.push(self, sway: Sway) -> Push {
-  effort = limited(@pull / full_pull, 1.0)
-  Push { spot: @spot, force: effort * @strength - @across * (@drag * sway.speeds[@spot.limb]) }
+// The hand's force for the next tick.
+pub fn Hand.push(edit self, sway: Sway) -> Push {
+  @effort = @effort.mix(limited(@pull / full_pull, 1.0), tick / @lag)
+  Push { spot: @spot, force: @effort * @strength - @across * (@drag * sway.speeds[@spot.limb]) }
 }

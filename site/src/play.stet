@@ -14,7 +14,7 @@ pub live is_dragging = @drag is not none
 // Where a mouse is resting over the picture.
 pub var hover: Vector? = none
 
-pub fn advance(seconds: F64) { @harvest.advance(seconds) }
+pub fn advance(seconds: F64) { _ = @harvest.advance(seconds) }
 
 // A second finger is ignored for as long as the first holds on.
 pub fn press(pointer: Int, point: Vector) {

@@ -10,8 +10,8 @@ test "ripe apples are painted red and unripe ones green, each under its spur" {
   tree = grow.from_seed(1)
   for fruit in tree.fruit {
     color = color_at(tab, tree.point(fruit.spur()) - xy(0.0, 0.12))
-    if fruit.apple.ripeness > 80 { expect color.r > 2 * color.g }
-    if fruit.apple.ripeness < 38 { expect color.g > color.r > 2 * color.b }
+    if fruit.apple.ripeness > 58 { expect color.r > 2 * color.g }
+    if fruit.apple.ripeness < 26 { expect color.g > color.r > 2 * color.b }
   }
 }
 

@@ -9,6 +9,9 @@ import ./tree { Curve, Spot, Tree }
 // The seconds in one step of the simulation.
 pub const tick = 1.0 / 120.0
 
+// A real branch would rise by only a pixel or two as its fruit fell, so that's exaggerated.
+const relief_gain = 4.0
+
 // A force on the tree, in newtons.
 pub data Push { spot: Spot, force: Vector }
 
@@ -49,7 +52,7 @@ fn solver_for(tree: Tree, crop: Crop, springs: [Spring]) -> Solver {
 pub fn Sway.relieve(edit self, tree: Tree, crop: Crop) {
   @solver = solver_for(tree, crop, @springs)
   for i, torque in sag.torques(tree, crop) {
-    @resting_bends[i] = (torque - @springs[i].laden_torque) / @springs[i].stiffness
+    @resting_bends[i] = relief_gain * (torque - @springs[i].laden_torque) / @springs[i].stiffness
   }
 }
 

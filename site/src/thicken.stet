@@ -6,7 +6,7 @@ import ./dice { between }
 import ./tree { Spot, Tree, foliage, lumps }
 
 // The branches' rates, in swings a second. They're far enough apart for one to answer alone.
-const branch_rates = [1.2, 1.48, 1.82, 2.24, 2.78]
+const branch_rates = [1.25, 1.56, 1.94, 2.4, 2.95]
 
 pub fn tune(edit tree: Tree, edit rng: Rng) {
   var rates = branch_rates
@@ -24,7 +24,7 @@ pub fn tune(edit tree: Tree, edit rng: Rng) {
       (:trunk, _) => 0.48 * pitch
       (:bough, _) => 8.5
       (:branch, some(ribbon)) => rates[Int(ribbon)] * pitch
-      (:twig, _) => between(edit rng, 4.4, 5.8)
+      (:twig, _) => between(edit rng, 4.6, 5.8)
       else => 9.0
     }
 

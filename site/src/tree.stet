@@ -48,7 +48,7 @@ pub data Limb {
 }
 
 // The kilograms of leaves on each limb.
-pub const foliage = 0.03
+pub const foliage = 0.036
 
 pub fn Limb.grams(self) -> Size {
   kilograms = @rank.density * @radius * @radius * @curve.length + foliage
@@ -73,6 +73,11 @@ pub data Tree {
 }
 
 pub fn Tree.point(self, spot: Spot) -> Vector { @limbs[spot.limb].curve.point(spot.along) }
+
+// The branch on which an apple grew.
+pub fn Tree.ribbon_of(self, id: Size) -> Ribbon {
+  @limbs[@fruit[id].apple.limb].ribbon else panic("an apple grew outside the five branches")
+}
 
 pub fn Tree.crop(self) -> Crop {
   wood = @limbs.map(limb => Wood { parent: limb.fork?.limb, grams: limb.grams() })

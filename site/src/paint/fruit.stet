@@ -6,7 +6,7 @@ import ./brush { Pen }
 
 pub fn paint(pen: Pen, apple: Apple, center: Vector, angle: F64) {
   brush.placed(pen, center, angle, () => {
-    radius = mix(0.078, 0.09, F64(apple.grams - 120) / 60.0)
+    radius = mix(0.078, 0.09, F64(apple.grams - 100) / 20.0)
     pen.scale(radius, radius)
     brush.line(pen, "#3d2a1c", 0.17, [xy(0.0, 0.5), xy(0.06, 1.1), xy(0.0, 1.5)])
     trace_outline(pen)
@@ -30,7 +30,7 @@ fn trace_outline(pen: Pen) {
 
 // A red blush starts on the sunny shoulder of a green apple, and spreads as it ripens.
 fn skin(pen: Pen, ripeness: Ripeness) -> CanvasGradient {
-  blush = mix(0.05, 4.6, (F64(ripeness) / 100.0).powi(2))
+  blush = mix(0.05, 9.5, (F64(ripeness) / 100.0).powi(2))
   gradient = pen.create_radial_gradient(-0.45, 0.5, 0, -0.45, 0.5, blush)
   for (stop, color) in [(0.0, "#f2543d"), (0.45, "#cf2428"), (0.75, "#e2a23a"), (1.0, "#b9d648")] {
     gradient.add_color_stop(stop, color)

@@ -2,7 +2,6 @@
 import ../camera { Camera }
 import ../hand { Hand }
 import ../harvest { Harvest }
-import ../plane { xy }
 import ../tree { Spot }
 import ./brush { Pen }
 import ./fruit
@@ -20,8 +19,8 @@ pub fn Painter.new(pen: Pen) -> Painter {
 pub fn Painter.paint(self, camera: Camera, harvest: Harvest, invitation: Spot?) {
   brush.begin(@pen, camera)
   @paint_tree(harvest)
-  for one in harvest.tree.fruit {
-    fruit.paint(@pen, one.apple, harvest.point(one.spur()) - xy(0.0, 0.12), 0.0)
+  for id, body in harvest.apples.bodies {
+    fruit.paint(@pen, harvest.crop.apples[id], body.center, body.angle)
   }
 
   if harvest.hand is some(hand) {

@@ -1,0 +1,27 @@
+import ./apple { Apple, Ripeness }
+import ./crop { Tally }
+import ./load { Wood }
+import ./plane { xy }
+
+// Lets one apple fall onto another from `height` above it, and returns what became of them.
+fn drop_onto(ripeness: Ripeness, height: F64) -> (Tally, List<Happening>) {
+  spurs = [xy(0.02, 2.0 + height), xy(0.0, 2.0)]
+  var crop =
+    Crop([Wood { parent: none, grams: 1 }], List.filled(2, Apple { limb: 0, grams: 110, ripeness }))
+  var apples = Apples(spurs), happenings = List<Happening>()
+  _ = crop.pull(0, 50_000)
+  for _ in 0..600 {
+    apples.swing(edit crop, spurs, edit happenings)
+    apples.fall(edit crop, edit happenings)
+  }
+
+  (crop.tally(), happenings)
+}
+
+test "a short drop knocks off a ripe apple, and a long one a green apple" {
+  (ripeness, height) = each((100, 0.8), (0, 2.5))
+  (tally, happenings) = drop_onto(ripeness, height)
+  expect tally == Tally { in_grass: 2 } and happenings.has(:knocked_off(1))
+}
+
+expect drop_onto(0, 0.8).0 == Tally { hanging: 1, in_grass: 1 }

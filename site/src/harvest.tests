@@ -1,0 +1,82 @@
+import math { tau }
+import ./tree { Ribbon }
+
+const trunk = Spot { limb: 0, along: 0.8 }
+const first_bough = Spot { limb: 1, along: 0.8 }
+
+// Shakes a spot, at a rate that slides from one value to another.
+fn shake(edit harvest: Harvest, spot: Spot, from: F64, to: F64, seconds: Int) -> List<Happening> {
+  var happenings = List<Happening>(), phase = 0.0
+  harvest.hand = Hand(harvest.tree, spot)
+  for step in 0..seconds * 120 {
+    phase += tau * tick * plane.mix(from, to, F64(step) / F64(seconds * 120))
+    if edit harvest.hand is some(holding) {
+      holding.pull = holding.across * (hand.full_pull * min(F64(step) / 240.0, 1.0) * phase.sin())
+    }
+
+    happenings += harvest.advance(tick)
+  }
+
+  happenings
+}
+
+test "the breeze alone brings nothing down, however ripe" {
+  var harvest = Harvest(each(1..=15))
+  harvest.crop.ripen(100)
+  expect harvest.advance(40.0) == []
+}
+
+test "each branch has a rhythm that shakes down its fruit and no other's" {
+  set_time_limit(120s)
+  seed = each(1..=15)
+  var singled_out = Set<Ribbon>()
+  for notch in 0..42 {
+    var harvest = Harvest(seed), shaken = Set<Ribbon>()
+    rate = 1.03.powi(notch)
+    for happening in shake(edit harvest, trunk, rate, rate, 8) {
+      :dropped(id) = happening else continue
+      shaken.add(harvest.tree.ribbon_of(id))
+    }
+
+    if shaken.size == 1 {
+      for ribbon in shaken { singled_out.add(ribbon) }
+    }
+  }
+
+  expect singled_out.size == 5
+}
+
+test "going through the rhythms a few times brings down the whole crop, and leaves only wood" {
+  set_time_limit(120s)
+  var harvest = Harvest(each(1..=15))
+  for _ in 0..4 {
+    if harvest.crop.tally().hanging > 0 { _ = shake(edit harvest, first_bough, 1.0, 3.6, 60) }
+  }
+
+  _ = harvest.advance(5.0)
+  expect harvest.crop.tally().gathered() == harvest.tree.fruit.size
+  expect harvest.crop.loads[0] == harvest.tree.limbs.sum(limb => limb.grams())
+}
+
+test "no yanking of any limb throws the tree out of shape" (
+  seed: u8,
+  limb: u8,
+  yanks: [(i8, i8, u8); 8],
+) {
+  var harvest = Harvest(seed)
+  tip = harvest.curves[Int(limb) % harvest.curves.size].point(1.0)
+  harvest.hand = Hand(harvest.tree, harvest.grip_near(tip) else first_bough)
+  for (x, y, pause) in yanks {
+    if edit harvest.hand is some(holding) { holding.move_by(xy(F64(x), F64(y))) }
+    _ = harvest.advance(F64(pause) / 400.0)
+    expect harvest.sway.bends.all(bend => bend.abs() < 1.6)
+  }
+}
+
+test "the apples that are left ripen in step with the share of the crop that has gone" {
+  var harvest = Harvest(4)
+  _ = shake(edit harvest, trunk, 1.0, 2.2, 30)
+  left = harvest.crop.apples.filter(apple => apple.place == :hanging)
+  percent_gone = 100 - 100 * left.size / harvest.tree.fruit.size
+  expect percent_gone > 30 and left.map(apple => Int(apple.ripeness)).min() == percent_gone
+}
