@@ -1,9 +1,36 @@
 @import "stet/look";
 
-@palette { color: #e8b44a; gray: warm }
+@palette { color: #3f8f55; buttons: ink }
 
-.stage { position: relative; height: 100dvh }
-.stage canvas { position: absolute; inset: 0; width: 100%; height: 100% }
-#tree { touch-action: none; user-select: none }
-#tree.in-reach { cursor: grab }
-#tree.held { cursor: grabbing }
+:root {
+  --font-heading: "Iowan Old Style", "Palatino Linotype", Palatino, Georgia, serif;
+  --forest: #1a2b21;
+  --shade: #121f18;
+  --cream: #f8f0da;
+  --sage: #a9bda6;
+  --rule: #ffffff1c;
+}
+
+body { background: var(--forest) }
+main { display: grid; grid-template-columns: minmax(0, 1fr) 23.5rem; height: 100dvh }
+
+aside {
+  background: var(--forest);
+  display: flex;
+  flex-direction: column;
+  gap: 0.9rem;
+  padding: 1.1rem 1.25rem;
+  overflow-y: auto;
+  color: var(--cream);
+  font-variant-numeric: tabular-nums;
+}
+aside section { display: grid; gap: 0.5rem; padding-top: 0.9rem; border-top: 1px solid var(--rule) }
+h1 { font-size: 1.6rem }
+aside h2 { font-size: 1.05rem }
+aside small { color: var(--sage) }
+
+/* On an upright screen the panel goes below the picture, and scrolls while the tree stays in view. */
+@media (max-width: 56rem) and (orientation: portrait) {
+  main { grid-template: min(108vw, 56dvh) minmax(0, 1fr) / minmax(0, 1fr) }
+  h1 { font-size: 1.3rem }
+}

@@ -1,11 +1,12 @@
 // Everything that happens at one tree, a tick at a time. It knows nothing of the page.
 import ./apples { Apples, Happening }
+import ./branches { Branch }
 import ./crop { Crop }
 import ./grow
 import ./hand { Hand }
 import ./plane { Vector, xy }
 import ./sway { Push, Sway, pose, tick }
-import ./tree { Curve, Spot, Tree }
+import ./tree { Curve, Ribbon, Spot, Tree }
 
 pub type Harvest {
   pub readonly tree: Frozen<Tree>,
@@ -31,7 +32,11 @@ pub fn Harvest.new(seed: Int) -> Harvest {
 // Where a spot on the tree is now.
 pub fn Harvest.point(self, spot: Spot) -> Vector { @curves[spot.limb].point(spot.along) }
 
+pub fn Harvest.curve_of(self, ribbon: Ribbon) -> Curve { @curves[@tree.branches[Int(ribbon)]] }
+
 pub fn Harvest.grip_near(self, point: Vector) -> Spot? { hand.grip_near(@tree, @curves, point) }
+
+pub fn Harvest.branches(self) -> List<Branch> { branches.survey(@tree, @crop, @sway.resting_bends) }
 
 pub fn Harvest.advance(edit self, seconds: F64) -> List<Happening> {
   var happenings = List<Happening>()

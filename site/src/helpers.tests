@@ -3,9 +3,10 @@ import test_tabs { BrowserTab, TestColor, css, open_blank_tab, wait }
 import ./camera { Camera }
 import ./plane { Vector }
 
-// Opens the page with few frames a second, which makes a long wait quick.
+// Opens the page in a small window with few frames a second, which makes a long wait quick.
 pub fn open_page(address: Str = "/") -> BrowserTab {
   tab = open_blank_tab()
+  tab.resize(960, 600)
   tab.set_frame_rate(10)
   tab.visit(address)
   wait(200ms)
@@ -27,4 +28,22 @@ pub fn point_at(tab: BrowserTab, point: Vector) {
 pub fn color_at(tab: BrowserTab, point: Vector) -> TestColor {
   pixel = pixel_of(tab, point)
   tab.color_at(picture(), pixel.x, pixel.y)
+}
+
+// Drags from side to side about a point, at 75 shakes a minute, and keeps hold.
+pub fn shake_by_hand(tab: BrowserTab, point: Vector, shakes: Int) {
+  pixel = pixel_of(tab, point)
+  tab.point_at(picture(), pixel.x, pixel.y)
+  tab.pointer_down()
+  for _ in 0..shakes {
+    for side in [30.0, -30.0] {
+      tab.point_at(picture(), pixel.x + side, pixel.y)
+      wait(400ms)
+    }
+  }
+}
+
+// The hanging, falling and gathered apples, and the whole crop.
+pub fn counts(tab: BrowserTab) -> List<Int> {
+  tab.texts(css(".sum dd")).map(text => text.to_int() else panic("a count isn't a number"))
 }

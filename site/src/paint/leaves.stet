@@ -1,65 +1,66 @@
-// The foliage. A few sprigs are painted once, and then stamped onto every twig in each frame.
+// The foliage. A few sprays are painted once, and then stamped onto the limbs in each frame.
 import browser
 import random { Rng }
 import ../dice { between, jitter }
-import ../plane { xy }
-import ../tree { Curve, Tree }
+import ../plane { Vector, direction, xy }
+import ../tree { Curve, Rank, Tree }
 import ./brush { Pen }
 
-// Shaded leaves go behind the wood, and sunlit ones in front of it.
-pub table Layer | leaves: Int | spread: F64 | hue: F64 | lightness: F64 {
-  shaded        | 22          | 0.15        | 128.0    | 24.0
-  sunlit        | 5           | 0.01        | 100.0    | 36.0
+// Each shoot has a clump of shaded leaves behind it, and each twig a sunlit sprig in front. A
+// spray's picture is `width` by `height` meters, and its limb begins `foot` above the bottom.
+// Stamping costs by the area, so those fit tightly.
+pub table Layer | rank: Rank | leaves: Int | width: F64 | height: F64 | foot: F64 {
+  shaded        | :shoot     | 62          | 1.0        | 1.04        | 0.04
+  sunlit        | :twig      | 6           | 0.38       | 0.52        | 0.02
 }
 
 const variants = 7
-const sprig_meters = 0.9
-const sprig_pixels = 200
+const pixels_to_a_meter = 200.0
 
-// How far above the bottom of a sprig's picture its twig begins, in meters.
-const sprig_foot = 0.25
-
-pub type Foliage { sprigs: List<HTMLCanvasElement> }
+pub type Foliage { layer: Layer, sprays: List<HTMLCanvasElement> }
 
 pub fn Foliage.new(layer: Layer) -> Foliage {
   var rng = random.new(Int(layer))
-  Foliage { sprigs: List.filled_by(variants, _ => paint_sprig(edit rng, layer)) }
+  Foliage { layer, sprays: List.filled_by(variants, _ => paint_spray(edit rng, layer)) }
 }
 
 pub fn Foliage.paint(self, pen: Pen, tree: Tree, curves: [Curve]) {
+  (width, height) = (@layer.width, @layer.height)
   for i, limb in tree.limbs {
-    if limb.rank != :twig { continue }
+    if limb.rank != @layer.rank { continue }
     brush.placed(pen, curves[i].base, curves[i].heading_at(0.6), () => {
-      pen.draw_image(
-        @sprigs[i % variants],
-        -sprig_meters / 2.0,
-        -sprig_foot,
-        sprig_meters,
-        sprig_meters,
-      )
+      pen.draw_image(@sprays[i % variants], -width / 2.0, -@layer.foot, width, height)
     })
   }
 }
 
-fn paint_sprig(edit rng: Rng, layer: Layer) -> HTMLCanvasElement {
+fn paint_spray(edit rng: Rng, layer: Layer) -> HTMLCanvasElement {
   canvas = document.create_element("canvas")
-  canvas.width = sprig_pixels
-  canvas.height = sprig_pixels
+  canvas.width = layer.width * pixels_to_a_meter
+  canvas.height = layer.height * pixels_to_a_meter
   pen = canvas.get_context("2d") else return canvas
-  scale = F64(sprig_pixels) / sprig_meters
-  pen.scale(scale, scale)
-  pen.translate(sprig_meters / 2.0, sprig_foot)
+  pen.scale(pixels_to_a_meter, pixels_to_a_meter)
+  pen.translate(layer.width / 2.0, layer.foot)
+  (hue, lightness) = if layer == :shaded { (126.0, 25.0) } else { (96.0, 39.0) }
   for i in 0..layer.leaves {
-    along = F64(i + 1) / F64(layer.leaves)
-    side = if i % 2 == 0 { 1.0 } else { -1.0 }
-    stalk = xy(jitter(edit rng, layer.spread), along * 0.3 + jitter(edit rng, layer.spread * 0.7))
-    angle = side * (1.4 - along) + jitter(edit rng, 0.25 + layer.spread * 5.0)
-    (hue, lightness) = (layer.hue + jitter(edit rng, 14.0), layer.lightness + jitter(edit rng, 6.0))
-    length = between(edit rng, 0.14, 0.19) + layer.spread * 0.2
-    brush.placed(pen, stalk, angle, () => paint_leaf(pen, length, hue, lightness))
+    (stalk, angle) = layer.leaf_place(i)
+    brush.placed(pen, stalk, angle + jitter(edit rng, 0.35), () => {
+      length = between(edit rng, 0.14, 0.19)
+      paint_leaf(pen, length, hue + jitter(edit rng, 14.0), lightness + jitter(edit rng, 6.0))
+    })
   }
 
   canvas
+}
+
+// Where a leaf's stalk is, and which way it points. A clump spirals inward by the golden angle, and
+// a sprig's leaves take turns along its two sides.
+fn Layer.leaf_place(self, i: Int) -> (Vector, F64) {
+  share = F64(i + 1) / F64(@leaves)
+  side = if i % 2 == 0 { 1.0 } else { -1.0 }
+  if self == :sunlit { return (xy(0.0, share * 0.3), side * (1.3 - share)) }
+  angle = F64(i) * 2.4
+  (xy(0.0, 0.48) + direction(angle) * (0.32 * (1.0 - share).sqrt()), angle + side * 0.4)
 }
 
 // A leaf that points up from the origin, folded so that one half catches more light.

@@ -2,11 +2,12 @@
 import ../camera { Camera }
 import ../hand { Hand }
 import ../harvest { Harvest }
-import ../tree { Spot }
+import ../tree { Ribbon, Spot }
 import ./brush { Pen }
 import ./fruit
 import ./glove
 import ./leaves { Foliage }
+import ./ribbons
 import ./wood
 
 pub type Painter { pen: Pen, shaded: Foliage, sunlit: Foliage }
@@ -36,4 +37,7 @@ fn Painter.paint_tree(self, harvest: Harvest) {
   wood.paint_shoots(@pen, harvest.tree, harvest.curves)
   @sunlit.paint(@pen, harvest.tree, harvest.curves)
   wood.paint_frame(@pen, harvest.tree, harvest.curves)
+  for ribbon in Ribbon.all {
+    ribbons.paint(@pen, ribbon, harvest.curve_of(ribbon), harvest.seconds)
+  }
 }

@@ -1,0 +1,34 @@
+// The bows that tell the branches apart.
+import ../plane { Vector, xy }
+import ../tree { Curve, Ribbon }
+import ./brush { Pen }
+
+// How far along its branch a ribbon is tied.
+pub const knot_along = 0.36
+
+pub fn paint(pen: Pen, ribbon: Ribbon, branch: Curve, seconds: F64) {
+  knot = branch.point(knot_along)
+  for (color, edge) in [("rgb(30 25 15 / 0.6)", 0.012), (ribbon.color, 0.0)] {
+    for side in [-1.0, 1.0] {
+      brush.line(pen, color, 0.04 + 2.0 * edge, tail(knot, side, seconds + F64(Int(ribbon))))
+      brush.oval(
+        pen,
+        color,
+        knot + xy(side * 0.085, 0.03),
+        0.08 + edge,
+        0.045 + edge,
+        angle: side * 0.4,
+      )
+    }
+  }
+
+  brush.disc(pen, "rgb(30 25 15 / 0.35)", knot, 0.045)
+  brush.disc(pen, ribbon.color, knot, 0.035)
+}
+
+fn tail(knot: Vector, side: F64, seconds: F64) -> List<Vector> {
+  [0.0, 0.2, 0.4, 0.6, 0.8, 1.0].map(along => {
+    flutter = 0.035 * (seconds * 3.0 - along * 5.0 + side).sin()
+    knot + xy(side * 0.08 + flutter, -0.27) * along
+  })
+}
