@@ -1,4 +1,5 @@
 import ./figures { BranchList, CropCount }
+import ./rhythm { RhythmControls }
 import ./stage { Stage }
 
 view Page() {
@@ -7,6 +8,7 @@ view Page() {
     <aside>
       <header><h1>"Shake the Apple Tree"</h1></header>
       <CropCount/>
+      <RhythmControls/>
       <BranchList/>
     </aside>
   </main>

@@ -1,6 +1,5 @@
-import test_tabs { css, wait }
-import ./helpers { counts, open_page, shake_by_hand }
-import ./plane { xy }
+import test_tabs { becomes_true, css }
+import ./helpers { counts, open_page }
 
 with test_tabs
 
@@ -19,11 +18,13 @@ test "each branch shows its apples, and their weight together with its wood's" {
 test "a branch that's shaken bare is lighter and higher, and the counts add up throughout" {
   set_time_limit(120s)
   tab = open_page()
-  shake_by_hand(tab, xy(0.0, 1.3), 3)
+  tab.type("Tempo", "42")
+  tab.click("Shake for me")
+  expect becomes_true(8s, () => counts(tab)[1] > 1)
   [hanging, falling, gathered, crop] = counts(tab) else panic("there aren't four counts")
-  expect falling > 0 and hanging + falling + gathered == 41 and crop == 41
-  tab.pointer_up()
-  shake_by_hand(tab, xy(0.0, 1.3), 5)
+  expect hanging + falling + gathered == 41 and crop == 41
+  tab.type("Tempo", "43")
+  expect becomes_true(8s, () => tab.has_text(css(".branches"), "0 apples"))
   expect tab.texts(css(".branches small"))[3] == "0 apples · 5.8 kg · up 4 cm"
   expect tab.texts(css(".branches small"))[0] == "9 apples · 8.7 kg"
 }

@@ -1,6 +1,8 @@
 // A hand on the tree, and the force that it puts there.
+import math { tau }
 import ./plane { Vector, limited }
 import ./sway { Push, Sway, tick }
+import ./tempo { Meter, Notch, notch_near, rate_of }
 import ./tree { Curve, Spot, Tree }
 
 // A pointer within this many meters of a limb can take hold of it.
@@ -24,17 +26,35 @@ pub fn grip_near(tree: Tree, curves: [Curve], point: Vector) -> Spot? {
   nearest
 }
 
+// The grip that follows one on `limb`, going round the boughs and then back to the trunk.
+pub fn grip_after(tree: Tree, limb: Size) -> Spot {
+  for next in limb + 1..tree.limbs.size {
+    if tree.limbs[next].rank == :bough { return Spot { limb: next, along: 0.7 } }
+  }
+
+  Spot { limb: 0, along: 0.7 }
+}
+
+// A hand works up to its full strength, since a sudden start would set every branch ringing.
+const warm_up_seconds = 3.0
+
+// A hand either follows a pointer, or keeps time by itself.
+type Drive = guided(Meter) | steady(Beat)
+type Beat { notch: Notch, phase: F64 = 0.0 }
+
 pub type Hand {
   pub readonly spot: Spot,
   // The direction in which the limb gives.
   pub readonly across: Vector,
   // How far the hand is being pulled from where it would rest, in meters.
-  pub pull: Vector = plane.zero,
+  pub readonly pull: Vector = plane.zero,
+  drive: Drive = :guided(Meter()),
   strength: F64,
   // The seconds that the limb needs to take up a pull, and how much the hand resists its swing.
-  lag: F64 = tick,
+  lag: F64 = 0.02,
   drag: F64 = 0.0,
   effort: Vector = plane.zero,
+  warmth: F64 = 0.0,
 }
 
 // A hand pulls no harder than it takes to lean the trunk a little, or to bow the branch that it
@@ -61,8 +81,38 @@ pub fn Hand.new(tree: Tree, spot: Spot) -> Hand {
 // which wanders from where it began still pulls both ways.
 pub fn Hand.move_by(edit self, move: Vector) { @pull = limited(@pull + move, 1.5 * full_pull) }
 
+// Shakes at this rhythm from now on, without missing a beat if it already was.
+pub fn Hand.keep_time(edit self, notch: Notch) {
+  if edit @drive is :steady(beat) { beat.notch = notch } else { @drive = :steady(Beat { notch }) }
+}
+
+pub fn Hand.is_steady(self) -> Bool { @drive is :steady(_) }
+
+// The rhythm that the hand is shaking at, if it is.
+pub fn Hand.notch(self) -> Notch? {
+  match @drive {
+    :guided(meter) => meter.rate().map(notch_near)
+    :steady(beat) => beat.notch
+  }
+}
+
 // The hand's force for the next tick.
 pub fn Hand.push(edit self, sway: Sway) -> Push {
-  @effort = @effort.mix(limited(@pull / full_pull, 1.0), tick / @lag)
+  @warmth = min(@warmth + tick / warm_up_seconds, 1.0)
+  wanted = match edit @drive {
+    :guided(meter) => {
+      meter.observe(@pull)
+
+      // A person spends more of each stroke at full pull than the steady hand, so needs less of it.
+      limited(@pull / full_pull, 1.0) * plane.mix(0.45, 0.88, @warmth)
+    }
+    :steady(beat) => {
+      beat.phase += tau * rate_of(beat.notch) * tick
+      @pull = @across * (full_pull * @warmth * beat.phase.sin())
+      @pull / full_pull
+    }
+  }
+
+  @effort = @effort.mix(wanted, tick / @lag)
   Push { spot: @spot, force: @effort * @strength - @across * (@drag * sway.speeds[@spot.limb]) }
 }

@@ -1,20 +1,22 @@
-import math { tau }
+import ./tempo { Notch }
 import ./tree { Ribbon }
 
 const trunk = Spot { limb: 0, along: 0.8 }
 const first_bough = Spot { limb: 1, along: 0.8 }
 
-// Shakes a spot, at a rate that slides from one value to another.
-fn shake(edit harvest: Harvest, spot: Spot, from: F64, to: F64, seconds: Int) -> List<Happening> {
-  var happenings = List<Happening>(), phase = 0.0
+// Shakes a spot steadily, for the same time at each notch from `first` to `last`.
+fn shake(
+  edit harvest: Harvest,
+  spot: Spot,
+  first: Notch,
+  last: Notch,
+  seconds: F64,
+) -> List<Happening> {
+  var happenings = List<Happening>()
   harvest.hand = Hand(harvest.tree, spot)
-  for step in 0..seconds * 120 {
-    phase += tau * tick * plane.mix(from, to, F64(step) / F64(seconds * 120))
-    if edit harvest.hand is some(holding) {
-      holding.pull = holding.across * (hand.full_pull * min(F64(step) / 240.0, 1.0) * phase.sin())
-    }
-
-    happenings += harvest.advance(tick)
+  for notch in first..=last {
+    if edit harvest.hand is some(holding) { holding.keep_time(notch) }
+    happenings += harvest.advance(seconds)
   }
 
   happenings
@@ -30,10 +32,9 @@ test "each branch has a rhythm that shakes down its fruit and no other's" {
   set_time_limit(120s)
   seed = each(1..=15)
   var singled_out = Set<Ribbon>()
-  for notch in 0..42 {
+  for notch in 36..=76 {
     var harvest = Harvest(seed), shaken = Set<Ribbon>()
-    rate = 1.03.powi(notch)
-    for happening in shake(edit harvest, trunk, rate, rate, 8) {
+    for happening in shake(edit harvest, trunk, notch, notch, 8.0) {
       :dropped(id) = happening else continue
       shaken.add(harvest.tree.ribbon_of(id))
     }
@@ -50,7 +51,7 @@ test "going through the rhythms a few times brings down the whole crop, and leav
   set_time_limit(120s)
   var harvest = Harvest(each(1..=15))
   for _ in 0..4 {
-    if harvest.crop.tally().hanging > 0 { _ = shake(edit harvest, first_bough, 1.0, 3.6, 60) }
+    if harvest.crop.tally().hanging > 0 { _ = shake(edit harvest, first_bough, 36, 78, 1.5) }
   }
 
   _ = harvest.advance(5.0)
@@ -75,7 +76,7 @@ test "no yanking of any limb throws the tree out of shape" (
 
 test "the apples that are left ripen in step with the share of the crop that has gone" {
   var harvest = Harvest(4)
-  _ = shake(edit harvest, trunk, 1.0, 2.2, 30)
+  _ = shake(edit harvest, trunk, 36, 60, 1.2)
   left = harvest.crop.apples.filter(apple => apple.place == :hanging)
   percent_gone = 100 - 100 * left.size / harvest.tree.fruit.size
   expect percent_gone > 30 and left.map(apple => Int(apple.ripeness)).min() == percent_gone

@@ -2,6 +2,7 @@
 import ./hand { Hand }
 import ./harvest { Harvest }
 import ./plane { Vector }
+import ./tempo { Notch, top_notch }
 
 pub var harvest = Harvest(1)
 
@@ -14,20 +15,52 @@ pub live is_dragging = @drag is not none
 // Where a mouse is resting over the picture.
 pub var hover: Vector? = none
 
-pub fn advance(seconds: F64) { _ = @harvest.advance(seconds) }
+// The steady hand's rhythm and grip, which follow those of a person's own hand.
+pub var notch: Notch = 30
+pub var grip = hand.grip_after(@harvest.tree, 0)
+pub live is_steady = @harvest.hand?.is_steady() else false
+
+pub fn advance(seconds: F64) {
+  _ = @harvest.advance(seconds)
+  @notch = @harvest.hand?.notch() else @notch
+}
+
+pub fn set_notch(wanted: Int) {
+  @notch = wanted.clamp(0, top_notch)
+  if @is_steady { keep_time() }
+}
+
+pub fn toggle_steady_hand() {
+  if @is_steady { let_go() } else { shake_steadily() }
+}
+
+pub fn next_grip() {
+  @grip = hand.grip_after(@harvest.tree, @grip.limb)
+  if @is_steady { shake_steadily() }
+}
+
+fn shake_steadily() {
+  @drag = none
+  @harvest.hand = Hand(@harvest.tree, @grip)
+  keep_time()
+}
+
+fn keep_time() {
+  if edit @harvest.hand is some(holding) { holding.keep_time(@notch) }
+}
 
 // A second finger is ignored for as long as the first holds on.
 pub fn press(pointer: Int, point: Vector) {
   if @drag is some(drag) and drag.pointer != pointer { return }
-  spot = @harvest.grip_near(point) else return
-  @harvest.hand = Hand(@harvest.tree, spot)
+  @grip = @harvest.grip_near(point) else return
+  @harvest.hand = Hand(@harvest.tree, @grip)
   @drag = Drag { pointer, point }
 }
 
 pub fn move(pointer: Int, point: Vector) {
   @hover = point
   if @drag is some(drag) and drag.pointer == pointer {
-    if edit @harvest.hand is some(hand) { hand.move_by(point - drag.point) }
+    if edit @harvest.hand is some(holding) { holding.move_by(point - drag.point) }
     @drag = Drag { pointer, point }
   }
 }

@@ -35,7 +35,7 @@ fn animate(canvas: HTMLCanvasElement) {
   painter = Painter(canvas.get_context("2d") else return)
   var last_frame = await Window.next_frame()
   loop {
-    painter.paint(fit(canvas), play.harvest, @hovered_grip)
+    painter.paint(fit(canvas), play.harvest, @hovered_grip else play.grip)
     now = await Window.next_frame()
 
     // A hidden tab gets no frames, so a long gap counts as a short one.

@@ -29,7 +29,7 @@ test "a pull leans the tree that way, and it comes back when it's let go" {
   point_at(tab, xy(0.0, 0.7))
   tab.pointer_down()
   point_at(tab, xy(1.0, 0.7))
-  wait(1s)
+  wait(3s)
   expect is_held(tab) and is_bark(tab, beside_trunk)
   tab.pointer_up()
   wait(1s)

@@ -16,8 +16,8 @@ pub fn Painter.new(pen: Pen) -> Painter {
   Painter { pen, shaded: Foliage(:shaded), sunlit: Foliage(:sunlit) }
 }
 
-// `invitation` is a place to mark as one that could be held.
-pub fn Painter.paint(self, camera: Camera, harvest: Harvest, invitation: Spot?) {
+// While the tree isn't held, `grip` is marked as a place to take hold.
+pub fn Painter.paint(self, camera: Camera, harvest: Harvest, grip: Spot) {
   brush.begin(@pen, camera)
   @paint_tree(harvest)
   for id, body in harvest.apples.bodies {
@@ -26,9 +26,9 @@ pub fn Painter.paint(self, camera: Camera, harvest: Harvest, invitation: Spot?) 
 
   if harvest.hand is some(hand) {
     glove.paint(@pen, harvest.point(hand.spot), hand.pull)
-  } else if invitation is some(spot) {
-    across = Hand(harvest.tree, spot).across
-    glove.paint_invitation(@pen, harvest.point(spot), across, harvest.seconds)
+  } else {
+    across = Hand(harvest.tree, grip).across
+    glove.paint_invitation(@pen, harvest.point(grip), across, harvest.seconds)
   }
 }
 

@@ -1,0 +1,38 @@
+import test_tabs { css, wait }
+import ./helpers { counts, open_page, point_at, shake_by_hand }
+import ./plane { xy }
+
+with test_tabs
+
+test "the scale follows a hand's rhythm, and stays there for the steady hand" {
+  tab = open_page()
+  shake_by_hand(tab, xy(0.0, 1.3), 2)
+  tab.pointer_up()
+  tab.click("Shake for me")
+  wait(200ms)
+  expect tab.texts(css(".tempo")) == ["76 shakes a minute"] and tab.value("Tempo") == "42"
+}
+
+test "the steady hand takes up a new tempo, and goes on shaking at the next bough" {
+  set_time_limit(120s)
+  tab = open_page()
+  tab.type("Tempo", "96")
+  tab.click("Shake for me")
+  wait(2s)
+  expect tab.texts(css(".tempo")) == ["360 shakes a minute"] and counts(tab)[0] == 41
+  tab.type("Tempo", "42")
+  tab.click("Next bough")
+  wait(5s)
+  expect counts(tab)[0] < 41
+  tab.click("Stop shaking")
+  expect tab.is_visible("Shake for me")
+}
+
+test "grabbing the tree takes over from the steady hand" {
+  tab = open_page()
+  tab.click("Shake for me")
+  expect tab.is_visible("Stop shaking")
+  point_at(tab, xy(0.0, 1.0))
+  tab.pointer_down()
+  expect tab.is_visible("Shake for me")
+}

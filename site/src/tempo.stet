@@ -1,0 +1,57 @@
+// The scale of rhythms, and a meter that finds the rhythm of a hand.
+import ./plane { Vector }
+import ./sway { tick }
+
+// The scale runs from a slow heave to a quick shiver, and the rate doubles every 24 notches.
+pub const top_notch = 96
+pub type Notch = Int where 0 <= it <= top_notch
+
+const slowest_rate = 0.375
+
+// In shakes a second, where a shake is there and back.
+pub fn rate_of(notch: Notch) -> F64 { slowest_rate * (F64(notch) / 24.0).exp2() }
+
+pub fn per_minute(notch: Notch) -> Int { (rate_of(notch) * 60.0).round().to_int_clamped() }
+
+pub fn notch_near(rate: F64) -> Notch {
+  ((rate / slowest_rate).log2() * 24.0).round().to_int_clamped(0, top_notch)
+}
+
+// A hand has turned round once it has come back by this many meters. Any less is a tremor.
+const least_stroke = 0.06
+
+// Times the strokes of a hand, in whichever direction they run.
+pub type Meter {
+  seconds: F64 = 0.0,
+  stroke_start: Vector = plane.zero,
+  furthest: Vector = plane.zero,
+  // When the hand last turned round, for up to two whole shakes.
+  turns: List<F64> = [],
+}
+
+pub fn Meter.new() -> Meter { Meter {} }
+
+// Takes the hand's position in the next tick.
+pub fn Meter.observe(edit self, position: Vector) {
+  @seconds += tick
+  stroke = @furthest - @stroke_start
+  if (@furthest - position).dot(stroke.normalize_or_zero()) > least_stroke {
+    (@stroke_start, @furthest) = (@furthest, position)
+    @turns.push(@seconds)
+    if @turns.size > 5 { _ = @turns.remove(0) }
+  } else if (position - @stroke_start).length() > stroke.length() {
+    @furthest = position
+  }
+
+  // A hand that misses a whole shake has stopped.
+  if @turns.last() is some(last) and @seconds - last > 1.0 / (@rate() else slowest_rate) {
+    @turns.clear()
+  }
+}
+
+// It counts only whole shakes, since a push is often quicker than the pull that follows.
+pub fn Meter.rate(self) -> F64? {
+  if @turns.size < 3 { return none }
+  (last, shakes) = (@turns.size - 1, (@turns.size - 1) / 2)
+  F64(shakes) / (@turns[last] - @turns[last - 2 * shakes])
+}
