@@ -25,6 +25,7 @@ aside {
   font-variant-numeric: tabular-nums;
 }
 aside section { display: grid; gap: 0.5rem; padding-top: 0.9rem; border-top: 1px solid var(--rule) }
+aside section header { display: flex; align-items: baseline; justify-content: space-between }
 h1 { font-size: 1.6rem }
 aside h2 { font-size: 1.05rem }
 aside small { color: var(--sage) }

@@ -1,11 +1,10 @@
 // Moves all of a tree's apples, and reports their pulls and landings to the ledger.
 import ./body { Body }
 import ./crop { Crop }
+import ./cyclist { Cyclist }
+import ./happening { Happening }
 import ./plane { Vector }
 import ./sway { tick }
-
-// Something that's worth seeing or hearing.
-pub type Happening = dropped(id: Size) | knocked_off(id: Size) | thudded(speed: F64)
 
 type Spur { point: Vector, velocity: Vector = plane.zero }
 
@@ -17,8 +16,12 @@ fn Spur.move_to(edit self, point: Vector) -> Vector {
   acceleration
 }
 
-// Both lists are in the order of the ledger's apples.
-pub type Apples { pub readonly bodies: List<Body>, spurs: List<Spur> }
+// `bodies` and `spurs` are in the ledger's order, and `caught` has ids in the order of catching.
+pub type Apples {
+  pub readonly bodies: List<Body>,
+  spurs: List<Spur>,
+  pub readonly caught: List<Size> = [],
+}
 
 pub fn Apples.new(spurs: [Vector]) -> Apples {
   Apples { bodies: spurs.map(Body.hanging_from), spurs: spurs.map(point => Spur { point }) }
@@ -42,10 +45,18 @@ pub fn Apples.swing(edit self, edit crop: Crop, spurs: [Vector], edit happenings
   }
 }
 
-pub fn Apples.fall(edit self, edit crop: Crop, edit happenings: List<Happening>) {
+pub fn Apples.fall(edit self, edit crop: Crop, cyclist: Cyclist, edit happenings: List<Happening>) {
   for id in falling_ids(crop) {
     edit body = @bodies[id]
+    from = body.center
     body.fly()
+    if cyclist.catches(from, body.center) {
+      crop.gather(id, :basket)
+      @caught.push(id)
+      happenings.push(:caught)
+      continue
+    }
+
     match body.meet_ground(floor_of(id)) {
       :airborne => continue
       :bounced(speed) => happenings.push(:thudded(speed))
@@ -57,7 +68,7 @@ pub fn Apples.fall(edit self, edit crop: Crop, edit happenings: List<Happening>)
 // Some apples land nearer to us than others, and so lower in the picture.
 fn floor_of(id: Size) -> F64 { -0.02 * F64(id * 5 % 8) }
 
-fn falling_ids(crop: Crop) -> List<Size> {
+pub fn falling_ids(crop: Crop) -> List<Size> {
   var ids = List<Size>()
   for id, apple in crop.apples {
     if apple.place == :falling { ids.push(id) }

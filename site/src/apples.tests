@@ -12,7 +12,7 @@ fn drop_onto(ripeness: Ripeness, height: F64) -> (Tally, List<Happening>) {
   _ = crop.pull(0, 50_000)
   for _ in 0..600 {
     apples.swing(edit crop, spurs, edit happenings)
-    apples.fall(edit crop, edit happenings)
+    apples.fall(edit crop, Cyclist(), edit happenings)
   }
 
   (crop.tally(), happenings)

@@ -15,7 +15,7 @@ const swung_share = 0.5
 
 // These are the shares of its speed that an apple would lose in a second.
 const swing_drag = 9.0
-const sideways_drag = 2.0
+const sideways_drag = 3.0
 
 // A falling apple's `angle` is how far it has tumbled. A hanging one's is also that of its stem.
 pub data Body { center: Vector, velocity: Vector = plane.zero, angle: F64 = 0.0, spin: F64 = 0.0 }

@@ -6,5 +6,19 @@
 .sum dd { margin: 0; font: 600 1.7rem / 1.2 var(--font-heading); font-variant-numeric: lining-nums }
 .sum dt { font-size: 0.8rem; color: var(--sage) }
 
-.branches { display: grid; gap: 0.35rem; margin: 0; padding: 0; list-style: none }
-.branches li { display: grid; grid-template-columns: 3.2rem 1fr; align-items: center; gap: 0.5rem }
+.landings { text-align: center }
+
+.branches { display: grid; gap: 0.1rem; margin: 0 -0.5rem; padding: 0; list-style: none }
+.branches li {
+  display: grid;
+  grid-template-columns: 3rem 1fr auto;
+  align-items: center;
+  gap: 0.25rem 0.5rem;
+  padding: 0.35rem 0.5rem 0.55rem;
+  border-radius: 0.5rem;
+  transition: background 0.3s;
+}
+.branches li.alone { background: color-mix(in srgb, currentColor 15%, transparent) }
+.found { display: flex; align-items: center; gap: 0.25rem; font-weight: 600 }
+.swing { grid-column: 1 / -1; height: 4px; border-radius: 2px; background: var(--rule) }
+.swing div { height: 100%; border-radius: inherit; background: currentColor }

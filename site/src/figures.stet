@@ -1,6 +1,9 @@
 // The count of the crop, and the list of branches.
+import icons { Icon }
 import ./branches { Branch }
+import ./ear { full_swing }
 import ./play
+import ./tempo { per_minute }
 
 pub view CropCount() {
   live tally = play.harvest.crop.tally()
@@ -12,6 +15,9 @@ pub view CropCount() {
       <div><dt>"gathered"</dt><dd>"{@tally.gathered()}"</dd></div>
       <div><dt>"the crop"</dt><dd>"{play.harvest.crop.original_size}"</dd></div>
     </dl>
+    <small class="landings">
+      "{@tally.in_basket} in the basket · {@tally.in_grass} in the grass"
+    </small>
   </section>
 }
 
@@ -19,7 +25,10 @@ pub view BranchList() {
   live branches = play.harvest.branches()
 
   <section>
-    <h2>"Branches"</h2>
+    <header>
+      <h2>"Branches"</h2>
+      <small>"{play.harvest.ear.found.size} of {@branches.size} rhythms found"</small>
+    </header>
     <ul class="branches">
       for branch in @branches { <BranchRow branch={branch}/> }
     </ul>
@@ -27,13 +36,27 @@ pub view BranchList() {
 }
 
 view BranchRow(branch: Branch) {
+  live kilograms = (F64(branch.grams) / 1000.0).to_fixed(1)
   live centimeters = (branch.rise * 100.0).round().to_int_clamped()
+  live swing = play.harvest.ear.swings()[Int(branch.ribbon)]
+  live percent = (100.0 * @swing / full_swing).to_int_clamped(0, 100)
 
-  <li>
-    <strong style.color={branch.ribbon.color}>{branch.ribbon.label}</strong>
+  <li style.color={branch.ribbon.color} class.alone={play.harvest.ear.soloist == branch.ribbon}>
+    <strong>{branch.ribbon.label}</strong>
     <small>
-      "{branch.hanging.with_noun("apple", "apples")} · {(F64(branch.grams) / 1000.0).to_fixed(1)} kg"
+      "{branch.hanging.with_noun("apple", "apples")} · {@kilograms} kg"
       if @centimeters > 0 { " · up {@centimeters} cm" }
     </small>
+    if play.harvest.ear.found.get(branch.ribbon) is some(notch) {
+      <span class="found"><Icon name={icons.music}/>"{per_minute(notch)}"</span>
+    }
+    <div
+      class="swing"
+      role="meter"
+      aria-label="{branch.ribbon.label} swing"
+      aria-valuenow={@percent}
+    >
+      <div style.width="{@percent}%"></div>
+    </div>
   </li>
 }

@@ -1,9 +1,12 @@
 // Everything that happens at one tree, a tick at a time. It knows nothing of the page.
-import ./apples { Apples, Happening }
+import ./apples { Apples, falling_ids }
 import ./branches { Branch }
 import ./crop { Crop }
+import ./cyclist { Cyclist, basket_rim }
+import ./ear { Ear, Shake, alone_among }
 import ./grow
 import ./hand { Hand }
+import ./happening { Happening }
 import ./plane { Vector, xy }
 import ./sway { Push, Sway, pose, tick }
 import ./tree { Curve, Ribbon, Spot, Tree }
@@ -12,6 +15,8 @@ pub type Harvest {
   pub readonly tree: Frozen<Tree>,
   pub readonly crop: Crop,
   pub readonly apples: Apples,
+  pub readonly ear: Ear,
+  pub readonly cyclist: Cyclist = Cyclist(),
   // The limbs as they're bent now.
   pub readonly curves: List<Curve>,
   pub readonly seconds: F64 = 0.0,
@@ -26,7 +31,12 @@ pub fn Harvest.new(seed: Int) -> Harvest {
   crop = tree.crop()
   curves = tree.limbs.map(limb => limb.curve)
   apples = Apples(tree.fruit.map(fruit => tree.point(fruit.spur())))
-  Harvest { sway: Sway(tree, crop), tree: Frozen.of(tree), crop, apples, curves }
+  ear = Ear(tips_of(tree, curves))
+  Harvest { sway: Sway(tree, crop), tree: Frozen.of(tree), crop, apples, ear, curves }
+}
+
+fn tips_of(tree: Tree, curves: [Curve]) -> List<Vector> {
+  tree.branches.map(limb => curves[limb].point(1.0))
 }
 
 // Where a spot on the tree is now.
@@ -38,6 +48,12 @@ pub fn Harvest.grip_near(self, point: Vector) -> Spot? { hand.grip_near(@tree, @
 
 pub fn Harvest.branches(self) -> List<Branch> { branches.survey(@tree, @crop, @sway.resting_bends) }
 
+// What the hand is doing, if it's keeping to a rhythm.
+pub fn Harvest.shake(self) -> Shake? {
+  holding = try @hand
+  Shake { notch: try holding.notch(), held: @tree.limbs[holding.spot.limb].ribbon }
+}
+
 pub fn Harvest.advance(edit self, seconds: F64) -> List<Happening> {
   var happenings = List<Happening>()
   @spare_seconds += seconds
@@ -45,7 +61,11 @@ pub fn Harvest.advance(edit self, seconds: F64) -> List<Happening> {
     @spare_seconds -= tick
     @seconds += tick
     @move_limbs()
+    @move_cyclist(edit happenings)
     @move_apples(edit happenings)
+    if @ear.listen(tips_of(@tree, @curves), @shake()) is some(ribbon) {
+      happenings.push(:found_rhythm(ribbon))
+    }
   }
 
   happenings
@@ -58,11 +78,49 @@ fn Harvest.move_limbs(edit self) {
   @curves = pose(@tree, @sway.bends)
 }
 
+fn Harvest.move_cyclist(edit self, edit happenings: List<Happening>) {
+  if (@next_to_land() else @likely_landing()) is some(x) {
+    if not @cyclist.is_called() { happenings.push(:bell_rang) }
+    @cyclist.call_to(x)
+  }
+
+  @cyclist.ride()
+}
+
+// Once she has been called, the cyclist goes after the lowest apple that she could still catch.
+fn Harvest.next_to_land(self) -> F64? {
+  if not @cyclist.is_called() { return none }
+  bodies =
+    falling_ids(@crop).map(id => @apples.bodies[id]).filter(body => body.center.y > basket_rim)
+  bodies.min_by(body => body.center.y).map(body => body.center.x + 0.2 * body.velocity.x)
+}
+
+// The middle of one branch's fruit, if it's plain that that branch will be the next to drop any.
+// The cyclist ignores bare branches, and needs only half the swing that the ear does.
+fn Harvest.likely_landing(self) -> F64? {
+  swings = @ear.swings()
+  var laden_swings = List.filled(swings.size, 0.0)
+  for id, apple in @crop.apples {
+    branch = Int(@tree.ribbon_of(id))
+    if apple.place == :hanging { laden_swings[branch] = 2.0 * swings[branch] }
+  }
+
+  ribbon = Ribbon.all[try alone_among(laden_swings)]
+  var places = List<F64>()
+  for id, fruit in @tree.fruit {
+    if @tree.ribbon_of(id) == ribbon and @crop.apples[id].place == :hanging {
+      places.push(@tree.point(fruit.spur()).x)
+    }
+  }
+
+  places.sum() / F64(places.size)
+}
+
 fn Harvest.move_apples(edit self, edit happenings: List<Happening>) {
   load_before = @crop.loads[0]
   spurs = @tree.fruit.map(fruit => @point(fruit.spur()))
   @apples.swing(edit @crop, spurs, edit happenings)
-  @apples.fall(edit @crop, edit happenings)
+  @apples.fall(edit @crop, @cyclist, edit happenings)
   if @crop.loads[0] == load_before { return }
   @sway.relieve(@tree, @crop)
 

@@ -59,6 +59,25 @@ test "going through the rhythms a few times brings down the whole crop, and leav
   expect harvest.crop.loads[0] == harvest.tree.limbs.sum(limb => limb.grams())
 }
 
+test "all five rhythms can be found from the trunk, whether the tree is laden or bare" {
+  set_time_limit(120s)
+  var harvest = Harvest(each(1..=15))
+  if each(false, true) {
+    for id in 0..harvest.crop.apples.size { _ = harvest.crop.pull(id, 50_000) }
+    harvest.sway.relieve(harvest.tree, harvest.crop)
+  }
+
+  happenings = shake(edit harvest, trunk, 36, 78, 2.0)
+  expect happenings.count(happening => happening is :found_rhythm(_)) == 5
+}
+
+test "with one branch shaken at a time, the cyclist catches most of the crop" {
+  var harvest = Harvest(each(1..=15))
+  _ = shake(edit harvest, trunk, 36, 78, 2.0)
+  tally = harvest.crop.tally()
+  expect tally.in_basket > tally.in_grass and tally.in_basket == harvest.apples.caught.size
+}
+
 test "no yanking of any limb throws the tree out of shape" (
   seed: u8,
   limb: u8,

@@ -1,4 +1,4 @@
-import test_tabs { css, wait }
+import test_tabs { BrowserTab, css, wait }
 import ./helpers { counts, open_page, point_at, shake_by_hand }
 import ./plane { xy }
 
@@ -35,4 +35,27 @@ test "grabbing the tree takes over from the steady hand" {
   point_at(tab, xy(0.0, 1.0))
   tab.pointer_down()
   expect tab.is_visible("Shake for me")
+}
+
+fn number_in(tab: BrowserTab, target: Str, attribute: Str) -> F64 {
+  tab.attribute(target, attribute)?.to_float() else panic("that attribute isn't a number")
+}
+
+test "a branch's rhythm shows on its meter, in its row and on the chart" {
+  set_time_limit(120s)
+  tab = open_page()
+  expect tab.is_visible("0 of 5 rhythms found")
+  tab.type("Tempo", "41")
+  tab.click("Shake for me")
+  wait(5s)
+  expect tab.is_visible("1 of 5 rhythms found")
+  expect tab.texts(css("li.alone strong")) == ["White"]
+    and tab.texts(css("li.alone .found")) == ["74"]
+  expect number_in(tab, css("[aria-label='White swing']"), "aria-valuenow") > 40.0
+  expect number_in(tab, css("[aria-label='Blue swing']"), "aria-valuenow") < 25.0
+
+  // The cursor is the chart's first rect, and the bar for notch 0 is its second.
+  bar = css(".scale rect:nth-child(43)")
+  expect number_in(tab, bar, "x") == 40.6 and number_in(tab, bar, "height") > 10.0
+  expect tab.attribute(bar, "fill") == "#f7f5ee" and tab.count(css(".bar[height='0.6']")) == 96
 }

@@ -10,7 +10,7 @@ import ./tree { Curve, Spot, Tree }
 pub const tick = 1.0 / 120.0
 
 // A real branch would rise by only a pixel or two as its fruit fell, so that's exaggerated.
-const relief_gain = 4.0
+const relief_gain = 9.0
 
 // A force on the tree, in newtons.
 pub data Push { spot: Spot, force: Vector }

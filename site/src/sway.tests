@@ -8,8 +8,11 @@ type Reach { rank: Rank, bend: F64 = 0.0, travel: F64 = 0.0 }
 
 fn shake_trunk(tree: Tree, rate: F64) -> List<Reach> {
   var sway = Sway(tree, tree.crop()), reaches = tree.limbs.map(limb => Reach { rank: limb.rank })
+
+  // This is about as hard as a hand can pull.
+  newtons = 0.17 * tree.limbs[0].stiffness()
   for step in 0..800 {
-    force = xy(1500.0 * (tau * rate * F64(step) * tick).sin(), 0.0)
+    force = xy(newtons * (tau * rate * F64(step) * tick).sin(), 0.0)
     sway.step(tree, [Push { spot: Spot { limb: 0, along: 0.8 }, force }])
     if step < 550 { continue }
     for i, curve in pose(tree, sway.bends) {

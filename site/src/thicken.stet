@@ -22,9 +22,9 @@ pub fn tune(edit tree: Tree, edit rng: Rng) {
   for i in reverse 0..tree.limbs.size {
     rate = match (tree.limbs[i].rank, tree.limbs[i].ribbon) {
       (:trunk, _) => 0.48 * pitch
-      (:bough, _) => 8.5
+      (:bough, _) => 9.5
       (:branch, some(ribbon)) => rates[Int(ribbon)] * pitch
-      (:twig, _) => between(edit rng, 4.6, 5.8)
+      (:twig, _) => between(edit rng, 4.7, 5.5)
       else => 9.0
     }
 

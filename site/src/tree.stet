@@ -8,11 +8,11 @@ import ./plane { Vector, direction }
 // mass is `density` times radius² times length. `damping` is its share of critical damping. The
 // trunk's modulus is low because it includes the give of the roots.
 pub table Rank | modulus: F64 | density: F64 | damping: F64 {
-  trunk        | 3.6e6        | 4500.0       | 0.27
-  bough        | 3.6e8        | 4500.0       | 0.25
-  branch       | 1.1e8        | 1300.0       | 0.028
-  shoot        | 4.0e8        | 1300.0       | 0.2
-  twig         | 2.0e8        | 1300.0       | 0.06
+  trunk        | 5.6e6        | 7000.0       | 0.27
+  bough        | 6.5e8        | 7000.0       | 0.25
+  branch       | 1.4e8        | 1500.0       | 0.028
+  shoot        | 6.0e8        | 1500.0       | 0.2
+  twig         | 4.0e8        | 1300.0       | 0.05
 }
 
 // Every tree has five fruiting branches, each known by its ribbon. They run from left to right.
@@ -48,7 +48,7 @@ pub data Limb {
 }
 
 // The kilograms of leaves on each limb.
-pub const foliage = 0.036
+pub const foliage = 0.085
 
 pub fn Limb.grams(self) -> Size {
   kilograms = @rank.density * @radius * @radius * @curve.length + foliage

@@ -1,10 +1,11 @@
 // The bows that tell the branches apart.
+import browser
 import ../plane { Vector, xy }
 import ../tree { Curve, Ribbon }
 import ./brush { Pen }
 
 // How far along its branch a ribbon is tied.
-pub const knot_along = 0.36
+const knot_along = 0.36
 
 pub fn paint(pen: Pen, ribbon: Ribbon, branch: Curve, seconds: F64) {
   knot = branch.point(knot_along)
@@ -24,6 +25,14 @@ pub fn paint(pen: Pen, ribbon: Ribbon, branch: Curve, seconds: F64) {
 
   brush.disc(pen, "rgb(30 25 15 / 0.35)", knot, 0.045)
   brush.disc(pen, ribbon.color, knot, 0.035)
+}
+
+// Lights up the length of a branch that's swinging alone.
+pub fn paint_glow(pen: Pen, ribbon: Ribbon, branch: Curve) {
+  points = List.filled_by(9, i => branch.point(F64(i) / 8.0))
+  pen.global_alpha = 0.3
+  for width in [0.24, 0.15] { brush.line(pen, ribbon.color, width, points) }
+  pen.global_alpha = 1
 }
 
 fn tail(knot: Vector, side: F64, seconds: F64) -> List<Vector> {

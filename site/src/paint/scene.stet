@@ -3,6 +3,7 @@ import ../camera { Camera }
 import ../hand { Hand }
 import ../harvest { Harvest }
 import ../tree { Ribbon, Spot }
+import ./bicycle
 import ./brush { Pen }
 import ./fruit
 import ./glove
@@ -21,9 +22,12 @@ pub fn Painter.paint(self, camera: Camera, harvest: Harvest, grip: Spot) {
   brush.begin(@pen, camera)
   @paint_tree(harvest)
   for id, body in harvest.apples.bodies {
-    fruit.paint(@pen, harvest.crop.apples[id], body.center, body.angle)
+    apple = harvest.crop.apples[id]
+    if apple.place != :gathered(:basket) { fruit.paint(@pen, apple, body.center, body.angle) }
   }
 
+  caught = harvest.apples.caught.map(id => harvest.crop.apples[id])
+  bicycle.paint(@pen, harvest.cyclist, caught, harvest.seconds)
   if harvest.hand is some(hand) {
     glove.paint(@pen, harvest.point(hand.spot), hand.pull)
   } else {
@@ -36,6 +40,10 @@ fn Painter.paint_tree(self, harvest: Harvest) {
   @shaded.paint(@pen, harvest.tree, harvest.curves)
   wood.paint_shoots(@pen, harvest.tree, harvest.curves)
   @sunlit.paint(@pen, harvest.tree, harvest.curves)
+  if harvest.ear.soloist is some(ribbon) {
+    ribbons.paint_glow(@pen, ribbon, harvest.curve_of(ribbon))
+  }
+
   wood.paint_frame(@pen, harvest.tree, harvest.curves)
   for ribbon in Ribbon.all {
     ribbons.paint(@pen, ribbon, harvest.curve_of(ribbon), harvest.seconds)

@@ -1,0 +1,105 @@
+// Listens to how the branches answer the hand, and remembers what each rhythm did.
+import ./plane { Vector, mix }
+import ./sway { tick }
+import ./tempo { Notch, top_notch }
+import ./tree { Ribbon }
+
+// A branch's swing is the peak speed of its tip, in meters a second.
+pub const lively_swing = 0.8
+pub const full_swing = 3.0
+
+// A branch swings alone if it's lively, and no other has even this share of its swing.
+const rival_share = 0.57
+
+pub fn alone_among(swings: [F64]) -> Size? {
+  claim if result is some(one) {
+    one < swings.size
+      and swings[one] >= lively_swing
+      and every other, swing in swings { other == one or not (swing >= swings[one] * rival_share) }
+  }
+
+  for one, swing in swings {
+    if swing >= lively_swing and not has_rival(swings, one) { return one }
+  }
+
+  none
+}
+
+fn has_rival(swings: [F64], one: Size) -> Bool {
+  for other, swing in swings {
+    if other != one and swing >= swings[one] * rival_share { return true }
+  }
+
+  false
+}
+
+// A branch has to swing alone for this long for its rhythm to count as found.
+const seconds_to_find = 0.8
+
+// The hand's rhythm, and the branch that it's holding, if it isn't on the trunk or a bough.
+pub data Shake { notch: Notch, held: Ribbon? }
+
+// The widest swing that a rhythm has brought about, and the branch that swung alone to it.
+pub data Answer { swing: F64 = 0.0, soloist: Ribbon? = none }
+
+type Tip { point: Vector, mean_squared_speed: F64 = 0.0 }
+
+pub type Ear {
+  pub readonly soloist: Ribbon? = none,
+  // One for each notch of the scale.
+  pub readonly answers: List<Answer>,
+  pub readonly found: Map<Ribbon, Notch> = Map(),
+  tips: List<Tip>,
+  solo_seconds: F64 = 0.0,
+  // This trails the hand's notch by about as long as the tree takes to answer.
+  recent_notch: F64 = 0.0,
+}
+
+pub fn Ear.new(tips: [Vector]) -> Ear {
+  Ear { answers: List.filled(top_notch + 1, Answer {}), tips: tips.map(point => Tip { point }) }
+}
+
+pub fn Ear.swings(self) -> List<F64> { @tips.map(tip => (2.0 * tip.mean_squared_speed).sqrt()) }
+
+// Takes the branches' tips in the next tick, and returns any branch whose rhythm that has found.
+pub fn Ear.listen(edit self, points: [Vector], shake: Shake?) -> Ribbon? {
+  @follow(points)
+  some(Shake { notch, held }) = shake else {
+    @solo_seconds = 0.0
+    return none
+  }
+
+  // Just after a change of rhythm, the tree is still answering the one before.
+  @recent_notch = mix(@recent_notch, F64(notch), tick / 0.7)
+  is_settled = (@recent_notch - F64(notch)).abs() < 3.0
+  if is_settled { @note_answer(notch) }
+
+  // A branch that's held will swing to almost anything, so that says nothing of its own rhythm.
+  @solo_seconds = if is_settled and @soloist is not none and @soloist != held {
+    @solo_seconds + tick
+  } else {
+    0.0
+  }
+
+  soloist = try @soloist
+  if @solo_seconds < seconds_to_find or @found.has(soloist) { return none }
+  @found[soloist] = notch
+  soloist
+}
+
+fn Ear.follow(edit self, points: [Vector]) {
+  for i, point in points {
+    edit tip = @tips[i]
+    squared_speed = ((point - tip.point) / tick).length_squared()
+    tip = Tip { point, mean_squared_speed: mix(tip.mean_squared_speed, squared_speed, tick / 0.5) }
+  }
+
+  @soloist = alone_among(@swings()).map(one => Ribbon.all[one])
+}
+
+fn Ear.note_answer(edit self, notch: Notch) {
+  swing = @swings().max() else 0.0
+  edit answer = @answers[notch]
+  answer.swing = max(answer.swing, swing)
+  if @soloist is not none { answer.soloist = @soloist }
+}

@@ -1,0 +1,42 @@
+import math { tau }
+import ./plane { xy }
+
+expect alone_among([0.3, 2.0, 1.13]) == 1
+expect alone_among([0.3, 2.0, 1.14]) is none
+expect alone_among([2.0, 2.0]) is none
+expect alone_among([0.0, 0.7, 0.0]) is none
+expect alone_among([]) is none
+
+fn quiet_ear() -> Ear { Ear([plane.zero; 5]) }
+
+// Swings just the pink branch, with a peak speed of 2 m/s, and returns the rhythms that are found.
+fn swing_pink(edit ear: Ear, seconds: Int, shake: Shake?) -> List<Ribbon> {
+  var finds = List<Ribbon>(), tips = [plane.zero; 5]
+  for step in 1..=seconds * 120 {
+    tips[Int(Ribbon.pink)] = xy(2.0 / tau * (tau * F64(step) * tick).sin(), 0.0)
+    if ear.listen(tips, shake) is some(ribbon) { finds.push(ribbon) }
+  }
+
+  finds
+}
+
+test "a rhythm is found once, and its answer is noted at its own notch alone" {
+  var ear = quiet_ear()
+  expect swing_pink(edit ear, 9, Shake { notch: 34, held: none }) == [:pink]
+  expect ear.found.get(:pink) == 34 and ear.answers[34].soloist == :pink
+  expect ear.answers[34].swing.is_near(2.0, 0.2)
+  expect ear.answers.count(answer => answer != Answer {}) == 1
+}
+
+test "a branch that's held, or left to ring, swings alone without its rhythm being found" {
+  var ear = quiet_ear()
+  expect swing_pink(edit ear, 9, each(some(Shake { notch: 34, held: :pink }), none)) == []
+  expect ear.soloist == :pink
+}
+
+test "a new rhythm gets no credit for a swing that's left over from the last" {
+  var ear = quiet_ear()
+  _ = swing_pink(edit ear, 5, Shake { notch: 34, held: none })
+  _ = swing_pink(edit ear, 1, Shake { notch: 60, held: none })
+  expect ear.answers[60] == Answer {}
+}
