@@ -1,15 +1,27 @@
 @import "stet/look";
 
-@palette { color: #3f8f55; buttons: ink }
+@palette { color: #f0b33c }
 
 :root {
   --font-heading: "Iowan Old Style", "Palatino Linotype", Palatino, Georgia, serif;
   --forest: #1a2b21;
-  --shade: #121f18;
   --cream: #f8f0da;
   --sage: #a9bda6;
   --rule: #ffffff1c;
 }
+
+/* The look's controls, dialogs and toasts take the colors of the shade under the tree. */
+main.dark {
+  --background: var(--forest);
+  --foreground: var(--cream);
+  --card: #24392c;
+  --popover: #24392c;
+  --muted-foreground: var(--sage);
+  --primary: #f0b33c;
+  --primary-foreground: var(--forest);
+}
+
+.toasts { --toasts-inset: 0.75rem auto auto 0.75rem }
 
 body { background: var(--forest) }
 main { display: grid; grid-template-columns: minmax(0, 1fr) 23.5rem; height: 100dvh }

@@ -1,3 +1,4 @@
+import widgets/toasts
 import ./figures { BranchList, CropCount }
 import ./rhythm { RhythmControls }
 import ./stage { Stage }
@@ -11,5 +12,6 @@ view Page() {
       <RhythmControls/>
       <BranchList/>
     </aside>
+    <toasts.ToastList/>
   </main>
 }

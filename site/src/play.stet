@@ -1,8 +1,10 @@
 // The state of the page, and all the ways in which a person can change it.
+import widgets/toasts
 import ./hand { Hand }
 import ./harvest { Harvest }
 import ./plane { Vector }
-import ./tempo { Notch, top_notch }
+import ./tempo { Notch, per_minute, top_notch }
+import ./tree { Ribbon }
 
 pub var harvest = Harvest(1)
 
@@ -21,8 +23,20 @@ pub var grip = hand.grip_after(@harvest.tree, 0)
 pub live is_steady = @harvest.hand?.is_steady() else false
 
 pub fn advance(seconds: F64) {
-  _ = @harvest.advance(seconds)
+  for happening in @harvest.advance(seconds) {
+    if happening is :found_rhythm(ribbon) { announce(ribbon) }
+  }
+
   @notch = @harvest.hand?.notch() else @notch
+}
+
+fn announce(ribbon: Ribbon) {
+  found = @harvest.ear.found.get(ribbon) else return
+  toasts.show(
+    "You found {ribbon.label}'s rhythm: {per_minute(found)} a minute.",
+    kind: :success,
+    duration: 3s,
+  )
 }
 
 pub fn set_notch(wanted: Int) {

@@ -35,6 +35,7 @@ test "grabbing the tree takes over from the steady hand" {
   point_at(tab, xy(0.0, 1.0))
   tab.pointer_down()
   expect tab.is_visible("Shake for me")
+  expect tab.is_visible("Now shake it to and fro, and keep a steady beat.")
 }
 
 fn number_in(tab: BrowserTab, target: Str, attribute: Str) -> F64 {
@@ -49,6 +50,8 @@ test "a branch's rhythm shows on its meter, in its row and on the chart" {
   tab.click("Shake for me")
   wait(5s)
   expect tab.is_visible("1 of 5 rhythms found")
+  expect tab.is_visible("You found White's rhythm: 74 a minute.")
+  expect tab.has_text(css(".caption"), "White is ")
   expect tab.texts(css("li.alone strong")) == ["White"]
     and tab.texts(css("li.alone .found")) == ["74"]
   expect number_in(tab, css("[aria-label='White swing']"), "aria-valuenow") > 40.0

@@ -1,5 +1,6 @@
 // The picture: one canvas for the scenery, and one over it that's repainted in every frame.
 import browser
+import ./advice
 import ./camera { Camera }
 import ./paint/scene { Painter }
 import ./paint/scenery
@@ -66,5 +67,22 @@ pub view Stage() {
       on.pointercancel={play.release(event.id)}
       on.pointerleave={play.leave()}
     ></canvas>
+    <Caption/>
   </div>
+}
+
+// The advice is only refreshed now and then, so that it never flickers too fast to be read.
+view Caption() {
+  var words = advice.about(play.harvest)
+
+  task refresh {
+    restart on play.is_dragging, play.is_steady
+
+    loop {
+      @words = advice.about(play.harvest)
+      await sleep(1.2s)
+    }
+  }
+
+  <p class="caption" role="status">{@words}</p>
 }
