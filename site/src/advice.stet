@@ -37,7 +37,7 @@ fn while_shaking(shake: Shake, soloist: Branch?) -> Text {
       return "{name} is bare. Another tempo will wake another branch."
     }
 
-    return "{name} is swinging alone! Keep going, and quicken a little as it lightens."
+    return "{name} has caught the rhythm! Keep going, and quicken a little as it lightens."
   }
 
   if shake.notch < slowest_branch {

@@ -8,15 +8,10 @@ pub data Branch { key ribbon: Ribbon, hanging: Int, grams: Int, rise: F64 }
 
 pub fn survey(tree: Tree, crop: Crop, resting_bends: [F64]) -> List<Branch> {
   resting = pose(tree, resting_bends)
-  var branches = Ribbon.all.map(ribbon => {
+  Ribbon.all.map(ribbon => {
     limb = tree.branches[Int(ribbon)]
+    hanging = tree.apples_on(ribbon).count(id => crop.apples[id].place == :hanging)
     rise = resting[limb].point(1.0).y - tree.limbs[limb].curve.point(1.0).y
-    Branch { ribbon, hanging: 0, grams: crop.loads[limb], rise }
+    Branch { ribbon, hanging, grams: crop.loads[limb], rise }
   })
-
-  for id, apple in crop.apples {
-    if apple.place == :hanging { branches[Int(tree.ribbon_of(id))].hanging += 1 }
-  }
-
-  branches
 }

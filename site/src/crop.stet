@@ -54,17 +54,18 @@ pub fn Crop.gather(edit self, id: Size, landing: Landing) {
   if @apples[id].place == :falling { @apples[id].place = :gathered(landing) }
 }
 
-// Brings each hanging apple up to a ripeness, unless it's there already.
-pub fn Crop.ripen(edit self, least: Ripeness) {
-  claim @limbs == old @limbs and @original_size == old @original_size
-  claim every id, was in old @apples {
-    ripeness = if was.place == :hanging { max(was.ripeness, least) } else { was.ripeness }
-    @apples[id] == Apple { ..was, ripeness }
+// Brings an apple up to a ripeness, unless it's there already or has left the tree.
+pub fn Crop.ripen(edit self, id: Size, least: Ripeness) {
+  require id < @apples.size
+  spec was = (old @apples)[id]
+  claim if was.place == :hanging {
+    @apples[id] == Apple { ..was, ripeness: max(was.ripeness, least) }
   }
 
-  for edit apple in @apples {
-    if apple.place == :hanging and apple.ripeness < least { apple.ripeness = least }
-  }
+  claim if was.place != :hanging { identical(self, old self) }
+  claim differ_only_at(self, old self, id)
+
+  if @apples[id].place == :hanging and @apples[id].ripeness < least { @apples[id].ripeness = least }
 }
 
 spec fn differ_only_at(a: Crop, b: Crop, id: Int) -> Bool {

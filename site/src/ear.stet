@@ -42,7 +42,9 @@ pub data Shake { notch: Notch, held: Ribbon? }
 // The widest swing that a rhythm has brought about, and the branch that swung alone to it.
 pub data Answer { swing: F64 = 0.0, soloist: Ribbon? = none }
 
-type Tip { point: Vector, mean_squared_speed: F64 = 0.0 }
+type Tip { point: Vector, mean_squared_speed: F64 = 0.0, is_bare: Bool = false }
+
+fn Tip.swing(self) -> F64 { (2.0 * @mean_squared_speed).sqrt() }
 
 pub type Ear {
   pub readonly soloist: Ribbon? = none,
@@ -59,7 +61,9 @@ pub fn Ear.new(tips: [Vector]) -> Ear {
   Ear { answers: List.filled(top_notch + 1, Answer {}), tips: tips.map(point => Tip { point }) }
 }
 
-pub fn Ear.swings(self) -> List<F64> { @tips.map(tip => (2.0 * tip.mean_squared_speed).sqrt()) }
+pub fn Ear.swings(self) -> List<F64> { @tips.map(tip => tip.swing()) }
+
+pub fn Ear.note_bare(edit self, ribbon: Ribbon) { @tips[Int(ribbon)].is_bare = true }
 
 // Takes the branches' tips in the next tick, and returns any branch whose rhythm that has found.
 pub fn Ear.listen(edit self, points: [Vector], shake: Shake?) -> Ribbon? {
@@ -91,10 +95,13 @@ fn Ear.follow(edit self, points: [Vector]) {
   for i, point in points {
     edit tip = @tips[i]
     squared_speed = ((point - tip.point) / tick).length_squared()
-    tip = Tip { point, mean_squared_speed: mix(tip.mean_squared_speed, squared_speed, tick / 0.5) }
+    tip.mean_squared_speed = mix(tip.mean_squared_speed, squared_speed, tick / 0.5)
+    tip.point = point
   }
 
-  @soloist = alone_among(@swings()).map(one => Ribbon.all[one])
+  // A bare branch has sped up toward the next one's rhythm, so it counts for less as a rival.
+  discounted = @tips.map(tip => tip.swing() * (if tip.is_bare { 0.7 } else { 1.0 }))
+  @soloist = (alone_among(discounted) else alone_among(@swings())).map(one => Ribbon.all[one])
 }
 
 fn Ear.note_answer(edit self, notch: Notch) {

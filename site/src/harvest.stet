@@ -99,21 +99,13 @@ fn Harvest.next_to_land(self) -> F64? {
 // The cyclist ignores bare branches, and needs only half the swing that the ear does.
 fn Harvest.likely_landing(self) -> F64? {
   swings = @ear.swings()
-  var laden_swings = List.filled(swings.size, 0.0)
-  for id, apple in @crop.apples {
-    branch = Int(@tree.ribbon_of(id))
-    if apple.place == :hanging { laden_swings[branch] = 2.0 * swings[branch] }
-  }
-
-  ribbon = Ribbon.all[try alone_among(laden_swings)]
-  var places = List<F64>()
-  for id, fruit in @tree.fruit {
-    if @tree.ribbon_of(id) == ribbon and @crop.apples[id].place == :hanging {
-      places.push(@tree.point(fruit.spur()).x)
-    }
-  }
-
-  places.sum() / F64(places.size)
+  hanging = Ribbon.all.map(
+    ribbon => @tree.apples_on(ribbon).filter(id => @crop.apples[id].place == :hanging)
+  )
+  laden_swings =
+    List.filled_by(swings.size, i => if hanging[i].is_empty() { 0.0 } else { 2.0 * swings[i] })
+  ids = hanging[try alone_among(laden_swings)]
+  ids.sum(id => @tree.point(@tree.fruit[id].spur()).x) / F64(ids.size)
 }
 
 fn Harvest.move_apples(edit self, edit happenings: List<Happening>) {
@@ -123,9 +115,19 @@ fn Harvest.move_apples(edit self, edit happenings: List<Happening>) {
   @apples.fall(edit @crop, @cyclist, edit happenings)
   if @crop.loads[0] == load_before { return }
   @sway.relieve(@tree, @crop)
+  for branch in @branches() {
+    if branch.hanging == 0 { @ear.note_bare(branch.ribbon) } else { @ripen(branch) }
+  }
+}
 
-  // No rhythm could loosen the greenest apples, but a tree ripens the rest as its crop is thinned.
-  @crop.ripen(100 - 100 * @crop.tally().hanging / @crop.original_size)
+// No rhythm could loosen the greenest apples, but thinning ripens those that are left. That's
+// mostly so within a branch, and the tree as a whole joins in only once it's nearly bare.
+fn Harvest.ripen(edit self, branch: Branch) {
+  ids = @tree.apples_on(branch.ribbon)
+  off_branch = F64(ids.size - branch.hanging) / F64(ids.size - 1)
+  off_tree = 1.0 - F64(@crop.tally().hanging) / F64(@crop.original_size)
+  least = (100.0 * max(off_branch, off_tree * off_tree)).to_int_clamped(0, 100)
+  for id in ids { @crop.ripen(id, least) }
 }
 
 // A breath of wind on each branch, which is far too light to bring an apple down.

@@ -24,7 +24,7 @@ fn shake(
 
 test "the breeze alone brings nothing down, however ripe" {
   var harvest = Harvest(each(1..=15))
-  harvest.crop.ripen(100)
+  for id in 0..harvest.crop.apples.size { harvest.crop.ripen(id, 100) }
   expect harvest.advance(40.0) == []
 }
 
@@ -50,8 +50,8 @@ test "each branch has a rhythm that shakes down its fruit and no other's" {
 test "going through the rhythms a few times brings down the whole crop, and leaves only wood" {
   set_time_limit(120s)
   var harvest = Harvest(each(1..=15))
-  for _ in 0..4 {
-    if harvest.crop.tally().hanging > 0 { _ = shake(edit harvest, first_bough, 36, 78, 1.5) }
+  for spot in [first_bough, trunk, first_bough, trunk] {
+    if harvest.crop.tally().hanging > 0 { _ = shake(edit harvest, spot, 36, 78, 1.5) }
   }
 
   _ = harvest.advance(5.0)
@@ -67,7 +67,10 @@ test "all five rhythms can be found from the trunk, whether the tree is laden or
     harvest.sway.relieve(harvest.tree, harvest.crop)
   }
 
-  happenings = shake(edit harvest, trunk, 36, 78, 2.0)
+  // On tree 4, falling fruit strips Blue before its turn, and it can't be heard until Pink is bare
+  // too.
+  var happenings = shake(edit harvest, trunk, 36, 78, 2.0)
+  happenings += shake(edit harvest, trunk, 36, 78, 2.0)
   expect happenings.count(happening => happening is :found_rhythm(_)) == 5
 }
 
@@ -93,10 +96,14 @@ test "no yanking of any limb throws the tree out of shape" (
   }
 }
 
-test "the apples that are left ripen in step with the share of the crop that has gone" {
-  var harvest = Harvest(4)
-  _ = shake(edit harvest, trunk, 36, 60, 1.2)
-  left = harvest.crop.apples.filter(apple => apple.place == :hanging)
-  percent_gone = 100 - 100 * left.size / harvest.tree.fruit.size
-  expect percent_gone > 30 and left.map(apple => Int(apple.ripeness)).min() == percent_gone
+test "thinning a branch ripens the rest of its own fruit, and no other's" {
+  var harvest = Harvest(1)
+  blue = harvest.tree.apples_on(:blue)
+  expect blue.size == 9
+  for id in blue[..6] { _ = harvest.crop.pull(id, 50_000) }
+  for branch in harvest.branches() { harvest.ripen(branch) }
+  for id, fruit in harvest.tree.fruit {
+    expected = if blue[6..].has(id) { 75 } else { fruit.apple.ripeness }
+    expect harvest.crop.apples[id].ripeness == expected
+  }
 }

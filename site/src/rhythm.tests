@@ -51,7 +51,7 @@ test "a branch's rhythm shows on its meter, in its row and on the chart" {
   wait(5s)
   expect tab.is_visible("1 of 5 rhythms found")
   expect tab.is_visible("You found White's rhythm: 74 a minute.")
-  expect tab.has_text(css(".caption"), "White is ")
+  expect tab.has_text(css(".caption"), "White ")
   expect tab.texts(css("li.alone strong")) == ["White"]
     and tab.texts(css("li.alone .found")) == ["74"]
   expect number_in(tab, css("[aria-label='White swing']"), "aria-valuenow") > 40.0

@@ -79,6 +79,15 @@ pub fn Tree.ribbon_of(self, id: Size) -> Ribbon {
   @limbs[@fruit[id].apple.limb].ribbon else panic("an apple grew outside the five branches")
 }
 
+pub fn Tree.apples_on(self, ribbon: Ribbon) -> List<Size> {
+  var ids = List<Size>()
+  for id in 0..@fruit.size {
+    if @ribbon_of(id) == ribbon { ids.push(id) }
+  }
+
+  ids
+}
+
 pub fn Tree.crop(self) -> Crop {
   wood = @limbs.map(limb => Wood { parent: limb.fork?.limb, grams: limb.grams() })
   Crop(wood, @fruit.map(fruit => fruit.apple))
