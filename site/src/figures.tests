@@ -25,7 +25,7 @@ test "a branch that's shaken bare is lighter and higher, and the counts add up t
   expect hanging + falling + gathered == 41 and crop == 41
   tab.type("Tempo", "43")
   expect becomes_true(8s, () => tab.has_text(css(".branches"), "0 apples"))
-  expect tab.texts(css(".branches small"))[3] == "0 apples · 8.3 kg · up 5 cm"
+  expect tab.texts(css(".branches small"))[3] == "0 apples · 8.3 kg · up 6 cm"
   expect tab.texts(css(".branches small"))[0] == "9 apples · 11.6 kg"
 }
 

@@ -71,7 +71,7 @@ pub view Stage() {
   </div>
 }
 
-// The advice is only refreshed now and then, so that it never flickers too fast to be read.
+// Each piece of advice stays for long enough to be read, even if the tree has moved on.
 view Caption() {
   var words = advice.about(play.harvest)
 
@@ -81,6 +81,7 @@ view Caption() {
     loop {
       @words = advice.about(play.harvest)
       await sleep(1.2s)
+      while @words == advice.about(play.harvest) { await sleep(200ms) }
     }
   }
 

@@ -2,21 +2,24 @@
 // the tree has at rest under its full crop.
 import ./crop { Crop }
 import ./inertia { Inertia, Solver }
-import ./plane { Vector }
+import ./plane { Vector, mix }
 import ./sag
 import ./tree { Curve, Spot, Tree }
 
 // The seconds in one step of the simulation.
 pub const tick = 1.0 / 120.0
 
-// A real branch would rise by only a pixel or two as its fruit fell, so that's exaggerated.
+// A real branch would rise by only a pixel or two as its fruit fell, so that's exaggerated. It's
+// spread over a moment, or the jolt would be exaggerated too, and throw off the other apples.
 const relief_gain = 9.0
+const relief_seconds = 0.2
 
 // A force on the tree, in newtons.
 pub data Push { spot: Spot, force: Vector }
 
-// `laden_torque` is what gravity put on the limb under the full crop.
-type Spring { stiffness: F64, friction: F64, laden_torque: F64 }
+// `laden_torque` is what gravity put on the limb under the full crop, and `slack` is the bend at
+// which the spring doesn't pull.
+type Spring { stiffness: F64, friction: F64, laden_torque: F64, slack: F64 = 0.0 }
 
 pub type Sway {
   springs: List<Spring>,
@@ -57,8 +60,12 @@ pub fn Sway.relieve(edit self, tree: Tree, crop: Crop) {
 }
 
 pub fn Sway.step(edit self, tree: Tree, pushes: [Push]) {
+  for i, bend in @resting_bends {
+    @springs[i].slack = mix(@springs[i].slack, bend, tick / relief_seconds)
+  }
+
   var torques = List.filled_by(@springs.size, i => {
-    strain = @bends[i] + @speeds[i] * tick / 2.0 - @resting_bends[i]
+    strain = @bends[i] + @speeds[i] * tick / 2.0 - @springs[i].slack
     -@springs[i].stiffness * strain - @springs[i].friction * @speeds[i]
   })
 
