@@ -21,6 +21,9 @@ main.dark {
   --primary-foreground: var(--forest);
 }
 
+button:not(.primary, .ghost, .plain) { background: #ffffff17 }
+button:not(.primary, .ghost, .plain):hover { background: #ffffff2b }
+dialog::backdrop { background: #10201655 }
 .toasts { --toasts-inset: 0.75rem auto auto 0.75rem }
 
 body { background: var(--forest) }
@@ -38,8 +41,11 @@ aside {
 }
 aside section { display: grid; gap: 0.5rem; padding-top: 0.9rem; border-top: 1px solid var(--rule) }
 aside section header { display: flex; align-items: baseline; justify-content: space-between }
-h1 { font-size: 1.6rem }
-aside h2 { font-size: 1.05rem }
+h1 { margin: 0; font-size: 1.6rem }
+h2 { font-family: var(--font-heading) }
+.masthead { display: grid; gap: 0.15rem }
+.tools { display: flex; gap: 0.4rem; margin-top: 0.5rem }
+aside h2 { font-size: 1.2rem }
 aside small { color: var(--sage) }
 
 /* On an upright screen the panel goes below the picture, and scrolls while the tree stays in view. */

@@ -1,17 +1,44 @@
+// Shake the Apple Tree: the picture, the panel beside it, and the dialogs over them both.
+import icons { Icon }
 import widgets/toasts
+import ./dialogs { OrchardDialog, SummaryDialog }
 import ./figures { BranchList, CropCount }
+import ./orchard
+import ./play
 import ./rhythm { RhythmControls }
 import ./stage { Stage }
+
+var is_in_orchard = false
 
 view Page() {
   <main class="dark">
     <Stage/>
     <aside>
-      <header><h1>"Shake the Apple Tree"</h1></header>
+      <Masthead/>
       <CropCount/>
       <RhythmControls/>
       <BranchList/>
     </aside>
+    if @is_in_orchard {
+      <OrchardDialog on.close={@is_in_orchard = false}/>
+    } else if play.shows_summary {
+      <SummaryDialog/>
+    }
     <toasts.ToastList/>
   </main>
+}
+
+view Masthead() {
+  <header class="masthead">
+    <h1>"Shake the Apple Tree"</h1>
+    <small class="tree-name">
+      "{orchard.name_of(play.tree_number)} · tree {play.tree_number} of {orchard.tree_count}"
+    </small>
+    <div class="tools">
+      <button class="small" on.click={@is_in_orchard = true}>
+        <Icon name={icons.trees}/>"Orchard"
+      </button>
+      <button class="small" on.click={play.regrow()}><Icon name={icons.sprout}/>"Regrow"</button>
+    </div>
+  </header>
 }

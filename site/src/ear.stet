@@ -6,7 +6,7 @@ import ./tree { Ribbon }
 
 // A branch's swing is the peak speed of its tip, in meters a second.
 pub const lively_swing = 0.8
-pub const full_swing = 3.0
+pub const full_swing = 3.3
 
 // A branch swings alone if it's lively, and no other has even this share of its swing.
 const rival_share = 0.57

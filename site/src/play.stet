@@ -1,12 +1,22 @@
 // The state of the page, and all the ways in which a person can change it.
+import router
+import storage
 import widgets/toasts
 import ./hand { Hand }
 import ./harvest { Harvest }
+import ./orchard { Best, Records, TreeNumber }
 import ./plane { Vector }
 import ./tempo { Notch, per_minute, top_notch }
 import ./tree { Ribbon }
 
-pub var harvest = Harvest(1)
+pub live tree_number = orchard.number_from(router.query("tree") else "")
+pub var harvest = Harvest(@tree_number)
+
+live saved = storage.slot("orchard", Records {})
+pub live records = @saved.value
+
+live is_finished = @harvest.crop.tally().gathered() == @harvest.crop.original_size
+pub var shows_summary = false
 
 // The pointer that's holding the tree, and where it last was.
 type Drag { pointer: Int, point: Vector }
@@ -25,6 +35,7 @@ pub live is_steady = @harvest.hand?.is_steady() else false
 pub fn advance(seconds: F64) {
   for happening in @harvest.advance(seconds) {
     if happening is :found_rhythm(ribbon) { announce(ribbon) }
+    if happening is :found_rhythm(_) | :caught { save_record() }
   }
 
   @notch = @harvest.hand?.notch() else @notch
@@ -38,6 +49,45 @@ fn announce(ribbon: Ribbon) {
     duration: 3s,
   )
 }
+
+fn save_record() {
+  latest = Best {
+    tree: @harvest.tree.seed,
+    caught: @harvest.crop.tally().in_basket,
+    rhythms: @harvest.ear.found.size,
+  }
+
+  @saved.change(it => it.note(latest))
+}
+
+pub fn walk_to(number: TreeNumber) {
+  if number != @tree_number { router.push("?tree={number}") }
+}
+
+pub fn walk_on() { walk_to(orchard.after(@tree_number)) }
+
+task follow_address {
+  restart on @tree_number
+
+  if @harvest.tree.seed != @tree_number { regrow() }
+}
+
+pub fn regrow() {
+  @harvest = Harvest(@tree_number)
+  @grip = hand.grip_after(@harvest.tree, 0)
+  @drag = none
+  @shows_summary = false
+}
+
+task sum_up {
+  run while @is_finished
+
+  await sleep(1.5s)
+  let_go()
+  @shows_summary = true
+}
+
+pub fn close_summary() { @shows_summary = false }
 
 pub fn set_notch(wanted: Int) {
   @notch = wanted.clamp(0, top_notch)

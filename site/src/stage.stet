@@ -2,32 +2,15 @@
 import browser
 import ./advice
 import ./camera { Camera }
+import ./paint/brush
 import ./paint/scene { Painter }
 import ./paint/scenery
 import ./plane { Vector, xy }
 import ./play
 
-// A finer canvas than this costs more to paint than it adds to the picture.
-const finest_pixel_ratio = 2.0
-
-// Gives a canvas a pixel for each one that it covers on the screen.
-fn fit(canvas: HTMLCanvasElement) -> Camera {
-  camera = Camera {
-    width: F64(max(canvas.client_width, 1)),
-    height: F64(max(canvas.client_height, 1)),
-  }
-
-  ratio = min(window.device_pixel_ratio, finest_pixel_ratio)
-  width = (camera.width * ratio).round().to_int_clamped(1, 16_384)
-  height = (camera.height * ratio).round().to_int_clamped(1, 16_384)
-  if canvas.width != width { canvas.width = width }
-  if canvas.height != height { canvas.height = height }
-  camera
-}
-
 fn show_scenery(canvas: HTMLCanvasElement, seed: Int) {
   pen = canvas.get_context("2d") else return
-  ResizeObserver(_ => scenery.paint(pen, fit(canvas), seed)).observe(canvas)
+  ResizeObserver(_ => scenery.paint(pen, brush.fit(canvas), seed)).observe(canvas)
 }
 
 live hovered_grip = if play.hover is some(point) { play.harvest.grip_near(point) } else { none }
@@ -36,7 +19,7 @@ fn animate(canvas: HTMLCanvasElement) {
   painter = Painter(canvas.get_context("2d") else return)
   var last_frame = await Window.next_frame()
   loop {
-    painter.paint(fit(canvas), play.harvest, @hovered_grip else play.grip)
+    painter.paint(brush.fit(canvas), play.harvest, @hovered_grip else play.grip)
     now = await Window.next_frame()
 
     // A hidden tab gets no frames, so a long gap counts as a short one.

@@ -6,6 +6,24 @@ import ../plane { Vector }
 
 pub type Pen = CanvasRenderingContext2D
 
+// A finer canvas than this costs more to paint than it adds to the picture.
+const finest_pixel_ratio = 2.0
+
+// Gives a canvas a pixel for each one that it covers on the screen.
+pub fn fit(canvas: HTMLCanvasElement) -> Camera {
+  camera = Camera {
+    width: F64(max(canvas.client_width, 1)),
+    height: F64(max(canvas.client_height, 1)),
+  }
+
+  ratio = min(window.device_pixel_ratio, finest_pixel_ratio)
+  width = (camera.width * ratio).round().to_int_clamped(1, 16_384)
+  height = (camera.height * ratio).round().to_int_clamped(1, 16_384)
+  if canvas.width != width { canvas.width = width }
+  if canvas.height != height { canvas.height = height }
+  camera
+}
+
 // Wipes the canvas, and sets the pen to draw in meters with y pointing up.
 pub fn begin(pen: Pen, camera: Camera) {
   pen.reset_transform()

@@ -1,0 +1,62 @@
+import test_tabs { becomes_true, css, wait }
+import ./grow
+import ./helpers { counts, open_page }
+
+with test_tabs
+
+fn full_crop(seed: Int) -> List<Int> {
+  size = grow.from_seed(seed).fruit.size
+  [size, 0, 0, size]
+}
+
+test "a tree that's chosen in the orchard has its own address, and Back returns" {
+  tab = open_page("/?tree=pear")
+  tab.click("Shake for me")
+  tab.click("Orchard")
+  expect tab.count(css(".trees button")) == 15
+  tab.click("Weeping Pippin")
+  expect tab.address() == "/?tree=5" and tab.is_visible("Weeping Pippin · tree 5 of 15")
+  expect counts(tab) == full_crop(5) and full_crop(5) != full_crop(1)
+  expect tab.is_visible("Shake for me") and tab.count(css("dialog")) == 0
+  tab.reload()
+  expect counts(tab) == full_crop(5)
+  tab.back()
+  expect tab.is_visible("Round Pippin · tree 1 of 15") and counts(tab) == full_crop(1)
+}
+
+test "choosing the same tree keeps its harvest, and regrowing in mid-fall starts afresh" {
+  set_time_limit(120s)
+  tab = open_page()
+  tab.type("Tempo", "41")
+  tab.click("Shake for me")
+  expect becomes_true(8s, () => counts(tab)[1] > 1)
+  tab.click("Orchard")
+  tab.click("Round Pippin")
+  expect counts(tab)[1] > 0
+  tab.click("Regrow")
+  wait(1s)
+  expect counts(tab) == full_crop(1) and tab.is_visible("Shake for me")
+}
+
+test "a whole harvest ends in a summary, and its record outlasts a reload" {
+  set_time_limit(300s)
+  tab = open_page("/?tree=7")
+  tab.resize(440, 400)
+  tab.click("Shake for me")
+  for step in 0..120 {
+    if counts(tab)[0] == 0 { break }
+    tab.type("Tempo", "{38 + step % 40}")
+    wait(1.5s)
+  }
+
+  expect becomes_true(6s, () => tab.is_visible("Next tree"))
+  caught = tab.texts(css(".landings"))[0].cut(' ').0
+  found = tab.count(css(".found"))
+  expect tab.texts(css(".summary dd")) == ["{caught} of {full_crop(7)[0]}", "{found} of 5"]
+  tab.click("Next tree")
+  expect tab.address() == "/?tree=8" and counts(tab) == full_crop(8)
+  tab.reload()
+  tab.click("Orchard")
+  expect tab.texts(css(".trees small"))[5..8]
+    == ["No record yet", "{caught} caught · {found} rhythms", "No record yet"]
+}

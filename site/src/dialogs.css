@@ -1,0 +1,24 @@
+h2 { font-size: 1.5rem }
+header { display: flex; align-items: center; justify-content: space-between }
+
+.orchard { width: min(60rem, 100vw - 1.5rem); max-width: none }
+.trees { display: grid; grid-template-columns: repeat(auto-fill, minmax(max(8.5rem, 17%), 1fr)); gap: 0.9rem }
+.trees button { display: grid; grid-template-columns: 100%; gap: 0; align-content: start; text-align: center }
+.trees small { color: var(--sage) }
+.trees canvas {
+  width: 100%;
+  aspect-ratio: 9 / 7;
+  contain: size;
+  margin-bottom: 0.35rem;
+  border-radius: 0.6rem;
+  background: linear-gradient(#b5d6de, #fbeccb 60%, #ffdfa8);
+  transition: scale 0.15s;
+}
+.trees button:hover canvas { scale: 1.03 }
+.trees [aria-current] canvas { outline: 3px solid var(--primary); outline-offset: 2px }
+
+.summary { text-align: center }
+.summary dl { display: grid; grid-template-columns: 1fr 1fr }
+.summary dl div { display: flex; flex-direction: column-reverse }
+.summary dd { margin: 0; color: var(--primary); font: 600 2.1rem / 1.2 var(--font-heading) }
+.summary footer { justify-content: center }

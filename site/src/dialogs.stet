@@ -1,0 +1,82 @@
+// The orchard to choose a tree from, and the summary at the end of a harvest.
+import browser
+import widgets/dialog
+import ./grow
+import ./orchard { TreeNumber, name_of, tree_count }
+import ./paint/brush
+import ./paint/portrait
+import ./play
+
+pub view OrchardDialog(on.close) {
+  <dialog.Dialog class="orchard" aria-label="The orchard" on.close={on.close()}>
+    <header>
+      <h2>"The orchard"</h2>
+      <button class="ghost" on.click={on.close()}>"Close"</button>
+    </header>
+    <div class="trees">
+      for number in 1..=tree_count {
+        <TreeChoice
+          number={number}
+          on.choose={
+            play.walk_to(number)
+            on.close()
+          }
+        />
+      }
+    </div>
+  </dialog.Dialog>
+}
+
+view TreeChoice(number: TreeNumber, on.choose) {
+  live best = play.records.best_at(number)
+
+  <button
+    class="plain"
+    aria-label={name_of(number)}
+    aria-current={if number == play.tree_number { "true" }}
+    on.click={on.choose()}
+  >
+    <canvas aria-hidden="true" on.mount={show_portrait(element, number)}></canvas>
+    <strong>{name_of(number)}</strong>
+    <small>
+      if @best.caught + @best.rhythms == 0 {
+        "No record yet"
+      } else {
+        "{@best.caught} caught · {@best.rhythms.with_noun("rhythm", "rhythms")}"
+      }
+    </small>
+  </button>
+}
+
+fn show_portrait(canvas: HTMLCanvasElement, seed: Int) {
+  pen = canvas.get_context("2d") else return
+  ResizeObserver(_ => portrait.paint(pen, brush.fit(canvas), grow.from_seed(seed))).observe(canvas)
+}
+
+pub view SummaryDialog() {
+  live crop = play.harvest.crop.original_size
+  live caught = play.harvest.crop.tally().in_basket
+  live best = play.records.best_at(play.tree_number).caught
+
+  <dialog.Dialog class="summary" aria-label="The harvest is in" on.close={play.close_summary()}>
+    <h2>"The harvest is in"</h2>
+    <dl>
+      <div><dt>"apples in the basket"</dt><dd>"{@caught} of {@crop}"</dd></div>
+      <div><dt>"rhythms found"</dt><dd>"{play.harvest.ear.found.size} of 5"</dd></div>
+    </dl>
+    <p>
+      if @caught == @crop {
+        "Not one of them is bruised."
+      } else if @caught < @best {
+        "Your best at the {name_of(play.tree_number)} is {@best}."
+      } else {
+        "That's your best at the {name_of(play.tree_number)}. To catch more, loosen a few at a time."
+      }
+    </p>
+    <footer>
+      <button class="ghost" on.click={play.close_summary()}>"Stay here"</button>
+      <button on.click={play.regrow()}>"Try again"</button>
+      <button class="primary" autofocus on.click={play.walk_on()}>"Next tree"</button>
+    </footer>
+  </dialog.Dialog>
+}
