@@ -51,12 +51,11 @@ test "a whole harvest ends in a summary, and its record outlasts a reload" {
 
   expect becomes_true(6s, () => tab.is_visible("Next tree"))
   caught = tab.texts(css(".landings"))[0].cut(' ').0
-  found = tab.count(css(".found"))
-  expect tab.texts(css(".summary dd")) == ["{caught} of {full_crop(7)[0]}", "{found} of 5"]
+  expect tab.texts(css(".summary dd")) == ["{caught} of {full_crop(7)[0]}", "5 of 5"]
   tab.click("Next tree")
   expect tab.address() == "/?tree=8" and counts(tab) == full_crop(8)
   tab.reload()
   tab.click("Orchard")
   expect tab.texts(css(".trees small"))[5..8]
-    == ["No record yet", "{caught} caught · {found} rhythms", "No record yet"]
+    == ["No record yet", "{caught} caught · 5 rhythms", "No record yet"]
 }

@@ -33,8 +33,10 @@ fn has_rival(swings: [F64], one: Size) -> Bool {
   false
 }
 
-// A branch has to swing alone for this long for its rhythm to count as found.
+// A branch's rhythm is found once it has swung alone for this long, or has been the only one to
+// shed this many apples in a row. A quick branch can lose its fruit before it swings far.
 const seconds_to_find = 0.8
+const apples_to_find = 4
 
 // The hand's rhythm, and the branch that it's holding, if it isn't on the trunk or a bough.
 pub data Shake { notch: Notch, held: Ribbon? }
@@ -53,6 +55,8 @@ pub type Ear {
   pub readonly found: Map<Ribbon, Notch> = Map(),
   tips: List<Tip>,
   solo_seconds: F64 = 0.0,
+  last_to_shed: Ribbon? = none,
+  apples_in_a_row: Int = 0,
   // This trails the hand's notch by about as long as the tree takes to answer.
   recent_notch: F64 = 0.0,
 }
@@ -85,10 +89,25 @@ pub fn Ear.listen(edit self, points: [Vector], shake: Shake?) -> Ribbon? {
     0.0
   }
 
-  soloist = try @soloist
-  if @solo_seconds < seconds_to_find or @found.has(soloist) { return none }
-  @found[soloist] = notch
-  soloist
+  if @solo_seconds < seconds_to_find { return none }
+  @find(try @soloist, notch)
+}
+
+// Takes the news that an apple was shaken off a branch, and returns it if that has found its
+// rhythm.
+pub fn Ear.note_drop(edit self, ribbon: Ribbon, shake: Shake?) -> Ribbon? {
+  Shake { notch, held } = try shake
+  if held == ribbon { return none }
+  @apples_in_a_row = if @last_to_shed == ribbon { @apples_in_a_row + 1 } else { 1 }
+  @last_to_shed = ribbon
+  if @apples_in_a_row < apples_to_find { return none }
+  @find(ribbon, notch)
+}
+
+fn Ear.find(edit self, ribbon: Ribbon, notch: Notch) -> Ribbon? {
+  if @found.has(ribbon) { return none }
+  @found[ribbon] = notch
+  ribbon
 }
 
 fn Ear.follow(edit self, points: [Vector]) {

@@ -40,3 +40,27 @@ test "a new rhythm gets no credit for a swing that's left over from the last" {
   _ = swing_pink(edit ear, 1, Shake { notch: 60, held: none })
   expect ear.answers[60] == Answer {}
 }
+
+test "four apples in a row find a rhythm too, unless their branch is the one that's held" {
+  var ear = quiet_ear()
+  shake = Shake { notch: 70, held: :gold }
+  for ribbon in [
+    Ribbon.blue,
+    :blue,
+    :blue,
+    :pink,
+    :blue,
+    :blue,
+    :blue,
+    :gold,
+    :gold,
+    :gold,
+    :gold,
+  ] {
+    expect ear.note_drop(ribbon, shake) is none
+  }
+
+  expect ear.note_drop(:blue, none) is none
+  expect ear.note_drop(:blue, shake) == :blue and ear.found.get(:blue) == 70
+  expect ear.note_drop(:blue, shake) is none
+}

@@ -59,16 +59,37 @@ pub fn Harvest.advance(edit self, seconds: F64) -> List<Happening> {
   @spare_seconds += seconds
   while @spare_seconds >= tick {
     @spare_seconds -= tick
-    @seconds += tick
-    @move_limbs()
-    @move_cyclist(edit happenings)
-    @move_apples(edit happenings)
-    if @ear.listen(tips_of(@tree, @curves), @shake()) is some(ribbon) {
-      happenings.push(:found_rhythm(ribbon))
-    }
+    happenings += @step()
   }
 
   happenings
+}
+
+fn Harvest.step(edit self) -> List<Happening> {
+  var happenings = List<Happening>()
+  @seconds += tick
+  @move_limbs()
+  @move_cyclist(edit happenings)
+  @move_apples(edit happenings)
+  finds = @listen(happenings)
+  happenings + finds
+}
+
+// Returns the rhythms that were found in this tick.
+fn Harvest.listen(edit self, happenings: [Happening]) -> List<Happening> {
+  shake = @shake()
+  var finds = List<Happening>()
+  if @ear.listen(tips_of(@tree, @curves), shake) is some(ribbon) {
+    finds.push(:found_rhythm(ribbon))
+  }
+
+  for happening in happenings {
+    if happening is :dropped(id) and @ear.note_drop(@tree.ribbon_of(id), shake) is some(ribbon) {
+      finds.push(:found_rhythm(ribbon))
+    }
+  }
+
+  finds
 }
 
 fn Harvest.move_limbs(edit self) {
