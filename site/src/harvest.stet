@@ -48,6 +48,16 @@ pub fn Harvest.grip_near(self, point: Vector) -> Spot? { hand.grip_near(@tree, @
 
 pub fn Harvest.branches(self) -> List<Branch> { branches.survey(@tree, @crop, @sway.resting_bends) }
 
+// Each twig's tip, and how many radians a second it's turning at.
+pub fn Harvest.twigs(self) -> List<(Vector, F64)> {
+  var twigs = List<(Vector, F64)>()
+  for i, limb in @tree.limbs {
+    if limb.rank == :twig { twigs.push((@curves[i].point(1.0), @sway.speeds[i].abs())) }
+  }
+
+  twigs
+}
+
 // What the hand is doing, if it's keeping to a rhythm.
 pub fn Harvest.shake(self) -> Shake? {
   holding = try @hand

@@ -4,6 +4,7 @@ import storage
 import widgets/toasts
 import ./hand { Hand }
 import ./harvest { Harvest }
+import ./litter { Litter }
 import ./orchard { Best, Records, TreeNumber }
 import ./plane { Vector }
 import ./tempo { Notch, per_minute, top_notch }
@@ -11,6 +12,7 @@ import ./tree { Ribbon }
 
 pub live tree_number = orchard.number_from(router.query("tree") else "")
 pub var harvest = Harvest(@tree_number)
+pub var litter = Litter()
 
 live saved = storage.slot("orchard", Records {})
 pub live records = @saved.value
@@ -38,6 +40,7 @@ pub fn advance(seconds: F64) {
     if happening is :found_rhythm(_) | :caught { save_record() }
   }
 
+  @litter.advance(@harvest, seconds)
   @notch = @harvest.hand?.notch() else @notch
 }
 
@@ -74,6 +77,7 @@ task follow_address {
 
 pub fn regrow() {
   @harvest = Harvest(@tree_number)
+  @litter = Litter()
   @grip = hand.grip_after(@harvest.tree, 0)
   @drag = none
   @shows_summary = false

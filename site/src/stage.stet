@@ -19,7 +19,7 @@ fn animate(canvas: HTMLCanvasElement) {
   painter = Painter(canvas.get_context("2d") else return)
   var last_frame = await Window.next_frame()
   loop {
-    painter.paint(brush.fit(canvas), play.harvest, @hovered_grip else play.grip)
+    painter.paint(brush.fit(canvas), play.harvest, play.litter.leaves, @hovered_grip else play.grip)
     now = await Window.next_frame()
 
     // A hidden tab gets no frames, so a long gap counts as a short one.

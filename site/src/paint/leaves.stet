@@ -2,6 +2,7 @@
 import browser
 import random { Rng }
 import ../dice { between, jitter }
+import ../litter { Leaf }
 import ../plane { Vector, direction, xy }
 import ../tree { Curve, Rank, Tree }
 import ./brush { Pen }
@@ -63,8 +64,15 @@ fn Layer.leaf_place(self, i: Int) -> (Vector, F64) {
   (xy(0.0, 0.48) + direction(angle) * (0.32 * (1.0 - share).sqrt()), angle + side * 0.4)
 }
 
+pub fn paint_loose(pen: Pen, leaf: Leaf) {
+  brush.placed(pen, leaf.point, 1.5 + 0.8 * leaf.phase.sin(), () => {
+    pen.global_alpha = leaf.opacity()
+    paint_leaf(pen, 0.16, leaf.hue, 45.0)
+  })
+}
+
 // A leaf that points up from the origin, folded so that one half catches more light.
-pub fn paint_leaf(pen: Pen, length: F64, hue: F64, lightness: F64) {
+fn paint_leaf(pen: Pen, length: F64, hue: F64, lightness: F64) {
   for (bulge, shine) in [(-0.36, 0.0), (0.0, 5.0)] {
     pen.fill_style = "hsl({hue} 36% {lightness + shine}%)"
     pen.begin_path()

@@ -2,6 +2,7 @@
 import ../camera { Camera }
 import ../hand { Hand }
 import ../harvest { Harvest }
+import ../litter { Leaf }
 import ../tree { Ribbon, Spot }
 import ./bicycle
 import ./brush { Pen }
@@ -18,9 +19,10 @@ pub fn Painter.new(pen: Pen) -> Painter {
 }
 
 // While the tree isn't held, `grip` is marked as a place to take hold.
-pub fn Painter.paint(self, camera: Camera, harvest: Harvest, grip: Spot) {
+pub fn Painter.paint(self, camera: Camera, harvest: Harvest, loose_leaves: [Leaf], grip: Spot) {
   brush.begin(@pen, camera)
   @paint_tree(harvest)
+  for leaf in loose_leaves { leaves.paint_loose(@pen, leaf) }
   for id, body in harvest.apples.bodies {
     apple = harvest.crop.apples[id]
     if apple.place != :gathered(:basket) { fruit.paint(@pen, apple, body.center, body.angle) }
