@@ -44,7 +44,7 @@ aside section header { display: flex; align-items: baseline; justify-content: sp
 h1 { margin: 0; font-size: 1.6rem }
 h2 { font-family: var(--font-heading) }
 .masthead { display: grid; gap: 0.15rem }
-.tools { display: flex; gap: 0.4rem; margin-top: 0.5rem }
+.tools { gap: 0.4rem; margin-top: 0.5rem }
 aside h2 { font-size: 1.2rem }
 aside small { color: var(--sage) }
 

@@ -59,3 +59,11 @@ test "a whole harvest ends in a summary, and its record outlasts a reload" {
   expect tab.texts(css(".trees small"))[5..8]
     == ["No record yet", "{caught} caught · 5 rhythms", "No record yet"]
 }
+
+test "sound that's turned off stays off after a reload" {
+  tab = open_page()
+  expect tab.attribute("Sound", "aria-pressed") == "true"
+  tab.click("Sound")
+  tab.reload()
+  expect tab.attribute("Sound", "aria-pressed") == "false"
+}

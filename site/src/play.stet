@@ -7,6 +7,7 @@ import ./harvest { Harvest }
 import ./litter { Litter }
 import ./orchard { Best, Records, TreeNumber }
 import ./plane { Vector }
+import ./sound
 import ./tempo { Notch, per_minute, top_notch }
 import ./tree { Ribbon }
 
@@ -36,10 +37,13 @@ pub live is_steady = @harvest.hand?.is_steady() else false
 
 pub fn advance(seconds: F64) {
   for happening in @harvest.advance(seconds) {
+    sound.play(happening)
     if happening is :found_rhythm(ribbon) { announce(ribbon) }
     if happening is :found_rhythm(_) | :caught { save_record() }
   }
 
+  twigs = @harvest.twigs()
+  sound.rustle(twigs.sum(((_, speed)) => speed) / F64(twigs.size))
   @litter.advance(@harvest, seconds)
   @notch = @harvest.hand?.notch() else @notch
 }
