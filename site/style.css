@@ -17,13 +17,21 @@ main.dark {
   --card: #24392c;
   --popover: #24392c;
   --muted-foreground: var(--sage);
+  --muted: #34493c;
+  --accent: #34493c;
+  --secondary: #34493c;
+  --border: var(--rule);
   --primary: #f0b33c;
   --primary-foreground: var(--forest);
 }
 
 button:not(.primary, .ghost, .plain) { background: #ffffff17 }
 button:not(.primary, .ghost, .plain):hover { background: #ffffff2b }
+button.ghost[aria-pressed]:not(:hover) { background: none }
 dialog::backdrop { background: #10201655 }
+dialog > header { display: flex; align-items: center; justify-content: space-between }
+dialog h2 { font-size: 1.6rem }
+dialog.help { width: min(34rem, 100vw - 1.5rem) }
 .toasts { --toasts-inset: 0.75rem auto auto 0.75rem }
 
 body { background: var(--forest) }
@@ -52,4 +60,5 @@ aside small { color: var(--sage) }
 @media (max-width: 56rem) and (orientation: portrait) {
   main { grid-template: min(108vw, 56dvh) minmax(0, 1fr) / minmax(0, 1fr) }
   h1 { font-size: 1.3rem }
+  .masthead, .rhythm { order: -1 }
 }

@@ -1,23 +1,42 @@
 // Shake the Apple Tree: the picture, the panel beside it, and the dialogs over them both.
 import icons { Icon }
+import widgets/shortcuts
 import widgets/toasts
 import widgets/tooltips
 import ./dialogs { OrchardDialog, SummaryDialog }
 import ./figures { BranchList, CropCount }
+import ./help { HelpDialog }
 import ./orchard
 import ./play
 import ./rhythm { RhythmControls }
 import ./sound
 import ./stage { Stage }
 
-var is_in_orchard = false
+type Overlay = orchard | help
+
+var overlay: Overlay? = none
+var keyboard = shortcuts.Listener()
+
+fn press_key(event: KeyEvent) {
+  sound.wake()
+  order = @keyboard.press(event, help.commands) else return
+  match order {
+    :shake => if not event.repeat { play.toggle_steady_hand() }
+    :slower => play.set_notch(play.notch - 1)
+    :quicker => play.set_notch(play.notch + 1)
+    :next_bough => play.next_grip()
+    :orchard => @overlay = :orchard
+    :sound => if not event.repeat { sound.toggle() }
+    :help => @overlay = :help
+  }
+}
 
 view Page() {
   <main
     class="dark"
     on.pointerdown={sound.wake()}
     on.pointerup={sound.wake()}
-    on.keydown={sound.wake()}
+    on.keydown={press_key(event)}
   >
     <Stage/>
     <aside>
@@ -26,10 +45,10 @@ view Page() {
       <RhythmControls/>
       <BranchList/>
     </aside>
-    if @is_in_orchard {
-      <OrchardDialog on.close={@is_in_orchard = false}/>
-    } else if play.shows_summary {
-      <SummaryDialog/>
+    match @overlay {
+      some(:orchard) => <OrchardDialog on.close={@overlay = none}/>
+      some(:help) => <HelpDialog on.close={@overlay = none}/>
+      none => if play.shows_summary { <SummaryDialog/> }
     }
     <toasts.ToastList/>
     <tooltips.Tooltips/>
@@ -43,7 +62,7 @@ view Masthead() {
       "{orchard.name_of(play.tree_number)} · tree {play.tree_number} of {orchard.tree_count}"
     </small>
     <div class="tools row">
-      <button class="small" on.click={@is_in_orchard = true}>
+      <button class="small" on.click={@overlay = :orchard}>
         <Icon name={icons.trees}/>"Orchard"
       </button>
       <button class="small" on.click={play.regrow()}><Icon name={icons.sprout}/>"Regrow"</button>
@@ -55,6 +74,14 @@ view Masthead() {
         on.click={sound.toggle()}
       >
         <Icon name={if sound.is_on { icons.volume_2 } else { icons.volume_x }}/>
+      </button>
+      <button
+        class="small icon ghost"
+        aria-label="Help"
+        data-tip="Help"
+        on.click={@overlay = :help}
+      >
+        <Icon name={icons.circle_question_mark}/>
       </button>
     </div>
   </header>

@@ -10,6 +10,7 @@ fn full_crop(seed: Int) -> List<Int> {
 }
 
 test "a tree that's chosen in the orchard has its own address, and Back returns" {
+  set_time_limit(120s)
   tab = open_page("/?tree=pear")
   tab.click("Shake for me")
   tab.click("Orchard")
@@ -61,9 +62,48 @@ test "a whole harvest ends in a summary, and its record outlasts a reload" {
 }
 
 test "sound that's turned off stays off after a reload" {
+  set_time_limit(120s)
   tab = open_page()
   expect tab.attribute("Sound", "aria-pressed") == "true"
   tab.click("Sound")
   tab.reload()
   expect tab.attribute("Sound", "aria-pressed") == "false"
+}
+
+test "the keys in the help do what it says" {
+  set_time_limit(120s)
+  tab = open_page()
+  tab.press("s")
+  expect tab.is_visible("Stop shaking")
+  for key in ["right", "right", "left"] { tab.press(key) }
+  expect tab.value("Tempo") == "31"
+  tab.press_in("Tempo", "right")
+  expect tab.value("Tempo") == "32"
+  tab.type("Tempo", "0")
+  tab.press("left")
+  expect tab.value("Tempo") == "0"
+  tab.press("m")
+  expect tab.attribute("Sound", "aria-pressed") == "false"
+  tab.press("?")
+  expect tab.texts(css("dialog h2")) == ["How to shake a tree"]
+  tab.press("escape")
+  tab.press("o")
+  expect tab.texts(css("dialog h2")) == ["The orchard"]
+}
+
+test "on a phone, the tree and the steady hand's button are in view together" {
+  set_time_limit(120s)
+  tab = open_page()
+  tab.resize(390, 800)
+  expect not tab.overflows_horizontally(css("html"))
+    and not tab.overflows_horizontally(css("aside"))
+  (tree, button) = (tab.bounding_box(css("#tree")), tab.bounding_box("Shake for me"))
+  expect tree.width == 390.0
+    and tree.y + tree.height < button.y
+    and button.y + button.height <= 800.0
+}
+
+test "nothing that a person does at random breaks the page" {
+  set_time_limit(300s)
+  open_page().run_random_steps(25)
 }

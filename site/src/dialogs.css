@@ -1,6 +1,3 @@
-h2 { font-size: 1.5rem }
-header { display: flex; align-items: center; justify-content: space-between }
-
 .orchard { width: min(60rem, 100vw - 1.5rem); max-width: none }
 .trees { display: grid; grid-template-columns: repeat(auto-fill, minmax(max(8.5rem, 17%), 1fr)); gap: 0.9rem }
 .trees button { display: grid; grid-template-columns: 100%; gap: 0; align-content: start; text-align: center }

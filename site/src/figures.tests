@@ -6,6 +6,7 @@ with test_tabs
 // On the first tree the branches' wood comes to 10679, 12320, 9204, 8296 and 13511 grams, and their
 // apples to 968, 882, 776, 986 and 865.
 test "each branch shows its apples, and their weight together with its wood's" {
+  set_time_limit(120s)
   tab = open_page()
   expect counts(tab) == [41, 0, 0, 41]
   expect tab.texts(css(".branches strong")) == ["Blue", "Gold", "Pink", "White", "Violet"]

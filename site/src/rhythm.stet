@@ -5,7 +5,7 @@ import ./play
 import ./tempo { per_minute, top_notch }
 
 pub view RhythmControls() {
-  <section>
+  <section class="rhythm">
     <header>
       <h2>"Rhythm"</h2>
       <p class="tempo"><b>"{per_minute(play.notch)}"</b>" shakes a minute"</p>

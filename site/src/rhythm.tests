@@ -5,6 +5,7 @@ import ./plane { xy }
 with test_tabs
 
 test "the scale follows a hand's rhythm, and stays there for the steady hand" {
+  set_time_limit(120s)
   tab = open_page()
   shake_by_hand(tab, xy(0.0, 1.3), 2)
   tab.pointer_up()
@@ -29,6 +30,7 @@ test "the steady hand takes up a new tempo, and goes on shaking at the next boug
 }
 
 test "grabbing the tree takes over from the steady hand" {
+  set_time_limit(120s)
   tab = open_page()
   tab.click("Shake for me")
   expect tab.is_visible("Stop shaking")

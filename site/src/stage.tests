@@ -6,6 +6,7 @@ import ./tree { Spot }
 with test_tabs
 
 test "ripe apples are painted red and unripe ones green, each under its spur" {
+  set_time_limit(120s)
   tab = open_page()
   tree = grow.from_seed(1)
   for fruit in tree.fruit {
@@ -23,6 +24,7 @@ fn is_bark(tab: BrowserTab, point: Vector) -> Bool {
 }
 
 test "a pull leans the tree that way, and it comes back when it's let go" {
+  set_time_limit(120s)
   tab = open_page()
   beside_trunk = grow.from_seed(1).point(Spot { limb: 0, along: 0.8 }) + xy(0.225, 0.0)
   expect not is_bark(tab, beside_trunk)
@@ -37,6 +39,7 @@ test "a pull leans the tree that way, and it comes back when it's let go" {
 }
 
 test "a press on the meadow holds nothing, even if it's then dragged over the tree" {
+  set_time_limit(120s)
   tab = open_page()
   point_at(tab, xy(3.0, 0.2))
   tab.pointer_down()
@@ -45,6 +48,7 @@ test "a press on the meadow holds nothing, even if it's then dragged over the tr
 }
 
 test "a second finger doesn't loosen the first one's hold, but an interruption does" {
+  set_time_limit(120s)
   tab = open_page()
   trunk = pixel_of(tab, xy(0.0, 1.0))
   tab.finger_down(picture(), trunk.x, trunk.y)

@@ -1,0 +1,41 @@
+// The keyboard's commands, and the dialog that explains them and the tree.
+import widgets/dialog
+import widgets/shortcuts { Command }
+
+pub type Order = shake | slower | quicker | next_bough | orchard | sound | help
+
+pub const commands: List<Command<Order>> = [
+  Command { id: :shake, label: "Start or stop shaking", keys: "s" },
+  Command { id: :slower, label: "Slower", keys: "left" },
+  Command { id: :quicker, label: "Quicker", keys: "right" },
+  Command { id: :next_bough, label: "Move to the next bough", keys: "b" },
+  Command { id: :orchard, label: "Open the orchard", keys: "o" },
+  Command { id: :sound, label: "Sound on or off", keys: "m" },
+  Command { id: :help, label: "Show this help", keys: "?" },
+]
+
+pub view HelpDialog(on.close) {
+  <dialog.Dialog class="help" aria-label="How to shake a tree" on.close={on.close()}>
+    <header>
+      <h2>"How to shake a tree"</h2>
+      <button class="ghost" on.click={on.close()}>"Close"</button>
+    </header>
+    <p>
+      <strong>"Find a rhythm. "</strong>
+      "Drag a bough to and fro, or press Shake for me and move the slider. "
+      "At just the right tempo, one branch swings wide while the rest barely stirs. "
+      "The chart remembers what each tempo did."
+    </p>
+    <p>
+      <strong>"Follow it. "</strong>
+      "Red apples drop at a lighter pull than green ones. "
+      "As a branch loses fruit it rises, its rhythm quickens, and the rest of its apples ripen."
+    </p>
+    <p>
+      <strong>"Fill the basket. "</strong>
+      "When just one laden branch is swinging, the cyclist pulls up beneath it. "
+      "Shake them all at once, and she rides on by."
+    </p>
+    <shortcuts.Sheet commands={commands}/>
+  </dialog.Dialog>
+}
