@@ -25,3 +25,12 @@ test "a short drop knocks off a ripe apple, and a long one a green apple" {
 }
 
 expect drop_onto(0, 0.8).0 == Tally { hanging: 1, in_grass: 1 }
+
+// At ripeness 60 a stem holds 3780 mN, which a 100 g apple reaches when it's hoisted at 27.99 m/s².
+test "the pull that the ledger hears of is the apple's mass times all that accelerates it" {
+  (hoist, falls) = each((27.9, false), (28.1, true))
+  var crop = Crop([Wood { parent: none, grams: 1 }], [Apple { limb: 0, grams: 100, ripeness: 60 }])
+  var apples = Apples([xy(0.0, 2.0)]), happenings = List<Happening>()
+  apples.swing(edit crop, [xy(0.0, 2.0 + hoist * tick * tick)], edit happenings)
+  expect happenings.has(:dropped(0)) == falls
+}

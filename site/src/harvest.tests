@@ -1,3 +1,5 @@
+import random
+import ./dice
 import ./tempo { Notch }
 import ./tree { Ribbon }
 
@@ -106,4 +108,29 @@ test "thinning a branch ripens the rest of its own fruit, and no other's" {
     expected = if blue[6..].has(id) { 75 } else { fruit.apple.ripeness }
     expect harvest.crop.apples[id].ripeness == expected
   }
+}
+
+test "the cyclist rides on by while a heave moves every branch" {
+  var harvest = Harvest(each(1..=15))
+  expect not shake(edit harvest, trunk, 8, 8, 12.0).has(:bell_rang)
+}
+
+test "a person's uneven shaking is enough to find a rhythm and bring its fruit down" {
+  var harvest = Harvest(1), rng = random.new(each(0..10))
+  harvest.hand = Hand(harvest.tree, first_bough)
+  for stroke in 0..24 {
+    // Each stroke's time is out by up to a tenth, and its length by up to a third.
+    ticks = rng.between(43, 53)
+    length = dice.between(edit rng, 0.4, 0.8) * (if stroke % 2 == 0 { 1.0 } else { -1.0 })
+    for _ in 0..ticks {
+      if edit harvest.hand is some(holding) { holding.move_by(xy(length / F64(ticks), 0.0)) }
+      _ = harvest.advance(tick)
+    }
+  }
+
+  expect harvest.ear.found.has(:white)
+  hanging = harvest.branches().map(branch => branch.hanging)
+  expect hanging[Int(Ribbon.white)] == 0
+    and hanging[Int(Ribbon.gold)] == 8
+    and hanging[Int(Ribbon.pink)] == 7
 }

@@ -76,7 +76,9 @@ pub fn play(happening: Happening) {
     :bell_rang => for delay in [0.0, 0.13] {
       for pitch in [2350.0, 3170.0] { tone(pitch, 0.5, 0.02, delay: delay) }
     }
-    :found_rhythm(_) => for i, note in [2, 4, 5, 7] { tone(scale[note], 1.2, 0.08, delay: 0.1 * F64(i)) }
+    :found_rhythm(_) => for i, note in [2, 4, 5, 7] {
+      tone(scale[note], 1.2, 0.08, delay: 0.1 * F64(i))
+    }
   }
 }
 

@@ -1,6 +1,7 @@
 import test_tabs { BrowserTab, css, wait }
+import ./cyclist { basket_rim }
 import ./grow
-import ./helpers { color_at, open_page, picture, pixel_of, point_at }
+import ./helpers { color_at, counts, open_page, picture, pixel_of, point_at }
 import ./tree { Spot }
 
 with test_tabs
@@ -57,4 +58,23 @@ test "a second finger doesn't loosen the first one's hold, but an interruption d
   expect is_held(tab)
   tab.cancel_touch()
   expect not is_held(tab)
+}
+
+// Whether a ripe apple is painted anywhere along a level line.
+fn has_apple_at_height(tab: BrowserTab, y: F64) -> Bool {
+  (left, right) = (pixel_of(tab, xy(0.5, y)), pixel_of(tab, xy(3.5, y)))
+  List.filled_by(40, i => left.mix(right, F64(i) / 40.0)).any(pixel => {
+    color = tab.color_at(picture(), pixel.x, pixel.y)
+    color.r > 190 and color.r > 2 * color.g
+  })
+}
+
+test "caught apples are heaped in the basket" {
+  set_time_limit(120s)
+  tab = open_page()
+  expect not has_apple_at_height(tab, basket_rim + 0.07)
+  tab.type("Tempo", "41")
+  tab.click("Shake for me")
+  wait(6s)
+  expect counts(tab)[1] == 0 and has_apple_at_height(tab, basket_rim + 0.07)
 }
