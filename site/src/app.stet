@@ -17,6 +17,12 @@ type Overlay = orchard | help
 var overlay: Overlay? = none
 var keyboard = shortcuts.Listener()
 
+// Behind a dialog, a shake would spill apples unseen, and the pointer's release might be missed.
+fn open(chosen: Overlay) {
+  play.let_go()
+  @overlay = chosen
+}
+
 fn press_key(event: KeyEvent) {
   sound.wake()
   order = @keyboard.press(event, help.commands) else return
@@ -25,9 +31,9 @@ fn press_key(event: KeyEvent) {
     :slower => play.set_notch(play.notch - 1)
     :quicker => play.set_notch(play.notch + 1)
     :next_bough => play.next_grip()
-    :orchard => @overlay = :orchard
+    :orchard => open(:orchard)
     :sound => if not event.repeat { sound.toggle() }
-    :help => @overlay = :help
+    :help => open(:help)
   }
 }
 
@@ -62,7 +68,7 @@ view Masthead() {
       "{orchard.name_of(play.tree_number)} · tree {play.tree_number} of {orchard.tree_count}"
     </small>
     <div class="tools row">
-      <button class="small" on.click={@overlay = :orchard}>
+      <button class="small" on.click={open(:orchard)}>
         <Icon name={icons.trees}/>"Orchard"
       </button>
       <button class="small" on.click={play.regrow()}><Icon name={icons.sprout}/>"Regrow"</button>
@@ -75,12 +81,7 @@ view Masthead() {
       >
         <Icon name={if sound.is_on { icons.volume_2 } else { icons.volume_x }}/>
       </button>
-      <button
-        class="small icon ghost"
-        aria-label="Help"
-        data-tip="Help"
-        on.click={@overlay = :help}
-      >
+      <button class="small icon ghost" aria-label="Help" data-tip="Help" on.click={open(:help)}>
         <Icon name={icons.circle_question_mark}/>
       </button>
     </div>

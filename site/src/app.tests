@@ -87,6 +87,7 @@ test "the keys in the help do what it says" {
   tab.press("?")
   expect tab.texts(css("dialog h2")) == ["How to shake a tree"]
   tab.press("escape")
+  expect tab.is_visible("Shake for me")
   tab.press("o")
   expect tab.texts(css("dialog h2")) == ["The orchard"]
 }

@@ -70,7 +70,8 @@ pub view SummaryDialog() {
       } else if @caught < @best {
         "Your best at the {name_of(play.tree_number)} is {@best}."
       } else {
-        "That's your best at the {name_of(play.tree_number)}. To catch more, loosen a few at a time."
+        "That's your best at the {name_of(play.tree_number)}. "
+        "To catch more, loosen a few at a time."
       }
     </p>
     <footer>

@@ -107,6 +107,7 @@ pub fn toggle_steady_hand() {
 }
 
 pub fn next_grip() {
+  @hover = none
   @grip = hand.grip_after(@harvest.tree, @grip.limb)
   if @is_steady { shake_steadily() }
 }

@@ -2,7 +2,7 @@ import test_tabs { BrowserTab, css, wait }
 import ./cyclist { basket_rim }
 import ./grow
 import ./helpers { color_at, counts, open_page, picture, pixel_of, point_at }
-import ./tree { Spot }
+import ./tree { Ribbon, Spot }
 
 with test_tabs
 
@@ -77,4 +77,45 @@ test "caught apples are heaped in the basket" {
   tab.click("Shake for me")
   wait(6s)
   expect counts(tab)[1] == 0 and has_apple_at_height(tab, basket_rim + 0.07)
+}
+
+test "the ribbons in the picture run from left to right, in the list's order and colors" {
+  set_time_limit(120s)
+  tab = open_page()
+  tree = grow.from_seed(1)
+  knots =
+    tree.branches.map(limb => tree.point(Spot { limb, along: 0.36 })).sorted_by(knot => knot.x)
+  colors = knots.map(knot => color_at(tab, knot + xy(0.1, 0.035)))
+  expect colors.map(color => "#{color.r.hex(2)}{color.g.hex(2)}{color.b.hex(2)}")
+    == Ribbon.all.map(ribbon => "{ribbon.color}")
+}
+
+// Whether the white ring that invites a grab is drawn round a point.
+fn is_ringed(tab: BrowserTab, point: Vector) -> Bool {
+  color = color_at(tab, point + xy(0.0, 0.16))
+  min(color.r, color.b) > 220
+}
+
+test "Next bough moves the ring to the next bough, and a pointer brings it to itself" {
+  set_time_limit(120s)
+  tab = open_page()
+  boughs = grow.from_seed(1).limbs.filter(limb => limb.rank == :bough)
+  grips = boughs.map(bough => bough.curve.point(0.7))
+  expect grips.map(grip => is_ringed(tab, grip)) == [true, false, false]
+  tab.click("Next bough")
+  wait(200ms)
+  expect grips.map(grip => is_ringed(tab, grip)) == [false, true, false]
+  point_at(tab, grips[2])
+  wait(200ms)
+  expect grips.map(grip => is_ringed(tab, grip)) == [false, false, true]
+}
+
+test "opening a dialog in the middle of a drag lets go of the tree" {
+  set_time_limit(120s)
+  tab = open_page()
+  point_at(tab, xy(0.0, 1.0))
+  tab.pointer_down()
+  expect is_held(tab)
+  tab.press("?")
+  expect not is_held(tab)
 }

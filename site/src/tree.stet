@@ -4,9 +4,10 @@ import ./crop { Crop }
 import ./load { Wood }
 import ./plane { Vector, direction }
 
-// How each kind of wood behaves. A limb's stiffness is `modulus` times radius⁴ over length, and its
-// mass is `density` times radius² times length. `damping` is its share of critical damping. The
-// trunk's modulus is low because it includes the give of the roots.
+// How each kind of wood behaves. A limb's stiffness is `modulus` times radius⁴ over length, and
+// its mass is `density` times radius² times length. `damping` is its share of critical damping.
+// The trunk's modulus is low because it includes the give of the roots. Old wood is heavier than
+// life, which keeps one branch's swing from spreading to the others.
 pub table Rank | modulus: F64 | density: F64 | damping: F64 {
   trunk        | 5.6e6        | 7000.0       | 0.27
   bough        | 6.5e8        | 7000.0       | 0.25
