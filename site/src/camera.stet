@@ -2,7 +2,7 @@
 import ./plane { Vector, xy }
 
 // This much of the orchard is always in view, in meters.
-pub const half_width = 3.9
+pub const half_width = 4.0
 pub const top = 5.75
 pub const bottom = -1.0
 

@@ -1,6 +1,6 @@
 import ./grow
 
-expect Camera { width: 780.0, height: 675.0 }.to_pixel(xy(1.0, 2.0)) == xy(490.0, 375.0)
+expect Camera { width: 800.0, height: 675.0 }.to_pixel(xy(1.0, 2.0)) == xy(500.0, 375.0)
 expect Camera { width: 2000.0, height: 675.0 }.to_point(xy(1100.0, 375.0)) == xy(1.0, 2.0)
 
 test "the whole of every tree is in view" (seed: u16) {
