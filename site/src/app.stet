@@ -40,7 +40,7 @@ fn press_key(event: KeyEvent) {
 view Page() {
   <main
     class="dark"
-    on.pointerdown={sound.wake()}
+    on.pointerdown={if not event.touch { sound.wake() }}
     on.pointerup={sound.wake()}
     on.keydown={press_key(event)}
   >

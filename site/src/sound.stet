@@ -21,7 +21,7 @@ pub fn toggle() {
   wake()
 }
 
-// A browser allows sound only after a click or a key press, so call this from their handlers.
+// A browser allows sound only once a button or a key is pressed, or a finger is lifted.
 pub action wake() {
   restart if running
 
