@@ -11,6 +11,16 @@ pub type Place = hanging | falling | gathered(Landing)
 // `limb` is the number of the limb that it grew on.
 pub data Apple { limb: Size, grams: AppleGrams, ripeness: Ripeness, place: Place = :hanging }
 
+// Whether an apple can come to be `now`. It ripens only on the tree, never goes back up, and stays
+// where it first landed.
+pub spec fn is_later(was: Apple, now: Apple) -> Bool {
+  match was.place {
+    :hanging => now.limb == was.limb and now.grams == was.grams and now.ripeness >= was.ripeness
+    :falling => now.place != :hanging and now == Apple { ..was, place: now.place }
+    :gathered(_) => now == was
+  }
+}
+
 // The greatest pull that a stem holds. It falls off fastest at the end.
 pub fn stem_strength(ripeness: Ripeness) -> Int {
   5400 - 9 * ripeness - 3 * ripeness * ripeness / 10

@@ -16,6 +16,23 @@ pub type Crop {
   claim every i in 0..@limbs.size {
     @loads[i] == wood_beyond(@limbs, @limbs.size, i) + fruit_beyond(@limbs, @apples, i)
   }
+  // These two also bind any method that's added later.
+  claim every method { is_later(old self, self) }
+  claim every method except [pull] { has_lost_none(old self, self) }
+
+// Whether `now` has the same wood and the same apples as `was`, and no apple has gone back a stage.
+pub spec fn is_later(was: Crop, now: Crop) -> Bool {
+  now.limbs == was.limbs
+    and now.apples.size == was.apples.size
+    and every id in 0..was.apples.size { apple.is_later(was.apples[id], now.apples[id]) }
+}
+
+// Whether all that hung in `was` still hangs, so that the limbs carry what they did.
+pub spec fn has_lost_none(was: Crop, now: Crop) -> Bool {
+  now.loads == was.loads and now.apples.size == was.apples.size and every id in 0..was.apples.size {
+    (now.apples[id].place == :hanging) == (was.apples[id].place == :hanging)
+  }
+}
 
 pub fn Crop.new(take limbs: List<Wood>, take apples: List<Apple>) -> Crop {
   require has_parents_first(limbs) and apples.all(apple => apple.limb < limbs.size)
@@ -84,6 +101,7 @@ pub fn Crop.tally(self) -> Tally {
   claim result.hanging == @apples.count(apple => apple.place == :hanging)
   claim result.falling == @apples.count(apple => apple.place == :falling)
   claim result.in_basket == @apples.count(apple => apple.place == :gathered(:basket))
+  claim result.in_grass == @apples.count(apple => apple.place == :gathered(:grass))
 
   var tally = Tally {}
   for at, apple in @apples {

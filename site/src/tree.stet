@@ -89,7 +89,19 @@ pub fn Tree.apples_on(self, ribbon: Ribbon) -> List<Size> {
   ids
 }
 
+// Whether a ledger is this tree's, with the same forks, the same wood and each apple where it grew.
+pub spec fn Tree.matches(self, crop: Crop) -> Bool {
+  crop.limbs.size == @limbs.size
+    and crop.apples.size == @fruit.size
+    and (every i, limb in @limbs {
+      crop.limbs[i].parent == limb.fork?.limb and crop.limbs[i].grams == limb.grams()
+    })
+    and every id, fruit in @fruit { apple.is_later(fruit.apple, crop.apples[id]) }
+}
+
 pub fn Tree.crop(self) -> Crop {
+  claim @matches(result)
+
   wood = @limbs.map(limb => Wood { parent: limb.fork?.limb, grams: limb.grams() })
   Crop(wood, @fruit.map(fruit => fruit.apple))
 }
