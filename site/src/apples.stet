@@ -1,6 +1,6 @@
 // Moves all of a tree's apples, and reports their pulls and landings to the ledger.
 import ./body { Body }
-import ./crop { Crop }
+import ./crop { Crop, has_lost_none, is_later }
 import ./cyclist { Cyclist }
 import ./happening { Happening }
 import ./plane { Vector }
@@ -27,9 +27,18 @@ pub fn Apples.new(spurs: [Vector]) -> Apples {
   Apples { bodies: spurs.map(Body.hanging_from), spurs: spurs.map(point => Spur { point }) }
 }
 
-// Swings each hanging apple from where its spur is now.
-pub fn Apples.swing(edit self, edit crop: Crop, spurs: [Vector], edit happenings: List<Happening>) {
+// Swings each hanging apple from where its spur is now, and returns whether any stem broke.
+pub fn Apples.swing(
+  edit self,
+  edit crop: Crop,
+  spurs: [Vector],
+  edit happenings: List<Happening>,
+) -> Bool {
+  claim is_later(old crop, crop)
+  claim result or has_lost_none(old crop, crop)
+
   falling = falling_ids(crop)
+  var has_broken = false
   for id, spur in spurs {
     if crop.apples[id].place != :hanging { continue }
     var body = @bodies[id]
@@ -41,11 +50,16 @@ pub fn Apples.swing(edit self, edit crop: Crop, spurs: [Vector], edit happenings
     millinewtons = ((own_pull + knocks) * F64(crop.apples[id].grams)).to_int_clamped()
     if crop.pull(id, millinewtons) {
       happenings.push(if knocks > 0.0 { :knocked_off(id) } else { :dropped(id) })
+      has_broken = true
     }
   }
+
+  has_broken
 }
 
 pub fn Apples.fall(edit self, edit crop: Crop, cyclist: Cyclist, edit happenings: List<Happening>) {
+  claim is_later(old crop, crop) and has_lost_none(old crop, crop)
+
   for id in falling_ids(crop) {
     edit body = @bodies[id]
     from = body.center

@@ -11,7 +11,7 @@ fn drop_onto(ripeness: Ripeness, height: F64) -> (Tally, List<Happening>) {
   var apples = Apples(spurs), happenings = List<Happening>()
   _ = crop.pull(0, 50_000)
   for _ in 0..600 {
-    apples.swing(edit crop, spurs, edit happenings)
+    _ = apples.swing(edit crop, spurs, edit happenings)
     apples.fall(edit crop, Cyclist(), edit happenings)
   }
 
@@ -31,6 +31,6 @@ test "the pull that the ledger hears of is the apple's mass times all that accel
   (hoist, falls) = each((27.9, false), (28.1, true))
   var crop = Crop([Wood { parent: none, grams: 1 }], [Apple { limb: 0, grams: 100, ripeness: 60 }])
   var apples = Apples([xy(0.0, 2.0)]), happenings = List<Happening>()
-  apples.swing(edit crop, [xy(0.0, 2.0 + hoist * tick * tick)], edit happenings)
+  expect apples.swing(edit crop, [xy(0.0, 2.0 + hoist * tick * tick)], edit happenings) == falls
   expect happenings.has(:dropped(0)) == falls
 }

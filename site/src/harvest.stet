@@ -1,7 +1,7 @@
 // Everything that happens at one tree, a tick at a time. It knows nothing of the page.
 import ./apples { Apples, falling_ids }
 import ./branches { Branch }
-import ./crop { Crop }
+import ./crop { Crop, is_later }
 import ./cyclist { Cyclist, basket_rim }
 import ./ear { Ear, Shake, alone_among }
 import ./grow
@@ -25,14 +25,20 @@ pub type Harvest {
   // Time that has passed on the page, but doesn't yet make up a tick.
   spare_seconds: F64 = 0.0,
 }
+  claim @tree.matches(@crop)
+  // The limbs swing and sag by the fruit that the ledger has now, and are drawn as they're bent.
+  claim @sway.bears(@tree, @crop)
+  claim identical(@curves, pose(@tree, @sway.bends))
+  claim every method { is_later(old @crop, @crop) }
 
 pub fn Harvest.new(seed: Int) -> Harvest {
   tree = grow.from_seed(seed)
   crop = tree.crop()
-  curves = tree.limbs.map(limb => limb.curve)
+  sway = Sway(tree, crop)
+  curves = pose(tree, sway.bends)
   apples = Apples(tree.fruit.map(fruit => tree.point(fruit.spur())))
   ear = Ear(tips_of(tree, curves))
-  Harvest { sway: Sway(tree, crop), tree: Frozen.of(tree), crop, apples, ear, curves }
+  Harvest { sway, tree: Frozen.of(tree), crop, apples, ear, curves }
 }
 
 fn tips_of(tree: Tree, curves: [Curve]) -> List<Vector> {
@@ -140,11 +146,10 @@ fn Harvest.likely_landing(self) -> F64? {
 }
 
 fn Harvest.move_apples(edit self, edit happenings: List<Happening>) {
-  load_before = @crop.loads[0]
   spurs = @tree.fruit.map(fruit => @point(fruit.spur()))
-  @apples.swing(edit @crop, spurs, edit happenings)
+  has_broken = @apples.swing(edit @crop, spurs, edit happenings)
   @apples.fall(edit @crop, @cyclist, edit happenings)
-  if @crop.loads[0] == load_before { return }
+  if not has_broken { return }
   @sway.relieve(@tree, @crop)
   for branch in @branches() {
     if branch.hanging == 0 { @ear.note_bare(branch.ribbon) } else { @ripen(branch) }

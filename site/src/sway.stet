@@ -1,6 +1,6 @@
 // The tree in motion. Each limb is a damped spring with one bend, which is zero in the shape that
 // the tree has at rest under its full crop.
-import ./crop { Crop }
+import ./crop { Crop, has_lost_none }
 import ./inertia { Inertia, Solver }
 import ./plane { Vector, mix }
 import ./sag
@@ -17,20 +17,32 @@ const relief_seconds = 0.2
 // A force on the tree, in newtons.
 pub data Push { spot: Spot, force: Vector }
 
-// `laden_torque` is what gravity put on the limb under the full crop, and `slack` is the bend at
-// which the spring doesn't pull.
-type Spring { stiffness: F64, friction: F64, laden_torque: F64, slack: F64 = 0.0 }
+// `laden_torque` is what gravity put on the limb under the full crop.
+type Spring { stiffness: F64, friction: F64, laden_torque: F64 }
 
 pub type Sway {
   springs: List<Spring>,
   solver: Solver,
+  // The bends at which the springs don't pull.
+  slacks: List<F64>,
   pub readonly speeds: List<F64>,
   pub readonly bends: List<F64>,
   // The bends at which the tree would come to rest, with the fruit that it has left.
   pub readonly resting_bends: List<F64>,
+  // The ledger as it stood when the solver and the resting bends were worked out.
+  weighed: ProofOnly<Crop>,
+}
+
+// Whether the inertia and the sag are those of the fruit that hangs in `crop`.
+pub spec fn Sway.bears(self, tree: Tree, crop: Crop) -> Bool {
+  has_lost_none(@weighed, crop)
+    and identical(@solver, solver_for(tree, @weighed, @springs))
+    and identical(@resting_bends, resting_bends_for(tree, @weighed, @springs))
 }
 
 pub fn Sway.new(tree: Tree, crop: Crop) -> Sway {
+  claim result.bears(tree, crop)
+
   zeros = List.filled(tree.limbs.size, 0.0)
   laden = sag.torques(tree, crop)
   springs = List.filled_by(tree.limbs.size, i => {
@@ -38,8 +50,15 @@ pub fn Sway.new(tree: Tree, crop: Crop) -> Sway {
     Spring { stiffness: limb.stiffness(), friction: limb.friction, laden_torque: laden[i] }
   })
 
-  solver = solver_for(tree, crop, springs)
-  Sway { springs, solver, speeds: zeros, bends: zeros, resting_bends: zeros }
+  Sway {
+    solver: solver_for(tree, crop, springs),
+    resting_bends: resting_bends_for(tree, crop, springs),
+    weighed: proof_only(crop),
+    springs,
+    slacks: zeros,
+    speeds: zeros,
+    bends: zeros,
+  }
 }
 
 // Steps go by the trapezoid rule, which is stable for the stiffest limb and takes no energy from a
@@ -51,21 +70,28 @@ fn solver_for(tree: Tree, crop: Crop, springs: [Spring]) -> Solver {
   Solver(matrix)
 }
 
+fn resting_bends_for(tree: Tree, crop: Crop, springs: [Spring]) -> List<F64> {
+  torques = sag.torques(tree, crop)
+  List.filled_by(
+    springs.size,
+    i => relief_gain * (torques[i] - springs[i].laden_torque) / springs[i].stiffness,
+  )
+}
+
 // Takes account of fruit that has fallen. The limbs that bore it rise, and swing a little faster.
 pub fn Sway.relieve(edit self, tree: Tree, crop: Crop) {
+  claim @bears(tree, crop) and identical(@bends, old @bends)
+
   @solver = solver_for(tree, crop, @springs)
-  for i, torque in sag.torques(tree, crop) {
-    @resting_bends[i] = relief_gain * (torque - @springs[i].laden_torque) / @springs[i].stiffness
-  }
+  @resting_bends = resting_bends_for(tree, crop, @springs)
+  @weighed = proof_only(crop)
 }
 
 pub fn Sway.step(edit self, tree: Tree, pushes: [Push]) {
-  for i, bend in @resting_bends {
-    @springs[i].slack = mix(@springs[i].slack, bend, tick / relief_seconds)
-  }
+  for i, bend in @resting_bends { @slacks[i] = mix(@slacks[i], bend, tick / relief_seconds) }
 
   var torques = List.filled_by(@springs.size, i => {
-    strain = @bends[i] + @speeds[i] * tick / 2.0 - @springs[i].slack
+    strain = @bends[i] + @speeds[i] * tick / 2.0 - @slacks[i]
     -@springs[i].stiffness * strain - @springs[i].friction * @speeds[i]
   })
 
