@@ -3,14 +3,22 @@ import icons { Icon }
 import widgets/shortcuts
 import widgets/toasts
 import widgets/tooltips
+import ./apples
+import ./crop
 import ./dialogs { OrchardDialog, SummaryDialog }
 import ./figures { BranchList, CropCount }
+import ./harvest
 import ./help { HelpDialog }
 import ./orchard
 import ./play
 import ./rhythm { RhythmControls }
 import ./sound
 import ./stage { Stage }
+
+// No handler can take an apple off the tree, or land one, except through the simulation.
+claim never uses crop.Crop.pull except [apples.Apples.swing]
+claim never uses crop.Crop.gather except [apples.Apples.fall]
+claim never uses apples.Apples.swing except [harvest.Harvest.move_apples]
 
 type Overlay = orchard | help
 

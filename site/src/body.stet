@@ -22,12 +22,19 @@ pub data Body { center: Vector, velocity: Vector = plane.zero, angle: F64 = 0.0,
 
 pub fn Body.hanging_from(spur: Vector) -> Body { Body { center: spur - xy(0.0, stem_length) } }
 
-// Swings for a tick from a spur that's accelerating. Returns the pull on the stem, in newtons for
-// each kilogram of apple, which comes from gravity, the spur's jerk and the swing itself.
+// The pull on the stem from a spur that's accelerating, in newtons for each kilogram of apple. It
+// comes from gravity, the spur's jerk and the swing itself.
+pub fn Body.pull(self, acceleration: Vector) -> F64 {
+  (xy(0.0, -gravity) - acceleration).dot(-direction(@angle)) + stem_length * @spin * @spin
+}
+
+// Swings for a tick from that spur, and returns the pull on the stem.
 pub fn Body.swing(edit self, spur: Vector, acceleration: Vector) -> F64 {
+  claim identical(result, (old self).pull(acceleration))
+
+  pull = @pull(acceleration)
   felt = xy(0.0, -gravity) - acceleration
   outward = -direction(@angle)
-  pull = felt.dot(outward) + stem_length * @spin * @spin
   @spin += (felt.dot(outward.perpendicular()) / stem_length - swing_drag * @spin) * tick
   @angle += @spin * tick
 
@@ -37,12 +44,20 @@ pub fn Body.swing(edit self, spur: Vector, acceleration: Vector) -> F64 {
   pull
 }
 
+pub fn are_apart(one: Vector, other: Vector) -> Bool {
+  (other - one).length_squared() > touching * touching
+}
+
 // Bounces this falling apple off a hanging one, if they've just met. Returns the pull that the blow
 // adds to the other's stem, as `swing` does.
 pub fn Body.strike(edit self, edit hanging: Body) -> F64? {
-  gap = hanging.center - @center
-  if gap.length_squared() > touching * touching { return none }
-  toward = try gap.normalize()
+  claim identical(@center, old @center)
+  claim if are_apart(old @center, old hanging.center) {
+    result is none and identical(hanging, old hanging)
+  }
+
+  if are_apart(@center, hanging.center) { return none }
+  toward = try (hanging.center - @center).normalize()
   closing_speed = (@velocity - hanging.velocity).dot(toward)
   if closing_speed <= 0.0 { return none }
 

@@ -146,6 +146,11 @@ fn Harvest.likely_landing(self) -> F64? {
 }
 
 fn Harvest.move_apples(edit self, edit happenings: List<Happening>) {
+  // Each apple swings from the point on its own limb where the picture has it.
+  claim before Apples.swing(_, _, points, _) {
+    every id, fruit in (old @tree).fruit { identical(points[id], (old self).point(fruit.spur())) }
+  }
+
   spurs = @tree.fruit.map(fruit => @point(fruit.spur()))
   has_broken = @apples.swing(edit @crop, spurs, edit happenings)
   @apples.fall(edit @crop, @cyclist, edit happenings)
