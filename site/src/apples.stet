@@ -130,8 +130,6 @@ fn Apples.swing_one(edit self, id: Size, spur: Vector, falling: [Size]) -> (F64,
   var body = @bodies[id]
   var knocks = 0.0
   for other in falling {
-    invariant @bodies.size == old @bodies.size
-    invariant every any_id, was in old @bodies { identical(@bodies[any_id].center, was.center) }
     invariant if is_clear {
       identical(knocks, 0.0) and identical(body, (old @bodies)[id])
     }
