@@ -1,5 +1,6 @@
 import random
 import ./dice
+import ./stem_audit { StemAudit }
 import ./tempo { Notch }
 import ./tree { Ribbon }
 
@@ -59,6 +60,36 @@ test "going through the rhythms a few times brings down the whole crop, and leav
   _ = harvest.advance(5.0)
   expect harvest.crop.tally().gathered() == harvest.tree.fruit.size
   expect harvest.crop.loads[0] == harvest.tree.limbs.sum(limb => limb.grams())
+}
+
+// Plays a tree bare, and shows `watch` each tick: the pushes on the tree, and what came of them.
+fn play_through(edit harvest: Harvest, watch: fn(Harvest, [Push], [Happening])) {
+  for spot in [first_bough, trunk, first_bough, trunk] {
+    harvest.hand = Hand(harvest.tree, spot)
+    for notch in 36..=78 {
+      if harvest.crop.tally().gathered() == harvest.crop.original_size { return }
+      if edit harvest.hand is some(holding) { holding.keep_time(notch) }
+      for _ in 0..180 {
+        var twin = copy harvest.hand, pushes = List<Push>()
+        if edit twin is some(holding) { pushes.push(holding.push(harvest.sway)) }
+        happenings = harvest.step()
+        watch(harvest, harvest.breeze() + pushes, happenings)
+      }
+    }
+  }
+}
+
+test "over a whole harvest, each stem holds until the motion that's seen pulls too hard for it" {
+  set_time_limit(120s)
+  var harvest = Harvest(each(1..=15)), audit = StemAudit(harvest)
+  play_through(edit harvest, (now, _, happenings) => audit.check(now, happenings))
+  expect audit.falls.size == harvest.tree.fruit.size
+  expect audit.falls.any(fall => fall is :knocked_off(_))
+
+  // The heap that's painted in the basket is the ledger's too.
+  ids = List.filled_by(harvest.tree.fruit.size, id => id)
+  expect harvest.apples.caught.sorted()
+    == ids.filter(id => harvest.crop.apples[id].place == :gathered(:basket))
 }
 
 test "all five rhythms can be found from the trunk, whether the tree is laden or bare" {
