@@ -1,5 +1,6 @@
 import random
 import ./dice
+import ./limb_audit { LimbAudit }
 import ./stem_audit { StemAudit }
 import ./tempo { Notch }
 import ./tree { Ribbon }
@@ -90,6 +91,13 @@ test "over a whole harvest, each stem holds until the motion that's seen pulls t
   ids = List.filled_by(harvest.tree.fruit.size, id => id)
   expect harvest.apples.caught.sorted()
     == ids.filter(id => harvest.crop.apples[id].place == :gathered(:basket))
+}
+
+test "over a whole harvest, each limb swings and sags by what the ledger has at that moment" {
+  set_time_limit(120s)
+  var harvest = Harvest(each(1..=15)), audit = LimbAudit(harvest.tree)
+  play_through(edit harvest, (now, pushes, _) => audit.check(now.sway, now.crop, pushes))
+  expect harvest.crop.tally().gathered() == harvest.tree.fruit.size
 }
 
 test "all five rhythms can be found from the trunk, whether the tree is laden or bare" {
