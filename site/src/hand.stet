@@ -38,6 +38,10 @@ pub fn grip_after(tree: Tree, limb: Size) -> Spot {
 // A hand works up to its full strength, since a sudden start would set every branch ringing.
 const warm_up_seconds = 3.0
 
+// The most that a hand can twist a branch with, in newton meters. Bowing a stiff one as far as a
+// limp one would take so much that even a shiver threw its fruit off.
+const most_torque_on_a_branch = 200.0
+
 // A hand either follows a pointer, or keeps time by itself.
 type Drive = guided(Meter) | steady(Beat)
 type Beat { notch: Notch, phase: F64 = 0.0 }
@@ -72,9 +76,11 @@ pub fn Hand.new(tree: Tree, spot: Spot) -> Hand {
   hand = Hand { spot, across: shift.normalize_or_zero(), strength }
   if limb.rank != :branch { return hand }
 
+  strength = min(strength, most_torque_on_a_branch / shift.length())
+
   // A branch is too springy to pass on a sharp tug, and a hand muffles it as a finger does a
   // string.
-  Hand { ..hand, lag: 0.25, drag: 2.5 * limb.friction / shift.length() }
+  Hand { ..hand, strength, lag: 0.25, drag: 2.5 * limb.friction / shift.length() }
 }
 
 // Follows a move of the pointer. Any slack beyond a full pull is soon let out, so that a shake
