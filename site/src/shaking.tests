@@ -44,25 +44,36 @@ fn Response.has_fall(self) -> Bool {
   @happenings.any(happening => happening is :dropped(_) | :knocked_off(_))
 }
 
-// Shakes a laden tree, and measures its limbs from the second `from` until the second `until`.
-fn shake(seed: Int, grip: Spot, shaker: Shaker, notch: Notch, from: Int, until: Int) -> Response {
-  var harvest = Harvest(seed)
-  var response = Response { sweeps: harvest.tree.limbs.map(limb => Sweep { rank: limb.rank }) }
-  harvest.hand = Hand(harvest.tree, grip)
-  for step in 0..until * 120 {
-    if edit harvest.hand is some(holding) {
-      // The pointer's strokes are as long as the hand can follow.
-      stroke = holding.across * (1.5 * full_pull * (tau * rate_of(notch) * F64(step) * tick).sin())
-      if shaker == :pointer {
-        holding.move_by(stroke - holding.pull)
-      } else {
-        holding.keep_time(notch)
-      }
-    }
+// A tree that was laden when the hand took hold.
+type Shaking { harvest: Harvest, shaker: Shaker, notch: Notch }
 
-    response.happenings += harvest.advance(tick)
-    if step < from * 120 { continue }
-    for i, curve in harvest.curves { response.sweeps[i].include(curve) }
+fn Shaking.new(seed: Int, grip: Spot, shaker: Shaker, notch: Notch) -> Shaking {
+  var harvest = Harvest(seed)
+  harvest.hand = Hand(harvest.tree, grip)
+  Shaking { harvest, shaker, notch }
+}
+
+fn Shaking.step(edit self) -> List<Happening> {
+  if edit @harvest.hand is some(holding) {
+    // The pointer's strokes are as long as the hand can follow.
+    stroke = holding.across * (1.5 * full_pull * (tau * rate_of(@notch) * @harvest.seconds).sin())
+    if @shaker == :pointer {
+      holding.move_by(stroke - holding.pull)
+    } else {
+      holding.keep_time(@notch)
+    }
+  }
+
+  @harvest.advance(tick)
+}
+
+// Shakes on for `seconds`, and measures the limbs in the last `measured` of them.
+fn Shaking.run(edit self, seconds: Int, measured: Int) -> Response {
+  var response = Response { sweeps: @harvest.tree.limbs.map(limb => Sweep { rank: limb.rank }) }
+  for step in 0..seconds * 120 {
+    response.happenings += @step()
+    if step < (seconds - measured) * 120 { continue }
+    for i, curve in @harvest.curves { response.sweeps[i].include(curve) }
   }
 
   response
@@ -86,7 +97,8 @@ test "a slow heave from any grip rocks the trunk, and drops no fruit from a lade
   shaker = each(Shaker.steady_hand, Shaker.pointer)
   notch: Notch = each(0, 8)
   for grip in grips_on(tree) {
-    response = shake(tree.seed, grip, shaker, notch, 3, 6)
+    var shaking = Shaking(tree.seed, grip, shaker, notch)
+    response = shaking.run(6, 3)
     trunk = response.sweeps[0].bend()
     expect not response.has_fall()
     if tree.limbs[grip.limb].rank == :branch {
@@ -109,7 +121,8 @@ test "a quick shiver from any grip reaches only the twigs, and drops no fruit fr
   // The caption calls it a shiver from notch 79, and the twigs answer best near 90.
   notch: Notch = each(79, 90, 96)
   for grip in grips_on(tree) {
-    response = shake(tree.seed, grip, shaker, notch, 4, 5)
+    var shaking = Shaking(tree.seed, grip, shaker, notch)
+    response = shaking.run(5, 1)
     twig = response.most(:twig, Sweep.bend)
     expect not response.has_fall()
     expect twig > 0.05 and response.sweeps[0].bend() < 0.004
@@ -134,4 +147,53 @@ test "the hand is strong enough to shake fruit off any branch that it holds by t
 
     expect has_shed
   }
+}
+
+// The branch, if there is one, that sheds fruit in eight seconds while the rest barely stir. They
+// must shed none, and their tips must swing under 0.45 as far as its own does, and under 16 cm.
+fn singled_out(tree: Tree, grip: Spot, notch: Notch) -> Ribbon? {
+  var shaking = Shaking(tree.seed, grip, :steady_hand, notch)
+  var travels = List.filled(tree.branches.size, 0.0), shedders = List<Ribbon>()
+
+  // Taking a second at a time keeps most of a branch's rise from counting as swing.
+  for _ in 0..8 {
+    response = shaking.run(1, 1)
+    for i, limb in tree.branches { travels[i] = max(travels[i], response.sweeps[limb].travel()) }
+    for happening in response.happenings {
+      if happening is :dropped(id) { shedders.push(tree.ribbon_of(id)) }
+    }
+  }
+
+  ribbon = try shedders.first()
+  most = min(0.45 * travels[Int(ribbon)], 0.16)
+  if shedders.any(other => other != ribbon) { return none }
+  if Ribbon.all.any(other => other != ribbon and travels[Int(other)] >= most) { return none }
+  ribbon
+}
+
+test "each branch has a rhythm that loosens its fruit while the rest barely stir, from any bough" {
+  set_time_limit(120s)
+  tree = grow.from_seed(each(1..=15))
+  var notches = Map<Ribbon, List<Notch>>()
+  for notch in 36..=76 {
+    ribbon = singled_out(tree, Spot { limb: 0, along: 0.8 }, notch) else continue
+    notches.get_or_insert(ribbon, []).push(notch)
+  }
+
+  expect notches.size == 5
+
+  // A rhythm belongs to its branch, so one that works from the trunk works from each bough.
+  var misses = List<(Size, Ribbon)>()
+  for limb, wood in tree.limbs {
+    if wood.rank != :bough { continue }
+    for ribbon, tempos in notches {
+      if not tempos.any(notch => singled_out(tree, Spot { limb, along: 0.8 }, notch) == ribbon) {
+        misses.push((limb, ribbon))
+      }
+    }
+  }
+
+  // The one exception in the orchard is tree 7's Violet, from the bough that it grows on.
+  fork = tree.limbs[tree.branches[Int(Ribbon.violet)]].fork else panic("a branch has no fork")
+  expect misses == if tree.seed == 7 { [(fork.limb, Ribbon.violet)] } else { [] }
 }
