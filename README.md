@@ -18,24 +18,54 @@ It's written in Stet, whose pages are experimental. It has been tried only in Ch
 
 ## The rules
 
+### Proved
+
 The simulation reports each pull and each landing to a ledger, which alone decides where an apple is
-and what a limb carries. These are **proved** of the ledger, for any tree and any order of events:
+and what a limb carries. These hold for any tree and any order of events:
 
 - **An apple falls only when the pull on its stem exceeds a strength set by its ripeness,** and then
   it always does. A riper stem is always weaker, and none is too weak for its apple's own weight.
+  Only the simulation can report a pull. Unless a falling apple is touching it, an apple's pull is
+  worked out from its own mass, its own swing and the motion of its spur on the bent limb.
 - **Each limb carries exactly the wood and the hanging fruit beyond it,** its own included, to the
-  gram. Losing an apple never makes a limb heavier.
-- **Hanging, falling and gathered apples add up to the original crop.** An apple goes through those
-  three only in that order, and stays where it first landed.
+  gram. Losing an apple never makes a limb heavier. The ledger has the same forks, wood and apples
+  as the tree, and after every tick the limbs' inertia and sag are those worked out from the fruit
+  that still hangs.
+- **Hanging, falling and gathered apples add up to the original crop.** An apple never goes back a
+  stage, ripens only on the tree, and stays where it first landed.
 
-Working out the pulls is **only tested,** as is the rest of the physics and all that the page shows:
+The proofs say which values go into the formulas of the physics, and not that those formulas are
+right. They don't cover how hard a knock is, or what the page shows. Nor do they rule out a panic:
+indexes, and that a new ledger lists each limb after its parent, are checked at run time.
 
-- A stem's pull comes from gravity, the motion of its spur, its own swing, and knocks.
-- A branch of twice the thickness bends a sixteenth as far, and a spur rises when its apple leaves.
-- Heaves rock the trunk, and shivers reach only the twigs.
-- On all fifteen trees, each branch has a rhythm that shakes down its fruit and no other's, though
-  that fruit may knock more loose. Every rhythm can be found, every apple can be brought down, and
-  the breeze alone drops none.
+### Only tested
+
+These are tested on all fifteen trees:
+
+- **The formulas.** At every tick of a whole harvest, two models written apart from the simulation
+  check it. One works out each stem's pull from the motion that's seen, knocks included, and agrees
+  on every fall and every hold. The other checks each limb against Newton's law, with the fruit that
+  the ledger has at that moment.
+- **Each branch has a rhythm that loosens its fruit while the rest barely stirs.** With the steady
+  hand on a laden tree, no other branch's fruit is shaken off, though some may be knocked off. The
+  other tips swing under 0.45 as far as its own, and under 16 cm each way. That holds from the trunk
+  and from every bough, except for tree 7's Violet from its own bough.
+- **Slow heaves rock the trunk, and quick shivers reach only the twigs.** That's tried with the
+  steady hand and a pointer, at both ends of the grip on the trunk, each bough and each branch.
+  A heave from a branch rocks the trunk much less. In a shiver, no tip of those limbs swings 3.5 cm.
+  Neither drops any fruit from a laden tree, but both can once thinning has ripened it.
+- **A relieved branch rises.** Each fall leaves its own spur higher than it was. Stripping a branch,
+  whichever others are bare, lifts the places where its fruit hung, on average. It lifts the tip
+  too, by over 5 mm if that's over half a meter out from the fork. A tip within 2 cm of straight
+  above its fork has nowhere to rise to, and may dip by under half a millimeter.
+- **Losing fruit elsewhere can lower a branch,** since the trunk leans away from the lighter side.
+  That leaves a bare branch at most 2 cm lower than under the full crop. On bare trees it sinks
+  Violet on tree 4, White and Violet on tree 9, and Gold on tree 14.
+- Every rhythm can be found, every apple can be brought down, and the breeze alone drops none.
+
+These are tested on a tree or two:
+
+- A branch of twice the thickness bends a sixteenth as far.
 - The counts, the branches' figures, the chart, the records and parts of the picture are read back
   from the page. The tests run the code for sound, but nobody has listened to it.
 
@@ -46,11 +76,12 @@ Working out the pulls is **only tested,** as is the rest of the physics and all 
 - An apple is *gathered* once it's in the basket or has come to rest in the grass.
 - A hand has limited strength, and no rhythm would loosen some green apples. So the apples that are
   left ripen as their branch, and then the whole tree, is thinned.
+- A hand twists a branch with at most 200 newton meters, or a shiver would strip a stiff one.
 - Some branches answer poorly from their own bough. They all answer from the trunk.
 - Each limb is a damped spring, and all are solved together as a linear system about the tree's
   resting shape. A branch's rhythm isn't stored: it comes from its thickness and its load.
+  Nothing limits a bend, so at a quick branch's rhythm its twigs can whip through 2 to 3 radians.
 - The rise of a relieved branch is exaggerated nine times, and apples are drawn larger than life.
-  A branch that points straight up has nowhere to rise to.
 
 ## The code
 
@@ -59,6 +90,7 @@ It's all in site/src.
 | Part | Files |
 |-|-|
 | The ledger and its proofs | apple, load, crop |
+| The models that audit a harvest | stem_audit.tests, limb_audit.tests |
 | Growing a tree | tree, grow, thicken |
 | Physics | sway, inertia, sag, hand, body, apples |
 | The game | harvest, ear, tempo, cyclist, branches, advice, litter, orchard |
