@@ -83,7 +83,9 @@ pub fn LimbAudit.check(edit self, sway: Sway, crop: Crop, pushes: [Push]) {
 fn LimbAudit.spring_torques(edit self, sway: Sway) -> List<F64> {
   var relief = List.filled(@slacks.size, 0.0), torques = List<F64>()
   for weight in @weights {
-    if @has_fallen(weight) { apply(edit relief, weight.levers, plane.xy(0.0, 9.81 * weight.kilograms)) }
+    if @has_fallen(weight) {
+      apply(edit relief, weight.levers, plane.xy(0.0, 9.81 * weight.kilograms))
+    }
   }
 
   for i, limb in @tree.limbs {
