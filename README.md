@@ -50,10 +50,11 @@ These are tested on all fifteen trees:
   hand on a laden tree, no other branch's fruit is shaken off, though some may be knocked off. The
   other tips swing under 0.45 as far as its own, and under 16 cm each way. That holds from the trunk
   and from every bough, except for tree 7's Violet from its own bough.
-- **Slow heaves rock the trunk, and quick shivers reach only the twigs.** That's tried with the
-  steady hand and a pointer, at both ends of the grip on the trunk, each bough and each branch.
-  A heave from a branch rocks the trunk much less. In a shiver, no tip of those limbs swings 3.5 cm.
-  Neither drops any fruit from a laden tree, but both can once thinning has ripened it.
+- **Slow heaves rock the trunk, and quick shivers reach only the twigs.** That's tried at 23 and 28
+  shakes a minute, and at 220, 303 and 360, with the steady hand and a pointer, from the lowest and
+  highest grip on the trunk, each bough and each branch. A heave from a branch rocks the trunk much
+  less. In a shiver, no tip of those limbs swings 3.5 cm. Neither drops any fruit from a laden tree,
+  but both can once thinning has ripened it.
 - **A relieved branch rises.** Each fall leaves its own spur higher than it was. Stripping a branch,
   whichever others are bare, lifts the places where its fruit hung, on average. It lifts the tip
   too, by over 5 mm if that's over half a meter out from the fork. A tip within 2 cm of straight
