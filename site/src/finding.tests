@@ -1,10 +1,12 @@
 // What the page says about rhythms, when a person changes grip or tempo in mid-swing.
+import math { tau }
+import random { Rng }
 import ./advice
 import ./hand { Hand }
 import ./harvest { Harvest }
 import ./happening { Happening }
-import ./sway { tick }
-import ./tempo { Notch }
+import ./sway { Push, Sway, tick }
+import ./tempo { Notch, rate_of }
 import ./tree { Ribbon, Spot }
 
 const trunk = Spot { limb: 0, along: 0.7 }
@@ -49,4 +51,74 @@ test "the tempo that the page opens with is too slow to be the rhythm of tree 5'
   expect harvest.ear.found.is_empty()
   _ = keep_time(edit harvest, 42, 5.0)
   expect harvest.ear.found.get(:pink) == 42
+}
+
+// How many times a second a branch swings when it's tapped, with the fruit that it has now.
+fn ringing_rate(harvest: Harvest, ribbon: Ribbon) -> F64 {
+  limb = harvest.tree.branches[Int(ribbon)]
+  var sway = Sway(harvest.tree, harvest.crop), turns = List<F64>()
+  tip = Spot { limb, along: 1.0 }
+  sway.step(harvest.tree, [Push { spot: tip, force: Hand(harvest.tree, tip).across * 100.0 }])
+  for step in 0..360 {
+    was_rising = sway.speeds[limb] > 0.0
+    sway.step(harvest.tree, [])
+    if was_rising and sway.speeds[limb] <= 0.0 { turns.push(F64(step) * tick) }
+  }
+
+  F64(turns.size - 1) / (turns[turns.size - 1] - turns[0])
+}
+
+type Style = steady | jerky | pulling | resting
+
+// Shakes in some style for a tick.
+fn move_hand(edit harvest: Harvest, style: Style, notch: Notch) -> List<Happening> {
+  if edit harvest.hand is some(holding) {
+    wave = (tau * rate_of(notch) * harvest.seconds).sin()
+    match style {
+      :steady => holding.keep_time(notch)
+      :jerky => holding.move_by(holding.across * (2.0 * wave).clamp(-0.45, 0.45) - holding.pull)
+      :pulling => holding.move_by(holding.across)
+      :resting => harvest.hand = none
+    }
+  }
+
+  harvest.advance(tick)
+}
+
+// Goes from one grip, style and tempo to another at random, and shows `watch` each tick.
+fn fidget(edit harvest: Harvest, edit rng: Rng, watch: fn(Harvest, [Happening])) {
+  var style = Style.resting
+  for _ in 0..8 {
+    if style != :steady or rng.chance(0.5) {
+      limb = harvest.tree.branches[rng.below(5)]
+      grip = [trunk, first_bough, Spot { limb, along: 0.9 }][rng.below(3)]
+      harvest.hand = Hand(harvest.tree, grip)
+      style = [Style.steady, :steady, :steady, :jerky, :pulling, :resting][rng.below(6)]
+    }
+
+    notch: Notch = if rng.chance(0.5) { rng.between(36, 78) } else { rng.between(0, 96) }
+    for _ in 0..rng.between(60, 600) {
+      happenings = move_hand(edit harvest, style, notch)
+      watch(harvest, happenings)
+    }
+  }
+}
+
+test "whatever the hand does, a rhythm that's found is near the one at which its branch rings" {
+  set_time_limit(120s)
+  seed = each(1..=15)
+  var rng = random.new(seed), finds = 0
+  for _ in 0..8 {
+    var harvest = Harvest(seed)
+    fidget(edit harvest, edit rng, (now, happenings) => {
+      for happening in happenings {
+        :found_rhythm(ribbon) = happening else continue
+        notch = now.ear.found.get(ribbon) else panic("a find wasn't kept")
+        expect 0.8 < rate_of(notch) / ringing_rate(now, ribbon) < 1.25
+        finds += 1
+      }
+    })
+  }
+
+  expect finds > 0
 }
