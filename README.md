@@ -73,14 +73,15 @@ These are tested on a tree or two:
 ## What was decided
 
 - A rhythm is *found* when its branch swings well beyond the others for most of a second, or is the
-  only one to shed four apples in a row. It doesn't count while you hold that branch itself.
+  only one to shed four apples in a row. It doesn't count while you hold that branch itself, or
+  unless the tempo is within six notches of the slider, about a fifth, of the branch's own rhythm.
 - An apple is *gathered* once it's in the basket or has come to rest in the grass.
 - A hand has limited strength, and no rhythm would loosen some green apples. So the apples that are
   left ripen as their branch, and then the whole tree, is thinned.
 - A hand twists a branch with at most 200 newton meters, or a shiver would strip a stiff one.
 - Some branches answer poorly from their own bough. They all answer from the trunk.
 - Each limb is a damped spring, and all are solved together as a linear system about the tree's
-  resting shape. A branch's rhythm isn't stored: it comes from its thickness and its load.
+  resting shape. A branch's rhythm is worked out from its thickness and the load that it has now.
   Nothing limits a bend, so at a quick branch's rhythm its twigs can whip through 2 to 3 radians.
 - The rise of a relieved branch is exaggerated nine times, and apples are drawn larger than life.
 

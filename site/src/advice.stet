@@ -37,6 +37,11 @@ fn while_shaking(shake: Shake, soloist: Branch?) -> Text {
       return "{name} is bare. Another tempo will wake another branch."
     }
 
+    if not shake.suits(branch.ribbon) {
+      way = if shake.notch < shake.rhythms[Int(branch.ribbon)] { "quicker" } else { "slower" }
+      return "{name} is swinging, but its own rhythm is {way} than this."
+    }
+
     return "{name} has caught the rhythm! Keep going, and quicken a little as it lightens."
   }
 

@@ -38,8 +38,18 @@ fn has_rival(swings: [F64], one: Size) -> Bool {
 const seconds_to_find = 0.8
 const apples_to_find = 4
 
+// A tempo passes for a branch's rhythm within this many notches. The branches are about 7 apart.
+const rhythm_slack = 6
+
 // The hand's rhythm, and the branch that it's holding, if it isn't on the trunk or a bough.
-pub data Shake { notch: Notch, held: Ribbon? }
+// `rhythms` has each branch's own, with the fruit that it has now.
+pub data Shake { notch: Notch, held: Ribbon?, rhythms: List<Notch> }
+
+// A branch can also swing alone from a pluck, a jerk or an earlier tempo. And one that's held will
+// swing to almost anything. None of those says anything of its own rhythm.
+pub fn Shake.suits(self, ribbon: Ribbon) -> Bool {
+  @held != ribbon and (@notch - @rhythms[Int(ribbon)]).abs() <= rhythm_slack
+}
 
 // The widest swing that a rhythm has brought about, and the branch that swung alone to it.
 pub data Answer { swing: F64 = 0.0, soloist: Ribbon? = none }
@@ -60,6 +70,20 @@ pub type Ear {
   // This trails the hand's notch by about as long as the tree takes to answer.
   recent_notch: F64 = 0.0,
 }
+  claim every method except [listen, note_drop, find] { identical(@found, old @found) }
+
+// Whether every rhythm in `now` was already found, or is the tempo of a hand that's on another
+// limb, and within six notches of that branch's own.
+spec fn are_earned(was: Map<Ribbon, Notch>, now: Map<Ribbon, Notch>, shake: Shake?) -> Bool {
+  every ribbon, notch in now {
+    was.get(ribbon) == notch
+      or (shake is some(hand)
+        and notch == hand.notch
+        and hand.held != ribbon
+        and Int(ribbon) < hand.rhythms.size
+        and notch - 6 <= hand.rhythms[Int(ribbon)] <= notch + 6)
+  }
+}
 
 pub fn Ear.new(tips: [Vector]) -> Ear {
   Ear { answers: List.filled(top_notch + 1, Answer {}), tips: tips.map(point => Tip { point }) }
@@ -71,42 +95,45 @@ pub fn Ear.note_bare(edit self, ribbon: Ribbon) { @tips[Int(ribbon)].is_bare = t
 
 // Takes the branches' tips in the next tick, and returns any branch whose rhythm that has found.
 pub fn Ear.listen(edit self, points: [Vector], shake: Shake?) -> Ribbon? {
+  claim are_earned(old @found, @found, shake)
+
   @follow(points)
-  some(Shake { notch, held }) = shake else {
+  some(hand) = shake else {
     @solo_seconds = 0.0
     return none
   }
 
   // Just after a change of rhythm, the tree is still answering the one before.
-  @recent_notch = mix(@recent_notch, F64(notch), tick / 0.7)
-  is_settled = (@recent_notch - F64(notch)).abs() < 3.0
-  if is_settled { @note_answer(notch) }
+  @recent_notch = mix(@recent_notch, F64(hand.notch), tick / 0.7)
+  is_settled = (@recent_notch - F64(hand.notch)).abs() < 3.0
+  if is_settled { @note_answer(hand.notch) }
 
-  // A branch that's held will swing to almost anything, so that says nothing of its own rhythm.
-  @solo_seconds = if is_settled and @soloist is not none and @soloist != held {
+  @solo_seconds = if is_settled and @soloist is some(ribbon) and hand.suits(ribbon) {
     @solo_seconds + tick
   } else {
     0.0
   }
 
   if @solo_seconds < seconds_to_find { return none }
-  @find(try @soloist, notch)
+  @find(try @soloist, hand)
 }
 
 // Takes the news that an apple was shaken off a branch, and returns it if that has found its
 // rhythm.
 pub fn Ear.note_drop(edit self, ribbon: Ribbon, shake: Shake?) -> Ribbon? {
-  Shake { notch, held } = try shake
-  if held == ribbon { return none }
+  claim are_earned(old @found, @found, shake)
+
+  hand = try shake
+  if hand.held == ribbon { return none }
   @apples_in_a_row = if @last_to_shed == ribbon { @apples_in_a_row + 1 } else { 1 }
   @last_to_shed = ribbon
   if @apples_in_a_row < apples_to_find { return none }
-  @find(ribbon, notch)
+  @find(ribbon, hand)
 }
 
-fn Ear.find(edit self, ribbon: Ribbon, notch: Notch) -> Ribbon? {
-  if @found.has(ribbon) { return none }
-  @found[ribbon] = notch
+fn Ear.find(edit self, ribbon: Ribbon, hand: Shake) -> Ribbon? {
+  if @found.has(ribbon) or not hand.suits(ribbon) { return none }
+  @found[ribbon] = hand.notch
   ribbon
 }
 

@@ -9,6 +9,7 @@ import ./hand { Hand }
 import ./happening { Happening }
 import ./plane { Vector, xy }
 import ./sway { Push, Sway, pose, tick }
+import ./tempo { notch_near }
 import ./tree { Curve, Ribbon, Spot, Tree }
 
 pub type Harvest {
@@ -67,7 +68,11 @@ pub fn Harvest.twigs(self) -> List<(Vector, F64)> {
 // What the hand is doing, if it's keeping to a rhythm.
 pub fn Harvest.shake(self) -> Shake? {
   holding = try @hand
-  Shake { notch: try holding.notch(), held: @tree.limbs[holding.spot.limb].ribbon }
+  Shake {
+    notch: try holding.notch(),
+    held: @tree.limbs[holding.spot.limb].ribbon,
+    rhythms: @sway.branch_rates.map(notch_near),
+  }
 }
 
 pub fn Harvest.advance(edit self, seconds: F64) -> List<Happening> {

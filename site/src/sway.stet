@@ -1,5 +1,6 @@
 // The tree in motion. Each limb is a damped spring with one bend, which is zero in the shape that
 // the tree has at rest under its full crop.
+import math { tau }
 import ./crop { Crop, has_lost_none }
 import ./inertia { Inertia, Solver }
 import ./plane { Vector, mix }
@@ -29,15 +30,18 @@ pub type Sway {
   pub readonly bends: List<F64>,
   // The bends at which the tree would come to rest, with the fruit that it has left.
   pub readonly resting_bends: List<F64>,
-  // The ledger as it stood when the solver and the resting bends were worked out.
+  // The swings a second of each ribboned branch, if it were left to ring with that fruit.
+  pub readonly branch_rates: List<F64>,
+  // The ledger as it stood when the solver, the resting bends and the rates were worked out.
   weighed: ProofOnly<Crop>,
 }
 
-// Whether the inertia and the sag are those of the fruit that hangs in `crop`.
+// Whether the inertia, the sag and the rates are those of the fruit that hangs in `crop`.
 pub spec fn Sway.bears(self, tree: Tree, crop: Crop) -> Bool {
   has_lost_none(@weighed, crop)
     and identical(@solver, solver_for(tree, @weighed, @springs))
     and identical(@resting_bends, resting_bends_for(tree, @weighed, @springs))
+    and identical(@branch_rates, branch_rates_for(tree, @weighed))
 }
 
 pub fn Sway.new(tree: Tree, crop: Crop) -> Sway {
@@ -53,6 +57,7 @@ pub fn Sway.new(tree: Tree, crop: Crop) -> Sway {
   Sway {
     solver: solver_for(tree, crop, springs),
     resting_bends: resting_bends_for(tree, crop, springs),
+    branch_rates: branch_rates_for(tree, crop),
     weighed: proof_only(crop),
     springs,
     slacks: zeros,
@@ -78,12 +83,19 @@ fn resting_bends_for(tree: Tree, crop: Crop, springs: [Spring]) -> List<F64> {
   )
 }
 
+fn branch_rates_for(tree: Tree, crop: Crop) -> List<F64> {
+  var inertias = List.filled(tree.limbs.size, 0.0)
+  for mass in tree.masses(crop) { tree.add_inertia(edit inertias, mass.spot, mass.kilograms) }
+  tree.branches.map(limb => (tree.limbs[limb].stiffness() / inertias[limb]).sqrt() / tau)
+}
+
 // Takes account of fruit that has fallen. The limbs that bore it rise, and swing a little faster.
 pub fn Sway.relieve(edit self, tree: Tree, crop: Crop) {
   claim @bears(tree, crop) and identical(@bends, old @bends)
 
   @solver = solver_for(tree, crop, @springs)
   @resting_bends = resting_bends_for(tree, crop, @springs)
+  @branch_rates = branch_rates_for(tree, crop)
   @weighed = proof_only(crop)
 }
 

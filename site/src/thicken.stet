@@ -1,5 +1,5 @@
 // Gives each limb the thickness at which it swings at a chosen rate, under all that it carries.
-// Nothing else remembers those rates. They come back out of the physics when the tree is shaken.
+// Nothing else is told those rates. They come back out of each limb's thickness and load.
 import math { tau }
 import random { Rng }
 import ./dice { between }
@@ -16,7 +16,7 @@ pub fn tune(edit tree: Tree, edit rng: Rng) {
   // What each limb has to swing is known once the limbs beyond it are done, so go from the tips.
   var inertias = List.filled(tree.limbs.size, 0.0)
   for fruit in tree.fruit {
-    add_mass(edit inertias, tree, fruit.spur(), F64(fruit.apple.grams) / 1000.0)
+    tree.add_inertia(edit inertias, fruit.spur(), F64(fruit.apple.grams) / 1000.0)
   }
 
   for i in reverse 0..tree.limbs.size {
@@ -33,14 +33,8 @@ pub fn tune(edit tree: Tree, edit rng: Rng) {
       2.0 * tree.limbs[i].rank.damping * tree.limbs[i].stiffness() / (tau * rate)
     kilograms = F64(tree.limbs[i].grams()) / 1000.0
     for (along, share) in lumps {
-      add_mass(edit inertias, tree, Spot { limb: i, along }, kilograms * share)
+      tree.add_inertia(edit inertias, Spot { limb: i, along }, kilograms * share)
     }
-  }
-}
-
-fn add_mass(edit inertias: [F64], tree: Tree, spot: Spot, kilograms: F64) {
-  for lever in tree.levers(spot) {
-    inertias[lever.limb] += kilograms * lever.shift.length_squared()
   }
 }
 
