@@ -122,3 +122,12 @@ test "whatever the hand does, a rhythm that's found is near the one at which its
 
   expect finds > 0
 }
+
+test "the chart doesn't credit a shiver with the swing that's left over from a branch's rhythm" {
+  var harvest = Harvest(1)
+  harvest.hand = Hand(harvest.tree, first_bough)
+  _ = keep_time(edit harvest, 43, 6.0)
+  _ = keep_time(edit harvest, 96, 6.0)
+  expect harvest.ear.answers[43].swing > 2.0 and harvest.ear.answers[43].soloist == :white
+  expect harvest.ear.answers[96].swing < 0.3 and harvest.ear.answers[96].soloist is none
+}
