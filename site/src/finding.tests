@@ -6,7 +6,7 @@ import ./hand { Hand }
 import ./harvest { Harvest }
 import ./happening { Happening }
 import ./sway { Push, Sway, tick }
-import ./tempo { Notch, rate_of }
+import ./tempo { Notch, notch_near, rate_of }
 import ./tree { Ribbon, Spot }
 
 const trunk = Spot { limb: 0, along: 0.7 }
@@ -130,4 +130,45 @@ test "the chart doesn't credit a shiver with the swing that's left over from a b
   _ = keep_time(edit harvest, 96, 6.0)
   expect harvest.ear.answers[43].swing > 2.0 and harvest.ear.answers[43].soloist == :white
   expect harvest.ear.answers[96].swing < 0.3 and harvest.ear.answers[96].soloist is none
+}
+
+// Lets the tree come to rest, and then finds the top speed that a tempo gives to any branch's tip.
+fn top_speed_from_rest(take harvest: Harvest, notch: Notch, seconds: Int) -> F64 {
+  var calm = harvest, most = 0.0
+  calm.hand = none
+  _ = calm.advance(15.0)
+  calm.hand = Hand(calm.tree, trunk)
+  for _ in 0..seconds * 120 {
+    tips = Ribbon.all.map(ribbon => calm.curve_of(ribbon).point(1.0))
+    _ = keep_time(edit calm, notch, tick)
+    for i, ribbon in Ribbon.all {
+      most = max(most, (calm.curve_of(ribbon).point(1.0) - tips[i]).length() / tick)
+    }
+  }
+
+  most
+}
+
+test "whatever was swinging before, a tempo's bar shows what that tempo does to a tree at rest" {
+  set_time_limit(120s)
+  seed = each(1..=15)
+  var rng = random.new(seed)
+  for ribbon in Ribbon.all {
+    var harvest = Harvest(seed)
+    rhythm = notch_near(ringing_rate(harvest, ribbon))
+    harvest.hand = Hand(harvest.tree, trunk)
+    if rng.chance(0.5) {
+      pluck(edit harvest, ribbon)
+    } else {
+      _ = keep_time(edit harvest, rhythm, 6.0)
+    }
+
+    // Any tempo but those that would keep that branch going.
+    notch: Notch = (rhythm + rng.between(10, 87)) % 97
+    expected = top_speed_from_rest(harvest, notch, 12)
+    _ = keep_time(edit harvest, notch, 12.0)
+
+    // A bar is a running mean, which ripples. A full one is 3.3 meters a second.
+    expect 0.8 * expected - 0.1 < harvest.ear.answers[notch].swing < 1.4 * expected + 0.3
+  }
 }
