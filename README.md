@@ -75,6 +75,8 @@ These are tested on a tree or two:
 - A rhythm is *found* when its branch swings well beyond the others for most of a second, or is the
   only one to shed four apples in a row. It doesn't count while you hold that branch itself, or
   unless the tempo is within six notches of the slider, about a fifth, of the branch's own rhythm.
+- The chart credits a tempo only with branches that are swinging in time with it, so a bar takes a
+  few beats to appear.
 - An apple is *gathered* once it's in the basket or has come to rest in the grass.
 - A hand has limited strength, and no rhythm would loosen some green apples. So the apples that are
   left ripen as their branch, and then the whole tree, is thinned.

@@ -1,7 +1,7 @@
 // Listens to how the branches answer the hand, and remembers what each rhythm did.
 import ./plane { Vector, mix }
 import ./sway { tick }
-import ./tempo { Notch, top_notch }
+import ./tempo { Meter, Notch, notch_near, top_notch }
 import ./tree { Ribbon }
 
 // A branch's swing is the peak speed of its tip, in meters a second.
@@ -54,9 +54,20 @@ pub fn Shake.suits(self, ribbon: Ribbon) -> Bool {
 // The widest swing that a rhythm has brought about, and the branch that swung alone to it.
 pub data Answer { swing: F64 = 0.0, soloist: Ribbon? = none }
 
-type Tip { point: Vector, mean_squared_speed: F64 = 0.0, is_bare: Bool = false }
+// `meter` times the strokes of the tip's velocity, which shows even a small swing.
+type Tip {
+  point: Vector,
+  mean_squared_speed: F64 = 0.0,
+  meter: Meter = Meter(),
+  is_bare: Bool = false,
+}
 
 fn Tip.swing(self) -> F64 { (2.0 * @mean_squared_speed).sqrt() }
+
+// A branch that's still ringing from an earlier tempo, or from a pluck, keeps its own time.
+fn Tip.keeps_time_with(self, notch: Notch) -> Bool {
+  @meter.rate() is some(rate) and (notch_near(rate) - notch).abs() <= 3
+}
 
 pub type Ear {
   pub readonly soloist: Ribbon? = none,
@@ -140,8 +151,9 @@ fn Ear.find(edit self, ribbon: Ribbon, hand: Shake) -> Ribbon? {
 fn Ear.follow(edit self, points: [Vector]) {
   for i, point in points {
     edit tip = @tips[i]
-    squared_speed = ((point - tip.point) / tick).length_squared()
-    tip.mean_squared_speed = mix(tip.mean_squared_speed, squared_speed, tick / 0.5)
+    velocity = (point - tip.point) / tick
+    tip.mean_squared_speed = mix(tip.mean_squared_speed, velocity.length_squared(), tick / 0.5)
+    tip.meter.observe(velocity)
     tip.point = point
   }
 
@@ -151,8 +163,10 @@ fn Ear.follow(edit self, points: [Vector]) {
 }
 
 fn Ear.note_answer(edit self, notch: Notch) {
-  swing = @swings().max() else 0.0
-  edit answer = @answers[notch]
-  answer.swing = max(answer.swing, swing)
-  if @soloist is not none { answer.soloist = @soloist }
+  for i, tip in @tips {
+    if not tip.keeps_time_with(notch) { continue }
+    edit answer = @answers[notch]
+    answer.swing = max(answer.swing, tip.swing())
+    if @soloist == Ribbon.all[i] { answer.soloist = @soloist }
+  }
 }

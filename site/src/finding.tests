@@ -165,10 +165,14 @@ test "whatever was swinging before, a tempo's bar shows what that tempo does to 
 
     // Any tempo but those that would keep that branch going.
     notch: Notch = (rhythm + rng.between(10, 87)) % 97
-    expected = top_speed_from_rest(harvest, notch, 12)
+    before = top_speed_from_rest(harvest, notch, 12)
     _ = keep_time(edit harvest, notch, 12.0)
 
+    // Fruit that has fallen meanwhile changes what the tempo does.
+    after = top_speed_from_rest(harvest, notch, 12)
+    (least, most) = (min(before, after), max(before, after))
+
     // A bar is a running mean, which ripples. A full one is 3.3 meters a second.
-    expect 0.8 * expected - 0.1 < harvest.ear.answers[notch].swing < 1.4 * expected + 0.3
+    expect 0.8 * least - 0.1 < harvest.ear.answers[notch].swing < 1.4 * most + 0.3
   }
 }
