@@ -173,3 +173,20 @@ test "a person's uneven shaking is enough to find a rhythm and bring its fruit d
     and hanging[Int(Ribbon.gold)] == 8
     and hanging[Int(Ribbon.pink)] == 7
 }
+
+test "on tree 12, no apple bounces off the grass and into the basket" {
+  var harvest = Harvest(12), grounded = Set<Size>()
+  harvest.hand = Hand(harvest.tree, Spot { limb: 0, along: 0.7 })
+  for notch in 36..=78 {
+    if edit harvest.hand is some(holding) { holding.keep_time(notch) }
+    for _ in 0..60 {
+      _ = harvest.step()
+      for id, body in harvest.apples.bodies {
+        if body.center.y <= 0.0 { grounded.add(id) }
+      }
+    }
+  }
+
+  expect grounded.size > 0 and harvest.apples.caught.size > 0
+  expect harvest.apples.caught.filter(id => grounded.has(id)) == []
+}
