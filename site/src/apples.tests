@@ -1,5 +1,6 @@
 import ./apple { Apple, Ripeness }
 import ./crop { Tally }
+import ./cyclist { basket_rim }
 import ./load { Wood }
 import ./plane { xy }
 
@@ -33,4 +34,29 @@ test "the pull that the ledger hears of is the apple's mass times all that accel
   var apples = Apples([xy(0.0, 2.0)]), happenings = List<Happening>()
   expect apples.swing(edit crop, [xy(0.0, 2.0 + hoist * tick * tick)], edit happenings) == falls
   expect happenings.has(:dropped(0)) == falls
+}
+
+type Centimeters = Int where 100 <= it <= 800
+
+test "an apple ends in the basket just if it gets there before it touches the grass" (
+  height: Centimeters,
+  arrival: u8,
+) {
+  // She waits out of reach, and is suddenly under the apple after `arrival` ticks.
+  (spur, under) = (xy(-2.0, F64(height) / 100.0), Cyclist())
+  var away = Cyclist()
+  for _ in 0..240 { away.ride() }
+
+  var crop = Crop([Wood { parent: none, grams: 1 }], [Apple { limb: 0, grams: 110, ripeness: 0 }])
+  var apples = Apples([spur]), happenings = List<Happening>(), is_in_time = false
+  _ = crop.pull(0, 50_000)
+  for step in 0..600 {
+    if step == arrival {
+      is_in_time = apples.bodies[0].center.y > basket_rim and happenings == []
+    }
+
+    apples.fall(edit crop, if step < arrival { away } else { under }, edit happenings)
+  }
+
+  expect crop.apples[0].place == :gathered(if is_in_time { :basket } else { :grass })
 }
