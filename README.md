@@ -77,7 +77,8 @@ These are tested on a tree or two:
   unless the tempo is within six notches of the slider, about a fifth, of the branch's own rhythm.
 - The chart credits a tempo only with branches that are swinging in time with it, so a bar takes a
   few beats to appear.
-- An apple is *gathered* once it's in the basket or has come to rest in the grass.
+- An apple is *gathered* once it's in the basket or has come to rest in the grass. One that has
+  touched the grass can't be caught on the bounce.
 - A hand has limited strength, and no rhythm would loosen some green apples. So the apples that are
   left ripen as their branch, and then the whole tree, is thinned.
 - A hand twists a branch with at most 200 newton meters, or a shiver would strip a stiff one.

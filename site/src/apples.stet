@@ -144,13 +144,39 @@ fn Apples.swing_one(edit self, id: Size, spur: Vector, falling: [Size]) -> (F64,
 }
 
 pub fn Apples.fall(edit self, edit crop: Crop, cyclist: Cyclist, edit happenings: List<Happening>) {
+  require crop.apples.size == @bodies.size
   claim is_later(old crop, crop) and has_lost_none(old crop, crop)
 
-  for id in falling_ids(crop) {
+  // No bruised apple goes into the basket, and nor does one that has missed its mouth.
+  claim every id, was in (old crop).apples {
+    if was.place == :falling and crop.apples[id].place == :gathered(:basket) {
+      not @bodies[id].is_bruised and cyclist.catches((old @bodies)[id].center, @bodies[id].center)
+    }
+  }
+
+  for id in 0..crop.apples.size {
+    invariant @bodies.size == old @bodies.size
+    invariant is_later(old crop, crop) and has_lost_none(old crop, crop)
+    invariant every ahead in id..crop.apples.size {
+      crop.apples[ahead] == (old crop).apples[ahead]
+        and identical(@bodies[ahead], (old @bodies)[ahead])
+    }
+
+    invariant every done in 0..id {
+      if (old crop).apples[done].place == :falling
+          and crop.apples[done].place == :gathered(:basket) {
+        not @bodies[done].is_bruised
+          and cyclist.catches((old @bodies)[done].center, @bodies[done].center)
+      }
+    }
+
+    if crop.apples[id].place != :falling { continue }
     edit body = @bodies[id]
     from = body.center
     body.fly()
-    if cyclist.catches(from, body.center) {
+
+    // A high bounce can clear the basket's rim, but by then the apple is a windfall.
+    if not body.is_bruised and cyclist.catches(from, body.center) {
       crop.gather(id, :basket)
       @caught.push(id)
       happenings.push(:caught)

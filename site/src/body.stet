@@ -18,7 +18,14 @@ const swing_drag = 9.0
 const sideways_drag = 3.0
 
 // A falling apple's `angle` is how far it has tumbled. A hanging one's is also that of its stem.
-pub data Body { center: Vector, velocity: Vector = plane.zero, angle: F64 = 0.0, spin: F64 = 0.0 }
+// It's bruised once it has touched the ground.
+pub data Body {
+  center: Vector,
+  velocity: Vector = plane.zero,
+  angle: F64 = 0.0,
+  spin: F64 = 0.0,
+  is_bruised: Bool = false,
+}
 
 pub fn Body.hanging_from(spur: Vector) -> Body { Body { center: spur - xy(0.0, stem_length) } }
 
@@ -81,6 +88,7 @@ pub type Contact = airborne | bounced(speed: F64) | settled
 // Bounces off the ground, which this apple's middle meets at the height `floor`.
 pub fn Body.meet_ground(edit self, floor: F64) -> Contact {
   if @center.y > floor { return :airborne }
+  @is_bruised = true
   speed = -@velocity.y
   @center.y = floor
   @velocity = xy(@velocity.x * 0.7 + speed * 0.1 * (@angle * 5.0).sin(), speed * 0.27)

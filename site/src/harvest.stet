@@ -132,8 +132,9 @@ fn Harvest.move_cyclist(edit self, edit happenings: List<Happening>) {
 // Once she has been called, the cyclist goes after the lowest apple that she could still catch.
 fn Harvest.next_to_land(self) -> F64? {
   if not @cyclist.is_called() { return none }
-  bodies =
-    falling_ids(@crop).map(id => @apples.bodies[id]).filter(body => body.center.y > basket_rim)
+  bodies = falling_ids(@crop)
+    .map(id => @apples.bodies[id])
+    .filter(body => body.center.y > basket_rim and not body.is_bruised)
   bodies.min_by(body => body.center.y).map(body => body.center.x + 0.2 * body.velocity.x)
 }
 

@@ -126,7 +126,9 @@ pub fn Tree.levers(self, spot: Spot) -> List<Lever> {
 
 // Adds a mass to the inertia of each limb that bears it.
 pub fn Tree.add_inertia(self, edit inertias: [F64], spot: Spot, kilograms: F64) {
-  for lever in @levers(spot) { inertias[lever.limb] += kilograms * lever.shift.length_squared() }
+  for lever in @levers(spot) {
+    inertias[lever.limb] += kilograms * lever.shift.length_squared()
+  }
 }
 
 // A limb's mass is taken to lie in two lumps. This has each one's place along it, and its share.
