@@ -108,3 +108,11 @@ test "nothing that a person does at random breaks the page" {
   set_time_limit(300s)
   open_page().run_random_steps(25)
 }
+
+test "a huge record that was saved by hand doesn't break the orchard" {
+  set_time_limit(120s)
+  tab = open_page()
+  tab.store(:local, "orchard", `{"bests":[{"tree":1,"caught":9223372036854775807,"rhythms":5}]}`)
+  tab.click("Orchard")
+  expect tab.texts(css(".trees small"))[0] == "9223372036854775807 caught · 5 rhythms"
+}
