@@ -1,6 +1,8 @@
+import json
 import test_tabs { becomes_true, css, wait }
 import ./grow
 import ./helpers { counts, open_page }
+import ./orchard { Best, Records }
 
 with test_tabs
 
@@ -115,4 +117,21 @@ test "a huge record that was saved by hand doesn't break the orchard" {
   tab.store(:local, "orchard", `{"bests":[{"tree":1,"caught":9223372036854775807,"rhythms":5}]}`)
   tab.click("Orchard")
   expect tab.texts(css(".trees small"))[0] == "9223372036854775807 caught · 5 rhythms"
+}
+
+test "the orchard lists whatever figures were saved, and says so just when there are none" {
+  set_time_limit(120s)
+  figures = [Int.min_value(), -1, 0, 1, Int.max_value()]
+  rhythms = figures[each(0..5)]
+  bests = List.filled_by(5, i => Best { tree: i + 1, caught: figures[i], rhythms })
+  tab = open_page()
+  tab.store(:local, "orchard", json.encode(Records { bests }))
+  tab.click("Orchard")
+  for i, text in tab.texts(css(".trees small"))[..5] {
+    expect if figures[i] == 0 and rhythms == 0 {
+      text == "No record yet"
+    } else {
+      text.starts_with("{figures[i]} caught · ")
+    }
+  }
 }
