@@ -39,7 +39,7 @@ view TreeChoice(number: TreeNumber, on.choose) {
     <canvas aria-hidden="true" on.mount={show_portrait(element, number)}></canvas>
     <strong>{name_of(number)}</strong>
     <small>
-      if @best.caught + @best.rhythms == 0 {
+      if @best.caught == 0 and @best.rhythms == 0 {
         "No record yet"
       } else {
         "{@best.caught} caught · {@best.rhythms.with_noun("rhythm", "rhythms")}"
