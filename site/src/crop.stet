@@ -34,8 +34,10 @@ pub spec fn has_lost_none(was: Crop, now: Crop) -> Bool {
   }
 }
 
+// Every apple starts on the tree, so making a new ledger is no way to bring one down.
 pub fn Crop.new(take limbs: List<Wood>, take apples: List<Apple>) -> Crop {
   require has_parents_first(limbs) and apples.all(apple => apple.limb < limbs.size)
+  proved require apples.all(apple => apple.place == :hanging)
   claim result.limbs == limbs and result.apples == apples
 
   Crop { loads: load.weigh(limbs, apples), original_size: apples.size, limbs, apples }

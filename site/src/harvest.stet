@@ -1,7 +1,7 @@
 // Everything that happens at one tree, a tick at a time. It knows nothing of the page.
 import ./apples { Apples, falling_ids }
 import ./branches { Branch }
-import ./crop { Crop, is_later }
+import ./crop { Crop, has_lost_none, is_later }
 import ./cyclist { Cyclist, basket_rim }
 import ./ear { Ear, Shake, alone_among }
 import ./grow
@@ -31,6 +31,7 @@ pub type Harvest {
   claim @sway.bears(@tree, @crop)
   claim identical(@curves, pose(@tree, @sway.bends))
   claim every method { is_later(old @crop, @crop) }
+  claim every method except [advance, step, move_apples] { has_lost_none(old @crop, @crop) }
 
 pub fn Harvest.new(seed: Int) -> Harvest {
   tree = grow.from_seed(seed)
@@ -87,6 +88,9 @@ pub fn Harvest.advance(edit self, seconds: F64) -> List<Happening> {
 }
 
 fn Harvest.step(edit self) -> List<Happening> {
+  // No tick leaves out the limbs or the stems.
+  claim Sway.step.calls.size == 1 and Apples.swing.calls.size == 1
+
   var happenings = List<Happening>()
   @seconds += tick
   @move_limbs()

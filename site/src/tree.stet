@@ -100,6 +100,7 @@ pub spec fn Tree.matches(self, crop: Crop) -> Bool {
 }
 
 pub fn Tree.crop(self) -> Crop {
+  require @fruit.all(fruit => fruit.apple.place == :hanging)
   claim @matches(result)
 
   wood = @limbs.map(limb => Wood { parent: limb.fork?.limb, grams: limb.grams() })
