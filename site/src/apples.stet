@@ -196,6 +196,7 @@ fn floor_of(id: Size) -> F64 { -0.02 * F64(id * 5 % 8) }
 
 pub fn falling_ids(crop: Crop) -> List<Size> {
   claim every id in result { id < crop.apples.size and crop.apples[id].place == :falling }
+  claim every id, apple in crop.apples { apple.place != :falling or result.has(id) }
 
   var ids = List<Size>()
   for id, apple in crop.apples {

@@ -139,6 +139,16 @@ pub data Mass { spot: Spot, kilograms: F64 }
 
 // All the wood, and the fruit that still hangs.
 pub fn Tree.masses(self, crop: Crop) -> List<Mass> {
+  require crop.apples.size == @fruit.size
+
+  // There's a mass at the spur of each apple that hangs, and no room for any that has fallen.
+  claim result.size == 2 * crop.limbs.size + crop.apples.count(apple => apple.place == :hanging)
+  claim every id, apple in crop.apples {
+    apple.place != :hanging or any mass in result {
+      identical(mass, Mass { spot: @fruit[id].spur(), kilograms: F64(apple.grams) / 1000.0 })
+    }
+  }
+
   var masses = List<Mass>()
   for limb, wood in crop.limbs {
     for (along, share) in lumps {
