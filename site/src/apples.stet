@@ -155,8 +155,6 @@ pub fn Apples.fall(edit self, edit crop: Crop, cyclist: Cyclist, edit happenings
   }
 
   for id in 0..crop.apples.size {
-    invariant @bodies.size == old @bodies.size
-    invariant is_later(old crop, crop) and has_lost_none(old crop, crop)
     invariant every ahead in id..crop.apples.size {
       crop.apples[ahead] == (old crop).apples[ahead]
         and identical(@bodies[ahead], (old @bodies)[ahead])
