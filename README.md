@@ -16,6 +16,25 @@ It's written in Stet, whose pages are experimental. It has been tried only in Ch
     stet prove --thorough             # proves the rules
     stet test --thorough --scripts    # the page's tests need Chromium
 
+## Questions for the owner
+
+The spec doesn't settle these, so each is left as it was built.
+
+- **Should fruit come down without a rhythm?** Pulling a branch aside and letting go sheds fruit
+  from 60 of the 75 branches, and strips 28. Slow heaves that are jerky drop up to 11 apples.
+  Neither finds a rhythm. A weaker hand, or one that lets go gently, would make rhythm the only way.
+- **May a bare branch end up lower than it began?** Four of the 75 tips do, by under 2 cm, since the
+  trunk's lean is exaggerated along with the rise. With a true lean one still does, and not every
+  fall lifts its own spur.
+- **Must every branch answer from every grip?** Tree 7's Violet drops nothing alone from the outer
+  end of its own bough, and one apple from nearer the trunk. Mending that means retuning the tree.
+- **Should a heave or a shiver spare ripe fruit?** With every apple 88% ripe, neither drops any. At
+  100%, as a branch's last apple is, a heave drops four in five, and a shiver hardly any.
+- **Should twigs bend less?** They reach 2 radians or more on a quick branch that's swinging. They
+  bear no fruit and are mostly hidden by leaves. The bend that's drawn could be capped.
+- **Should a harvest outlast a reload?** Only the best counts are saved. The chart, the tempos that
+  were found and the fallen fruit are lost on a reload, or on going to another tree.
+
 ## The rules
 
 ### Proved
@@ -25,18 +44,24 @@ and what a limb carries. These hold for any tree and any order of events:
 
 - **An apple falls only when the pull on its stem exceeds a strength set by its ripeness,** and then
   it always does. A riper stem is always weaker, and none is too weak for its apple's own weight.
-  Only the simulation can report a pull. Unless a falling apple is touching it, an apple's pull is
-  worked out from its own mass, its own swing and the motion of its spur on the bent limb.
+  Only the simulation can report a pull, and it does so in every tick. Unless a falling apple is
+  touching it, an apple's pull is worked out from its own mass, its own swing and the motion of its
+  spur on the bent limb.
 - **Each limb carries exactly the wood and the hanging fruit beyond it,** its own included, to the
   gram. Losing an apple never makes a limb heavier. The ledger has the same forks, wood and apples
   as the tree, and after every tick the limbs' inertia and sag are those worked out from the fruit
   that still hangs.
 - **Hanging, falling and gathered apples add up to the original crop.** An apple never goes back a
-  stage, ripens only on the tree, and stays where it first landed.
+  stage, ripens only on the tree, and stays where it was first gathered. None that's marked as
+  bruised goes into the basket. Marking them, and that falling apples land at all, is only tested.
+- **A rhythm is found only near the figure that's given as the branch's own,** within six notches of
+  the slider, and with the hand on another limb. That figure, and that rhythms get found at all,
+  are only tested.
 
 The proofs say which values go into the formulas of the physics, and not that those formulas are
-right. They don't cover how hard a knock is, or what the page shows. Nor do they rule out a panic:
-indexes, and that a new ledger lists each limb after its parent, are checked at run time.
+right. They don't cover when two apples touch, how hard a knock is, whether the limbs then move by
+their inertia and sag, or what the page shows. Nor do they rule out a panic. Indexes are checked at
+run time, and so is that a new tree has all its fruit and lists each limb after its parent.
 
 ### Only tested
 
@@ -49,12 +74,12 @@ These are tested on all fifteen trees:
 - **Each branch has a rhythm that loosens its fruit while the rest barely stirs.** With the steady
   hand on a laden tree, no other branch's fruit is shaken off, though some may be knocked off. The
   other tips swing under 0.45 as far as its own, and under 16 cm each way. That holds from the trunk
-  and from every bough, except for tree 7's Violet from its own bough.
+  and from every bough, held four fifths of the way out, except for tree 7's Violet from its own.
 - **Slow heaves rock the trunk, and quick shivers reach only the twigs.** That's tried at 23 and 28
-  shakes a minute, and at 220, 303 and 360, with the steady hand and a pointer, from the lowest and
-  highest grip on the trunk, each bough and each branch. A heave from a branch rocks the trunk much
-  less. In a shiver, no tip of those limbs swings 3.5 cm. Neither drops any fruit from a laden tree,
-  but both can once thinning has ripened it.
+  shakes a minute, and at 220, 303 and 360, with the steady hand and a smooth pointer, from the
+  lowest and highest grip on the trunk, each bough and each branch. A heave from a branch rocks the
+  trunk much less. In a shiver, no tip of those limbs swings 3.5 cm. Neither drops any fruit from a
+  laden tree, but both can once thinning has ripened it.
 - **A relieved branch rises.** Each fall leaves its own spur higher than it was. Stripping a branch,
   whichever others are bare, lifts the places where its fruit hung, on average. It lifts the tip
   too, by over 5 mm if that's over half a meter out from the fork. A tip within 2 cm of straight
@@ -62,6 +87,9 @@ These are tested on all fifteen trees:
 - **Losing fruit elsewhere can lower a branch,** since the trunk leans away from the lighter side.
   That leaves a bare branch at most 2 cm lower than under the full crop. On bare trees it sinks
   Violet on tree 4, White and Violet on tree 9, and Gold on tree 14.
+- **A rhythm that's found is the branch's own,** within a quarter of the rate at which it rings when
+  it's tapped, however the hand changes its grip and tempo. The chart's bar for a tempo is about
+  what that tempo does to a tree at rest, though a swing from before can add a sixth of a full bar.
 - Every rhythm can be found, every apple can be brought down, and the breeze alone drops none.
 
 These are tested on a tree or two:

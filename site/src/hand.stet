@@ -62,7 +62,7 @@ pub type Hand {
 }
 
 // A hand pulls no harder than it takes to lean the trunk a little, or to bow the branch that it
-// holds. So it's rhythm that brings fruit down, and not force.
+// holds. Fruit comes down when a branch is set swinging, by its rhythm, a jerk or a pluck.
 pub fn Hand.new(tree: Tree, spot: Spot) -> Hand {
   (limb, levers) = (tree.limbs[spot.limb], tree.levers(spot))
   var strength = F64.infinity()
