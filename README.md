@@ -24,8 +24,8 @@ The spec doesn't settle these, so each is left as it was built.
   from 60 of the 75 branches, and strips 28. Slow heaves that are jerky drop up to 11 apples.
   Neither finds a rhythm. A weaker hand, or one that lets go gently, would make rhythm the only way.
 - **May a bare branch end up lower than it began?** Four of the 75 tips do, by under 2 cm, since the
-  trunk's lean is exaggerated along with the rise. With a true lean one still does, and not every
-  fall lifts its own spur.
+  trunk's lean is exaggerated along with the rise. With a true lean one still does, and some
+  branches rise less.
 - **Must every branch answer from every grip?** Tree 7's Violet drops nothing alone from the outer
   end of its own bough, and one apple from nearer the trunk. Mending that means retuning the tree.
 - **Should a heave or a shiver spare ripe fruit?** With every apple 88% ripe, neither drops any. At
