@@ -16,25 +16,6 @@ It's written in Stet, whose pages are experimental. It has been tried only in Ch
     stet prove --thorough             # proves the rules
     stet test --thorough --scripts    # the page's tests need Chromium
 
-## Questions for the owner
-
-The spec doesn't settle these, so each is left as it was built.
-
-- **Should fruit come down without a rhythm?** Pulling a branch aside and letting go sheds fruit
-  from 60 of the 75 branches, and strips 28. Slow heaves that are jerky drop up to 11 apples.
-  Neither finds a rhythm. A weaker hand, or one that lets go gently, would make rhythm the only way.
-- **May a bare branch end up lower than it began?** Four of the 75 tips do, by under 2 cm, since the
-  trunk's lean is exaggerated along with the rise. With a true lean one still does, and some
-  branches rise less.
-- **Must every branch answer from every grip?** Tree 7's Violet drops nothing alone from the outer
-  end of its own bough, and one apple from nearer the trunk. Mending that means retuning the tree.
-- **Should a heave or a shiver spare ripe fruit?** With every apple 88% ripe, neither drops any. At
-  100%, as a branch's last apple is, a heave drops four in five, and a shiver hardly any.
-- **Should twigs bend less?** They reach 2 radians or more on a quick branch that's swinging. They
-  bear no fruit and are mostly hidden by leaves. The bend that's drawn could be capped.
-- **Should a harvest outlast a reload?** Only the best counts are saved. The chart, the tempos that
-  were found and the fallen fruit are lost on a reload, or on going to another tree.
-
 ## The rules
 
 ### Proved
@@ -100,6 +81,16 @@ These are tested on a tree or two:
 
 ## What was decided
 
+By the owner:
+
+- A bare branch may end up to 2 cm lower than it began.
+- A branch need not answer from every grip, so long as it answers from the trunk.
+- Once thinning has ripened fruit, a heave, a shiver or a tug may drop it.
+- Twigs may bend as far as they do. At a quick branch's rhythm, that's 2 to 3 radians.
+- A reload, or going to another tree, starts the harvest afresh and keeps only the records.
+
+In building it:
+
 - A rhythm is *found* when its branch swings well beyond the others for most of a second, or is the
   only one to shed four apples in a row. It doesn't count while you hold that branch itself, or
   unless the tempo is within six notches of the slider, about a fifth, of the branch's own rhythm.
@@ -110,10 +101,8 @@ These are tested on a tree or two:
 - A hand has limited strength, and no rhythm would loosen some green apples. So the apples that are
   left ripen as their branch, and then the whole tree, is thinned.
 - A hand twists a branch with at most 200 newton meters, or a shiver would strip a stiff one.
-- Some branches answer poorly from their own bough. They all answer from the trunk.
 - Each limb is a damped spring, and all are solved together as a linear system about the tree's
   resting shape. A branch's rhythm is worked out from its thickness and the load that it has now.
-  Nothing limits a bend, so at a quick branch's rhythm its twigs can whip through 2 to 3 radians.
 - The rise of a relieved branch is exaggerated nine times, and apples are drawn larger than life.
 
 ## The code
