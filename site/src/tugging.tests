@@ -1,9 +1,15 @@
 // What one tug does to a laden tree.
+import math { tau }
+import random { Rng }
 import test_tabs { BrowserTab, css, wait }
+import ./dice
 import ./grow
-import ./hand { Hand }
+import ./hand { Hand, full_pull }
+import ./harvest { Harvest }
 import ./helpers { counts, open_page, point_at }
-import ./tree { Ribbon, Spot }
+import ./plane { Vector, direction }
+import ./sway { Sway, tick }
+import ./tree { Ribbon, Spot, Tree }
 
 // Pulls the first tree's Gold fully aside for four seconds, and keeps hold.
 fn pull_gold(tab: BrowserTab) {
@@ -42,4 +48,109 @@ test "Gold keeps its apples when Shake for me takes over from a pull" with test_
   wait(10s)
   expect tab.is_visible("Stop shaking") and tab.texts(css(".tempo")) == ["23 shakes a minute"]
   expect counts(tab) == [41, 0, 0, 41]
+}
+
+pub fn grips_on(tree: Tree, alongs: [F64]) -> List<Spot> {
+  var grips = List<Spot>()
+  for limb, wood in tree.limbs {
+    if wood.rank is :trunk | :bough | :branch { grips += alongs.map(along => Spot { limb, along }) }
+  }
+
+  grips
+}
+
+pub fn random_grip(tree: Tree, edit rng: Rng) -> Spot {
+  grips = grips_on(tree, [dice.between(edit rng, 0.35, 1.0)])
+  grips[rng.below(grips.size)]
+}
+
+pub fn pull_to(edit harvest: Harvest, pull: Vector) {
+  if edit harvest.hand is some(holding) { holding.move_by(pull - holding.pull) }
+}
+
+// Shake for me starts from the same grip, unless Next bough was pressed first.
+pub type Ending = let_go | shake_for_me | shake_next_bough
+
+// Ends the hold on a copy of the harvest, and counts all that has fallen once the worst is over.
+pub fn fallen_after(take harvest: Harvest, ending: Ending) -> Int {
+  grip = harvest.hand?.spot else panic("the tree isn't held")
+  harvest.hand = match ending {
+    :let_go => none
+    :shake_for_me => Hand(harvest.tree, grip)
+    :shake_next_bough => Hand(harvest.tree, hand.grip_after(harvest.tree, grip.limb))
+  }
+
+  if edit harvest.hand is some(holding) { holding.keep_time(0) }
+  _ = harvest.advance(2.0)
+  harvest.crop.original_size - harvest.crop.tally().hanging
+}
+
+test "a full pull on any limb drops no fruit, whenever and however the hold ends" {
+  set_time_limit(120s)
+  laden = Harvest(each(1..=15))
+  side = each(1.0, -1.0)
+  for grip in grips_on(laden.tree, [0.35, 0.7, 1.0]) {
+    var harvest = copy laden
+    harvest.hand = Hand(harvest.tree, grip)
+    pull_to(edit harvest, Hand(harvest.tree, grip).across * side)
+    for seconds in [0.3, 1.0, 2.7] {
+      _ = harvest.advance(seconds)
+      expect fallen_after(harvest, :let_go) == 0
+    }
+
+    for ending in Ending.all[1..] { expect fallen_after(harvest, ending) == 0 }
+  }
+}
+
+test "no tug drops fruit, whatever its grip, direction, distance and length" (luck: u32) {
+  set_time_limit(120s)
+  var rng = random.new(luck)
+  laden = Harvest(rng.between(1, 15))
+  for _ in 0..5 {
+    var harvest = copy laden
+    _ = harvest.advance(dice.between(edit rng, 0.0, 2.0))
+    harvest.hand = Hand(harvest.tree, random_grip(harvest.tree, edit rng))
+    distance = dice.between(edit rng, 0.0, 3.0 * full_pull)
+    pull_to(edit harvest, direction(dice.between(edit rng, 0.0, tau)) * distance)
+    _ = harvest.advance(dice.between(edit rng, 0.0, 5.0))
+    expect fallen_after(harvest, Ending.all[rng.below(3)]) == 0
+  }
+}
+
+// When a limb turns round, and how far its own bend has then moved its tip from where it rests.
+type Extreme { seconds: F64, meters: F64 }
+
+fn extremes_of(edit harvest: Harvest, limb: Size, count: Int) -> List<Extreme> {
+  (start, resting) = (copy harvest.seconds, copy harvest.tree.limbs[limb].curve)
+  var extremes = List<Extreme>(), was_falling = true
+  while extremes.size < count {
+    curl = copy harvest.curves[limb].curl
+    _ = harvest.advance(tick)
+    is_falling = harvest.curves[limb].curl < curl
+    if is_falling != was_falling and harvest.seconds > start + 0.1 {
+      meters = (curl - resting.curl) * resting.length / 2.0
+      extremes.push(Extreme { seconds: harvest.seconds - start, meters })
+      was_falling = is_falling
+    }
+  }
+
+  extremes
+}
+
+test "a branch that's let go springs back, and swings three times at about its own rhythm" {
+  var harvest = Harvest(each(1..=15))
+  ribbon = each(Ribbon.all)
+  grip = Spot { limb: harvest.tree.branches[Int(ribbon)], along: 0.9 }
+  harvest.hand = Hand(harvest.tree, grip)
+  pull_to(edit harvest, Hand(harvest.tree, grip).across)
+  _ = harvest.advance(4.0)
+  rate = Sway(harvest.tree, harvest.crop).branch_rates[Int(ribbon)]
+  harvest.hand = none
+  extremes = extremes_of(edit harvest, grip.limb, 7)
+  expect extremes[0].seconds < 0.8
+  for i in 1..7 {
+    expect (extremes[i].meters - extremes[i - 1].meters).abs() > 0.012
+  }
+
+  expect 0.8 < 3.0 / (extremes[6].seconds - extremes[0].seconds) / rate < 1.25
 }
