@@ -56,6 +56,11 @@ These are tested on all fifteen trees:
   hand on a laden tree, no other branch's fruit is shaken off, though some may be knocked off. The
   other tips swing under 0.45 as far as its own, and under 16 cm each way. That holds from the trunk
   and from every bough, held four fifths of the way out, except for tree 7's Violet from its own.
+- **One tug drops no fruit from a laden tree at rest.** That's tried with a full pull both ways,
+  from three grips on each limb that can be held, and with random grips, directions, distances and
+  lengths. The hold ends by letting go, or by Shake for me at its slowest.
+- **A branch that's let go from a full pull near its tip swings three times,** at about its own
+  rhythm. The third swing is about 7 cm from side to side for most, and over 1.2 cm for all.
 - **Slow heaves rock the trunk, and quick shivers reach only the twigs.** That's tried at 23 and 28
   shakes a minute, and at 220, 303 and 360, with the steady hand and a smooth pointer, from the
   lowest and highest grip on the trunk, each bough and each branch. A heave from a branch rocks the
@@ -100,6 +105,8 @@ In building it:
   touched the grass can't be caught on the bounce.
 - A hand has limited strength, and no rhythm would loosen some green apples. So the apples that are
   left ripen as their branch, and then the whole tree, is thinned.
+- However a hold on a branch ends, the hand's force fades over about one of that branch's swings,
+  and a little longer after a hard pull. The trunk and the boughs are let go at once.
 - A hand twists a branch with at most 200 newton meters, or a shiver would strip a stiff one.
 - Each limb is a damped spring, and all are solved together as a linear system about the tree's
   resting shape. A branch's rhythm is worked out from its thickness and the load that it has now.
@@ -114,7 +121,7 @@ It's all in site/src.
 | The ledger and its proofs | apple, load, crop |
 | The models that audit a harvest | stem_audit.tests, limb_audit.tests |
 | Growing a tree | tree, grow, thicken |
-| Physics | sway, inertia, sag, hand, body, apples |
+| Physics | sway, inertia, sag, hand, release, body, apples |
 | The game | harvest, ear, tempo, cyclist, branches, advice, litter, orchard |
 | State and views | play, sound, app, stage, rhythm, figures, dialogs, help |
 | Painting | camera, paint/ |

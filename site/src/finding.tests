@@ -17,11 +17,10 @@ fn keep_time(edit harvest: Harvest, notch: Notch, seconds: F64) -> List<Happenin
   harvest.advance(seconds)
 }
 
-// Pulls a branch aside, and lets it ring as the hand moves to the trunk.
-fn pluck(edit harvest: Harvest, ribbon: Ribbon) {
+// Swings a branch by its own tip, and lets it ring as the hand moves to the trunk.
+fn set_ringing(edit harvest: Harvest, ribbon: Ribbon) {
   harvest.hand = Hand(harvest.tree, Spot { limb: harvest.tree.branches[Int(ribbon)], along: 0.9 })
-  if edit harvest.hand is some(holding) { holding.move_by(holding.across) }
-  _ = harvest.advance(4.0)
+  _ = keep_time(edit harvest, notch_near(ringing_rate(harvest, ribbon)), 4.0)
   harvest.hand = Hand(harvest.tree, trunk)
 }
 
@@ -35,9 +34,9 @@ test "apples that fall just after a change of tempo don't make the new tempo a r
   expect harvest.ear.found.is_empty()
 }
 
-test "a branch that's plucked and left to ring hasn't caught the rhythm of a shiver" {
+test "a branch that's left to ring hasn't caught the rhythm of a shiver" {
   var harvest = Harvest(1)
-  pluck(edit harvest, :blue)
+  set_ringing(edit harvest, :blue)
   _ = keep_time(edit harvest, 96, 3.5)
   expect harvest.ear.soloist == :blue
   expect harvest.ear.found.is_empty()
@@ -158,7 +157,7 @@ test "whatever was swinging before, a tempo's bar shows what that tempo does to 
     rhythm = notch_near(ringing_rate(harvest, ribbon))
     harvest.hand = Hand(harvest.tree, trunk)
     if rng.chance(0.5) {
-      pluck(edit harvest, ribbon)
+      set_ringing(edit harvest, ribbon)
     } else {
       _ = keep_time(edit harvest, rhythm, 6.0)
     }

@@ -1,6 +1,7 @@
 // A hand on the tree, and the force that it puts there.
 import math { tau }
 import ./plane { Vector, limited }
+import ./release { Release }
 import ./sway { Push, Sway, tick }
 import ./tempo { Meter, Notch, notch_near, rate_of }
 import ./tree { Curve, Spot, Tree }
@@ -62,7 +63,7 @@ pub type Hand {
 }
 
 // A hand pulls no harder than it takes to lean the trunk a little, or to bow the branch that it
-// holds. Fruit comes down when a branch is set swinging, by its rhythm, a jerk or a pluck.
+// holds. Fruit comes down when a branch is set swinging, by its rhythm or a jerk.
 pub fn Hand.new(tree: Tree, spot: Spot) -> Hand {
   (limb, levers) = (tree.limbs[spot.limb], tree.levers(spot))
   var strength = F64.infinity()
@@ -94,6 +95,9 @@ pub fn Hand.keep_time(edit self, notch: Notch) {
 
 pub fn Hand.is_steady(self) -> Bool { @drive is :steady(_) }
 
+// Whether it has yet to push on the tree.
+pub fn Hand.is_new(self) -> Bool { @warmth == 0.0 }
+
 // The rhythm that the hand is shaking at, if it is.
 pub fn Hand.notch(self) -> Notch? {
   match @drive {
@@ -121,4 +125,12 @@ pub fn Hand.push(edit self, sway: Sway) -> Push {
 
   @effort = @effort.mix(wanted, tick / @lag)
   Push { spot: @spot, force: @effort * @strength - @across * (@drag * sway.speeds[@spot.limb]) }
+}
+
+// How the limb would get free, if this push were the hand's last. The trunk and the boughs are too
+// heavy to snap back, so they're simply let go.
+pub fn Hand.release_after(self, last: Push, tree: Tree, sway: Sway) -> Release? {
+  ribbon = try tree.limbs[@spot.limb].ribbon
+  torque = last.force.length() * tree.levers(@spot)[0].shift.length()
+  Release(last, torque, sway.branch_rates[Int(ribbon)])
 }

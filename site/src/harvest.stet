@@ -8,6 +8,7 @@ import ./grow
 import ./hand { Hand }
 import ./happening { Happening }
 import ./plane { Vector, xy }
+import ./release { Release }
 import ./sway { Push, Sway, pose, tick }
 import ./tempo { notch_near }
 import ./tree { Curve, Ribbon, Spot, Tree }
@@ -23,6 +24,9 @@ pub type Harvest {
   pub readonly seconds: F64 = 0.0,
   pub hand: Hand? = none,
   sway: Sway,
+  // The branches that are getting free, and the one that would if the hold ended now.
+  releases: List<Release> = [],
+  next_release: Release? = none,
   // Time that has passed on the page, but doesn't yet make up a tick.
   spare_seconds: F64 = 0.0,
 }
@@ -118,10 +122,26 @@ fn Harvest.listen(edit self, happenings: [Happening]) -> List<Happening> {
 }
 
 fn Harvest.move_limbs(edit self) {
-  var pushes = @breeze()
-  if edit @hand is some(holding) { pushes.push(holding.push(@sway)) }
+  pushes = @breeze() + @hand_pushes()
   @sway.step(@tree, pushes)
   @curves = pose(@tree, @sway.bends)
+}
+
+// The end of a hold is noticed here, so that there's no way to end one with a snap.
+fn Harvest.hand_pushes(edit self) -> List<Push> {
+  is_same_hold = @hand is some(holding) and not holding.is_new()
+  if not is_same_hold and @next_release.take() is some(release) { @releases.push(release) }
+
+  var pushes = List<Push>()
+  for edit release in @releases { pushes.push(release.push()) }
+  @releases.retain(release => not release.is_over())
+  if edit @hand is some(holding) {
+    push = holding.push(@sway)
+    @next_release = holding.release_after(push, @tree, @sway)
+    pushes.push(push)
+  }
+
+  pushes
 }
 
 fn Harvest.move_cyclist(edit self, edit happenings: List<Happening>) {
