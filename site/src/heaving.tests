@@ -1,7 +1,17 @@
 // What slow heaves do to a laden tree, however abrupt they are.
+import math { tau }
+import random
 import test_tabs { BrowserTab, css, wait }
+import ./dice
+import ./hand { Hand, full_pull }
+import ./harvest { Harvest }
 import ./helpers { counts, open_page, point_at }
-import ./plane { xy }
+import ./plane { Vector, direction, xy }
+import ./stem_audit { StemAudit }
+import ./sway { tick }
+import ./tempo { Notch }
+import ./tree { Ribbon, Spot }
+import ./tugging { Ending, fallen_after, grips_on, pull_to, random_grip }
 
 // Holds the trunk, and flicks the pointer past a full pull to each side in turn.
 fn flick_trunk(tab: BrowserTab, rest: Duration, heaves: Int) {
@@ -32,4 +42,90 @@ test "flicking tree 14's trunk 30 times a minute, and letting go, drops no fruit
   tab.pointer_up()
   wait(5s)
   expect counts(tab) == [39, 0, 0, 39]
+}
+
+// Flicks the pointer to each side in turn, and returns how far the trunk rocked each way in the
+// last heave, in radians.
+fn flick(edit harvest: Harvest, pull: Vector, rest: F64, heaves: Int) -> F64 {
+  var least = 0.0, most = 0.0
+  for _ in 0..heaves {
+    (least, most) = (F64.infinity(), -F64.infinity())
+    for side in [1.0, -1.0] {
+      pull_to(edit harvest, pull * side)
+      for _ in 0..20 {
+        _ = harvest.advance(rest / 20.0)
+        (least, most) = (min(least, harvest.curves[0].curl), max(most, harvest.curves[0].curl))
+      }
+    }
+  }
+
+  (most - least) / 2.0
+}
+
+test "abrupt heaves from any grip rock the trunk, and drop no fruit" {
+  set_time_limit(120s)
+  laden = Harvest(each(1..=15))
+  rest = each(1.0, 1.25)
+  for grip in grips_on(laden.tree, [0.35, 1.0]) {
+    var harvest = copy laden
+    harvest.hand = Hand(harvest.tree, grip)
+    rock = flick(edit harvest, Hand(harvest.tree, grip).across * (1.5 * full_pull), rest, 5)
+    expect fallen_after(harvest, :let_go) == 0
+
+    // These are the bounds that smooth heaves have to meet.
+    expect rock > if harvest.tree.limbs[grip.limb].rank == :branch { 0.015 } else { 0.1 }
+  }
+}
+
+test "no heaves of 30 a minute or slower drop fruit, however uneven or shaky" (luck: u32) {
+  set_time_limit(120s)
+  var rng = random.new(luck)
+  var harvest = Harvest(rng.between(1, 15))
+  harvest.hand = Hand(harvest.tree, random_grip(harvest.tree, edit rng))
+  pull = direction(dice.between(edit rng, 0.0, tau)) * dice.between(edit rng, 0.2, 0.6)
+  ticks = rng.between(240, 400)
+  ticks_out = rng.between(10, ticks - 10)
+
+  // A tremor can be just big enough for the page to count it as a shake.
+  tremor = if rng.chance(0.5) { dice.between(edit rng, 0.0, 0.04) } else { 0.0 }
+  tremor_rate = dice.between(edit rng, 4.0, 10.0)
+  for step in 0..rng.between(600, 1800) {
+    side = if step % ticks < ticks_out { 1.0 } else { -1.0 }
+    wobble = pull.normalize_or_zero() * (tremor * (tau * tremor_rate * harvest.seconds).sin())
+    pull_to(edit harvest, pull * side + wobble)
+    _ = harvest.advance(tick)
+  }
+
+  expect fallen_after(harvest, Ending.all[rng.below(3)]) == 0
+}
+
+test "stopping the steady hand at any point of a heave drops no fruit" {
+  set_time_limit(120s)
+  laden = Harvest(each(1..=15))
+  notch: Notch = each(0, 10)
+  for grip in grips_on(laden.tree, [1.0]) {
+    var harvest = copy laden
+    harvest.hand = Hand(harvest.tree, grip)
+    if edit harvest.hand is some(holding) { holding.keep_time(notch) }
+    _ = harvest.advance(3.0)
+    for _ in 0..8 {
+      _ = harvest.advance(0.3)
+      expect fallen_after(harvest, :let_go) == 0
+    }
+  }
+}
+
+test "the fruit that outlasts abrupt heaves and a release is seen to be pulled too little to fall" {
+  var harvest = Harvest(each(1..=15)), audit = StemAudit(harvest)
+  grip = Spot { limb: harvest.tree.branches[Int(Ribbon.gold)], along: 0.9 }
+  harvest.hand = Hand(harvest.tree, grip)
+  across = Hand(harvest.tree, grip).across
+  for step in 0..840 {
+    pull_to(edit harvest, across * (if step % 240 < 120 { full_pull } else { -full_pull }))
+    if step == 600 { harvest.hand = none }
+    happenings = harvest.advance(tick)
+    audit.check(harvest, happenings)
+  }
+
+  expect audit.falls == []
 }

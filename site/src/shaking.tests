@@ -5,9 +5,10 @@ import ./hand { Hand, full_pull }
 import ./harvest { Harvest }
 import ./happening { Happening }
 import ./plane { Vector, xy }
-import ./sway { tick }
+import ./sway { Sway, tick }
 import ./tempo { Notch, rate_of }
 import ./tree { Curve, Rank, Ribbon, Spot, Tree }
+import ./tugging { pull_to }
 
 type Shaker = steady_hand | pointer
 
@@ -196,4 +197,44 @@ test "each branch has a rhythm that loosens its fruit while the rest barely stir
   // The one exception in the orchard is tree 7's Violet, from the bough that it grows on.
   fork = tree.limbs[tree.branches[Int(Ribbon.violet)]].fork else panic("a branch has no fork")
   expect misses == if tree.seed == 7 { [(fork.limb, Ribbon.violet)] } else { [] }
+}
+
+type Stroke = smooth | abrupt
+
+// Shakes the trunk by hand at `pitch` times a branch's rate, which quickens as it lightens. Returns
+// whether that finds its rhythm and brings down `apples` of its fruit within eight seconds.
+fn wakes(take harvest: Harvest, ribbon: Ribbon, stroke: Stroke, pitch: F64, apples: Int) -> Bool {
+  harvest.hand = Hand(harvest.tree, Spot { limb: 0, along: 0.7 })
+  ids = harvest.tree.apples_on(ribbon)
+  var phase = 0.0, rate = 0.0, load = 0
+  while harvest.seconds < 8.0 {
+    if harvest.crop.loads[0] != load {
+      load = harvest.crop.loads[0]
+      rate = pitch * Sway(harvest.tree, harvest.crop).branch_rates[Int(ribbon)]
+    }
+
+    phase += tau * rate * tick
+    reach = if stroke == :smooth { phase.sin() } else { phase.sin().sign() }
+    pull_to(edit harvest, xy(full_pull * reach, 0.0))
+    _ = harvest.advance(tick)
+    fallen = ids.count(id => harvest.crop.apples[id].place != :hanging)
+    if fallen >= apples and harvest.ear.found.has(ribbon) { return true }
+  }
+
+  false
+}
+
+test "shaking by hand from 74 a minute finds White's rhythm and strips it, smoothly or abruptly" {
+  laden = Harvest(1)
+  rate = Sway(laden.tree, laden.crop).branch_rates[Int(Ribbon.white)]
+  expect wakes(laden, :white, each(Stroke.all), 74.0 / 60.0 / rate, 9)
+}
+
+test "every rhythm can be found by hand, and soon brings fruit down, smoothly or abruptly" {
+  set_time_limit(120s)
+  laden = Harvest(each(1..=15))
+  stroke = each(Stroke.all)
+  for ribbon in Ribbon.all {
+    expect [1.0, 1.03, 0.97, 1.06, 0.94].any(pitch => wakes(laden, ribbon, stroke, pitch, 3))
+  }
 }
