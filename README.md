@@ -61,6 +61,12 @@ These are tested on all fifteen trees:
   lengths. The hold ends by letting go, or by Shake for me at its slowest.
 - **A branch that's let go from a full pull near its tip swings three times,** at about its own
   rhythm. The third swing is about 7 cm from side to side for most, and over 1.2 cm for all.
+- **Heaves of 30 a minute or slower drop no fruit from a laden tree at rest, however abrupt.** That's
+  tried at 24 and 30 from both ends of each limb that can be held, where they rock the trunk as
+  smooth ones do. It's also tried with arched strokes, and with random grips, tempos, uneven
+  strokes, tremors and endings.
+- **Every rhythm can be found by hand from the trunk,** with smooth strokes or abrupt ones. Within
+  eight seconds it's found, and three of its branch's apples are down.
 - **Slow heaves rock the trunk, and quick shivers reach only the twigs.** That's tried at 23 and 28
   shakes a minute, and at 220, 303 and 360, with the steady hand and a smooth pointer, from the
   lowest and highest grip on the trunk, each bough and each branch. A heave from a branch rocks the
@@ -105,6 +111,9 @@ In building it:
   touched the grass can't be caught on the bounce.
 - A hand has limited strength, and no rhythm would loosen some green apples. So the apples that are
   left ripen as their branch, and then the whole tree, is thinned.
+- A person's pull takes most of a second to reach the tree, until they've made one whole shake at
+  over 60 a minute. From then on it follows the pointer at once, for as long as they keep that up.
+  That's also where the caption stops calling it a heave. It costs a rhythm about half a second.
 - However a hold on a branch ends, the hand's force fades over about one of that branch's swings,
   and a little longer after a hard pull. The trunk and the boughs are let go at once.
 - A hand twists a branch with at most 200 newton meters, or a shiver would strip a stiff one.

@@ -44,8 +44,38 @@ const warm_up_seconds = 3.0
 const most_torque_on_a_branch = 200.0
 
 // A hand either follows a pointer, or keeps time by itself.
-type Drive = guided(Meter) | steady(Beat)
+type Drive = guided(Arm) | steady(Beat)
 type Beat { notch: Notch, phase: F64 = 0.0 }
+
+// A shake that takes this long is a heave. Every branch is quicker, and a heave of 30 a minute is
+// slower, even if a hook at the end of each stroke gets it counted twice.
+const heave_seconds = 1.0
+
+// An arm leans into a pull by way of a lag and then a damped spring, both at this rate in radians a
+// second. That passes on nine tenths of a heave, but under a fifth of the slowest branch's rhythm.
+const arm_rate = tau * 0.65
+
+// `aim` and `lean` are shares of a full pull.
+type Arm {
+  meter: Meter = Meter(),
+  aim: Vector = plane.zero,
+  lean: Vector = plane.zero,
+  speed: Vector = plane.zero,
+}
+
+// Takes the pointer's pull in the next tick, and returns the share of a full pull that's passed on.
+fn Arm.follow(edit self, pull: Vector) -> Vector {
+  @meter.observe(pull)
+  asked = limited(pull / full_pull, 1.0)
+  @aim = @aim.mix(asked, arm_rate * tick)
+  @speed = @speed.mix((@aim - @lean) * arm_rate, arm_rate * tick)
+  @lean += @speed * tick
+
+  // The wrist makes up the rest at once, but only in a shake, and only by about as far as it's
+  // already shaking. So a tremor doesn't let the jerk of a long stroke through.
+  stroke = @meter.stroke_within(heave_seconds) else return @lean
+  @lean + limited(asked - @lean, 0.75 * stroke / full_pull)
+}
 
 pub type Hand {
   pub readonly spot: Spot,
@@ -53,7 +83,7 @@ pub type Hand {
   pub readonly across: Vector,
   // How far the hand is being pulled from where it would rest, in meters.
   pub readonly pull: Vector = plane.zero,
-  drive: Drive = :guided(Meter()),
+  drive: Drive = :guided(Arm {}),
   strength: F64,
   // The seconds that the limb needs to take up a pull, and how much the hand resists its swing.
   lag: F64 = 0.02,
@@ -63,7 +93,7 @@ pub type Hand {
 }
 
 // A hand pulls no harder than it takes to lean the trunk a little, or to bow the branch that it
-// holds. Fruit comes down when a branch is set swinging, by its rhythm or a jerk.
+// holds. Fruit comes down when a branch is set swinging, and that takes its rhythm.
 pub fn Hand.new(tree: Tree, spot: Spot) -> Hand {
   (limb, levers) = (tree.limbs[spot.limb], tree.levers(spot))
   var strength = F64.infinity()
@@ -101,7 +131,7 @@ pub fn Hand.is_new(self) -> Bool { @warmth == 0.0 }
 // The rhythm that the hand is shaking at, if it is.
 pub fn Hand.notch(self) -> Notch? {
   match @drive {
-    :guided(meter) => meter.rate().map(notch_near)
+    :guided(arm) => arm.meter.rate().map(notch_near)
     :steady(beat) => beat.notch
   }
 }
@@ -110,12 +140,8 @@ pub fn Hand.notch(self) -> Notch? {
 pub fn Hand.push(edit self, sway: Sway) -> Push {
   @warmth = min(@warmth + tick / warm_up_seconds, 1.0)
   wanted = match edit @drive {
-    :guided(meter) => {
-      meter.observe(@pull)
-
-      // A person spends more of each stroke at full pull than the steady hand, so needs less of it.
-      limited(@pull / full_pull, 1.0) * plane.mix(0.45, 0.88, @warmth)
-    }
+    // A person spends more of each stroke at full pull than the steady hand, so needs less of it.
+    :guided(arm) => arm.follow(@pull) * plane.mix(0.45, 0.88, @warmth)
     :steady(beat) => {
       beat.phase += tau * rate_of(beat.notch) * tick
       @pull = @across * (full_pull * @warmth * beat.phase.sin())

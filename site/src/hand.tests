@@ -11,7 +11,7 @@ test "the hand takes the nearest thick limb, and nothing from far off" {
 }
 
 fn settled_force(edit hand: Hand, sway: Sway) -> F64 {
-  for _ in 0..500 { _ = hand.push(sway) }
+  for _ in 0..1200 { _ = hand.push(sway) }
   hand.push(sway).force.x
 }
 

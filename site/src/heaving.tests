@@ -99,6 +99,32 @@ test "no heaves of 30 a minute or slower drop fruit, however uneven or shaky" (l
   expect fallen_after(harvest, Ending.all[rng.below(3)]) == 0
 }
 
+// A mouse swings from the wrist, and the hook at the end of its stroke can pass for a turn.
+test "long flicks that go out by one arc and back by another drop no fruit" {
+  set_time_limit(120s)
+  laden = Harvest(each(1..=15))
+  var rng = random.new(laden.tree.seed)
+  for _ in 0..30 {
+    var harvest = copy laden, pointer = plane.zero
+    harvest.hand = Hand(harvest.tree, random_grip(harvest.tree, edit rng))
+    (ticks, moving) = (rng.between(120, 135), F64(rng.between(8, 24)))
+    arch = dice.between(edit rng, -0.3, 0.3)
+    for stroke in 0..12 {
+      (from, side) = (copy pointer, if stroke % 2 == 0 { 1.0 } else { -1.0 })
+      to = xy(side * dice.between(edit rng, 0.7, 1.5), dice.jitter(edit rng, 0.2))
+      for step in 1..=ticks {
+        share = min(F64(step) / moving, 1.0)
+        next = from.mix(to, share) + xy(0.0, side * arch * 4.0 * share * (1.0 - share))
+        if edit harvest.hand is some(holding) { holding.move_by(next - pointer) }
+        pointer = next
+        _ = harvest.advance(tick)
+      }
+    }
+
+    expect fallen_after(harvest, :let_go) == 0
+  }
+}
+
 test "stopping the steady hand at any point of a heave drops no fruit" {
   set_time_limit(120s)
   laden = Harvest(each(1..=15))

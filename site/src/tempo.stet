@@ -20,13 +20,16 @@ pub fn notch_near(rate: F64) -> Notch {
 // A hand has turned round once it has come back by this many meters. Any less is a tremor.
 const least_stroke = 0.06
 
+// When a stroke ended, and its length in meters.
+type Turn { seconds: F64, stroke: F64 }
+
 // Times the strokes of a hand, in whichever direction they run.
 pub type Meter {
   seconds: F64 = 0.0,
   stroke_start: Vector = plane.zero,
   furthest: Vector = plane.zero,
   // When the hand last turned round, for up to two whole shakes.
-  turns: List<F64> = [],
+  turns: List<Turn> = [],
 }
 
 pub fn Meter.new() -> Meter { Meter {} }
@@ -37,14 +40,14 @@ pub fn Meter.observe(edit self, position: Vector) {
   stroke = @furthest - @stroke_start
   if (@furthest - position).dot(stroke.normalize_or_zero()) > least_stroke {
     (@stroke_start, @furthest) = (@furthest, position)
-    @turns.push(@seconds)
+    @turns.push(Turn { seconds: @seconds, stroke: stroke.length() })
     if @turns.size > 5 { _ = @turns.remove(0) }
   } else if (position - @stroke_start).length() > stroke.length() {
     @furthest = position
   }
 
   // A hand that misses a whole shake has stopped.
-  if @turns.last() is some(last) and @seconds - last > 1.0 / (@rate() else slowest_rate) {
+  if @turns.last() is some(last) and @seconds - last.seconds > 1.0 / (@rate() else slowest_rate) {
     @turns.clear()
   }
 }
@@ -53,5 +56,12 @@ pub fn Meter.observe(edit self, position: Vector) {
 pub fn Meter.rate(self) -> F64? {
   if @turns.size < 3 { return none }
   (last, shakes) = (@turns.size - 1, (@turns.size - 1) / 2)
-  F64(shakes) / (@turns[last] - @turns[last - 2 * shakes])
+  F64(shakes) / (@turns[last].seconds - @turns[last - 2 * shakes].seconds)
+}
+
+// The length of the shorter stroke of the last whole shake, if that shake took under `seconds`.
+pub fn Meter.stroke_within(self, seconds: F64) -> F64? {
+  [.., start, there, back] = @turns[..] else return none
+  if back.seconds - start.seconds >= seconds { return none }
+  min(there.stroke, back.stroke)
 }
