@@ -115,7 +115,7 @@ In building it:
   over 60 a minute. From then on it follows the pointer at once, for as long as they keep that up.
   That's also where the caption stops calling it a heave. It costs a rhythm about half a second.
 - However a hold on a branch ends, the hand's force fades over about one of that branch's swings,
-  and a little longer after a hard pull. The trunk and the boughs are let go at once.
+  and a little longer after a hard pull. On the trunk or a bough, it takes a fifth of a second.
 - A hand twists a branch with at most 200 newton meters, or a shiver would strip a stiff one.
 - Each limb is a damped spring, and all are solved together as a linear system about the tree's
   resting shape. A branch's rhythm is worked out from its thickness and the load that it has now.

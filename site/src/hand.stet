@@ -1,7 +1,6 @@
 // A hand on the tree, and the force that it puts there.
 import math { tau }
 import ./plane { Vector, limited }
-import ./release { Release }
 import ./sway { Push, Sway, tick }
 import ./tempo { Meter, Notch, notch_near, rate_of }
 import ./tree { Curve, Spot, Tree }
@@ -151,12 +150,4 @@ pub fn Hand.push(edit self, sway: Sway) -> Push {
 
   @effort = @effort.mix(wanted, tick / @lag)
   Push { spot: @spot, force: @effort * @strength - @across * (@drag * sway.speeds[@spot.limb]) }
-}
-
-// How the limb would get free, if this push were the hand's last. The trunk and the boughs are too
-// heavy to snap back, so they're simply let go.
-pub fn Hand.release_after(self, last: Push, tree: Tree, sway: Sway) -> Release? {
-  ribbon = try tree.limbs[@spot.limb].ribbon
-  torque = last.force.length() * tree.levers(@spot)[0].shift.length()
-  Release(last, torque, sway.branch_rates[Int(ribbon)])
 }

@@ -24,7 +24,7 @@ pub type Harvest {
   pub readonly seconds: F64 = 0.0,
   pub hand: Hand? = none,
   sway: Sway,
-  // The branches that are getting free, and the one that would if the hold ended now.
+  // The limbs that are getting free, and the one that would if the hold ended now.
   releases: List<Release> = [],
   next_release: Release? = none,
   // Time that has passed on the page, but doesn't yet make up a tick.
@@ -137,7 +137,7 @@ fn Harvest.hand_pushes(edit self) -> List<Push> {
   @releases.retain(release => not release.is_over())
   if edit @hand is some(holding) {
     push = holding.push(@sway)
-    @next_release = holding.release_after(push, @tree, @sway)
+    @next_release = Release(push, @tree, @sway)
     pushes.push(push)
   }
 

@@ -71,8 +71,8 @@ fn play_through(edit harvest: Harvest, watch: fn(Harvest, [Push], [Happening])) 
       if harvest.crop.tally().gathered() == harvest.crop.original_size { return }
       if edit harvest.hand is some(holding) { holding.keep_time(notch) }
       for _ in 0..180 {
-        var twin = copy harvest.hand, pushes = List<Push>()
-        if edit twin is some(holding) { pushes.push(holding.push(harvest.sway)) }
+        var twin = copy harvest
+        pushes = twin.hand_pushes()
         happenings = harvest.step()
         watch(harvest, harvest.breeze() + pushes, happenings)
       }
