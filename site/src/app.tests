@@ -1,5 +1,5 @@
 import json
-import test_tabs { becomes_true, css, wait }
+import test_tabs { BrowserTab, becomes_true, css, wait }
 import ./grow
 import ./helpers { counts, open_page }
 import ./orchard { Best, Records }
@@ -104,6 +104,22 @@ test "on a phone, the tree and the steady hand's button are in view together" {
   expect tree.width == 390.0
     and tree.y + tree.height < button.y
     and button.y + button.height <= 800.0
+}
+
+// What a person needs in order to play, and can't wholly see in a window of this size.
+fn out_of_view(tab: BrowserTab, width: Int, height: Int) -> List<Text> {
+  tab.resize(width, height)
+  needs: List<Text> = [css("#tree"), "Tempo", "Shake for me", "Next bough"]
+  needs.filter(target => {
+    box = tab.bounding_box(target)
+    not (0.0 <= box.x < box.x + box.width <= F64(width)
+      and 0.0 <= box.y < box.y + box.height <= F64(height))
+  })
+}
+
+test "on a phone held sideways, the tree and its controls are all in view" {
+  set_time_limit(120s)
+  expect out_of_view(open_page("/?tree=14"), 800, 380) == []
 }
 
 test "nothing that a person does at random breaks the page" {
