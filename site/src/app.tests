@@ -122,6 +122,21 @@ test "on a phone held sideways, the tree and its controls are all in view" {
   expect out_of_view(open_page("/?tree=14"), 800, 380) == []
 }
 
+test "the tree and its controls are in view on phones and tablets, either way up" {
+  set_time_limit(120s)
+  tab = open_page()
+
+  // The narrowest are what's left of a phone beside its browser's bars.
+  screens = [
+    (280, 653), (320, 568), (330, 844), (360, 640), (360, 700), (375, 667), (390, 769), (414, 736),
+    (430, 932), (449, 900), (480, 854), (600, 960), (768, 1024),
+  ]
+
+  for (short, long) in screens {
+    expect out_of_view(tab, long, short) == [] and out_of_view(tab, short, long) == []
+  }
+}
+
 test "nothing that a person does at random breaks the page" {
   set_time_limit(300s)
   open_page().run_random_steps(25)
