@@ -87,6 +87,8 @@ These are tested on all fifteen trees:
 These are tested on a tree or two:
 
 - A branch of twice the thickness bends a sixteenth as far.
+- The tree, the slider, Shake for me and Next bough are in view without scrolling, on phones and
+  tablets of thirteen sizes, either way up.
 - The counts, the branches' figures, the chart, the records and parts of the picture are read back
   from the page. The tests run the code for sound, but nobody has listened to it.
 

@@ -62,3 +62,17 @@ aside small { color: var(--sage) }
   h1 { font-size: 1.3rem }
   .masthead, .rhythm { order: -1 }
 }
+
+/* On a phone held sideways the panel closes up, and the controls come before the counts. */
+@media (max-height: 28rem) {
+  aside { gap: 0.4rem; padding-block: 0.5rem }
+  aside section { gap: 0.25rem; padding-top: 0.4rem }
+  h1 { font-size: 1.3rem }
+  .tools { margin-top: 0.15rem }
+  .masthead, .rhythm { order: -1 }
+}
+
+/* Where the panel has no room for both the title and the controls, the controls come first. */
+@media (max-height: 19rem), (max-height: 48rem) and (orientation: portrait) {
+  aside .rhythm { order: -2; padding-top: 0; border-top: none }
+}
