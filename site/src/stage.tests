@@ -1,5 +1,5 @@
 import test_tabs { BrowserTab, css, wait }
-import ./cyclist { basket_rim }
+import ./cyclist { basket_rim, lane }
 import ./grow
 import ./helpers { color_at, counts, open_page, picture, pixel_of, point_at }
 import ./tree { Ribbon, Spot }
@@ -77,6 +77,37 @@ test "caught apples are heaped in the basket" {
   tab.click("Shake for me")
   wait(6s)
   expect counts(tab)[1] == 0 and has_apple_at_height(tab, basket_rim + 0.07)
+}
+
+// Where the rider's yellow sweater is, in pixels from the left of the picture.
+fn sweater_pixels(tab: BrowserTab) -> List<F64> {
+  (left, width) = (pixel_of(tab, xy(0.0, lane + 1.2)), tab.bounding_box(picture()).width)
+  List.filled_by(45, i => left.x + (width - left.x) * F64(i) / 45.0).filter(x => {
+    color = tab.color_at(picture(), x, left.y)
+    (color.r, color.g, color.b) == (0xf0, 0xb3, 0x3c)
+  })
+}
+
+test "the cyclist stands wholly in the picture once she has caught White's apples" {
+  set_time_limit(120s)
+  tab = open_page()
+  tab.resize(1280, 800)
+  wait(each(0s, 2s))
+  tab.type("Tempo", "41")
+  tab.click("Shake for me")
+  wait(6s)
+  expect tab.texts(css(".branches small"))[3].starts_with("0 apples")
+  expect tab.is_visible("You found White's rhythm: 74 a minute.")
+  wait(500ms)
+  standing = sweater_pixels(tab)
+  wait(400ms)
+  expect not standing.is_empty() and sweater_pixels(tab) == standing
+
+  // The scenery is on another canvas, so only she could be painted at this edge.
+  edge = tab.bounding_box(picture()).width - 1.0
+  for tenth in 5..18 {
+    expect tab.color_at(picture(), edge, pixel_of(tab, xy(0.0, lane + F64(tenth) / 10.0)).y).a == 0
+  }
 }
 
 test "the ribbons in the picture run from left to right, in the list's order and colors" {
