@@ -1,4 +1,8 @@
+import ./camera { Camera }
+import ./hand { Hand }
+import ./harvest { Harvest }
 import ./plane { xy }
+import ./tree { Spot }
 
 // She starts with her basket at x = -2, and its rim is at y = 0.31.
 expect Cyclist().catches(xy(-1.4, 0.35), xy(-1.4, 0.28))
@@ -33,4 +37,59 @@ test "she pulls up where she's called, whether it's ahead or behind, and later r
 
   expect cyclist.x.is_near(stop, 0.05)
   expect ride_for(edit cyclist, 3).any(x => (x - stop).abs() > 0.6)
+}
+
+// The picture in a window of 1280 by 800. No other shows less of the lane.
+const picture = Camera { width: 904.0, height: 800.0 }
+
+// As she's painted, her back wheel ends 2.04 m behind the middle of the basket, and its rim 0.69 m
+// to each side.
+fn is_in_view(cyclist: Cyclist) -> Bool {
+  cyclist.facing.abs() == 1.0 and [-2.04 * cyclist.facing, -0.69, 0.69].all(offset => {
+    0.0 <= picture.to_pixel(xy(cyclist.x + offset, lane)).x <= picture.width
+  })
+}
+
+// Counts the ticks for which she has moved at under 20 cm a second, and looks once it's a second.
+type Watch { x: F64 = 0.0, still_ticks: Int = 0, looks: Int = 0 }
+
+fn Watch.check(edit self, cyclist: Cyclist) {
+  @still_ticks = if (cyclist.x - @x).abs() < 0.2 * tick { @still_ticks + 1 } else { 0 }
+  @x = cyclist.x
+  if @still_ticks < 120 { return }
+  expect is_in_view(cyclist)
+  @looks += 1
+}
+
+test "wherever she's called and from wherever, she stands in view" (calls: [(i8, u8); 6]) {
+  var cyclist = Cyclist(), watch = Watch {}
+  for (place, pause) in calls {
+    for step in 0..2 * Int(pause) + 480 {
+      if step >= 2 * Int(pause) { cyclist.call_to(F64(place) / 28.0) }
+      cyclist.ride()
+      watch.check(cyclist)
+    }
+  }
+
+  expect watch.looks > 0
+}
+
+test "through a harvest of each tree she stands in view, and catches seven apples in eight" {
+  set_time_limit(120s)
+  var caught = 0, gathered = 0
+  for seed in 1..=15 {
+    var harvest = Harvest(seed), watch = Watch {}
+    harvest.hand = Hand(harvest.tree, Spot { limb: 0, along: 0.7 })
+    for step in 0..43 * 240 {
+      if edit harvest.hand is some(holding) { holding.keep_time(36 + step / 240) }
+      _ = harvest.advance(tick)
+      watch.check(harvest.cyclist)
+    }
+
+    expect watch.looks > 0
+    caught += harvest.crop.tally().in_basket
+    gathered += harvest.crop.tally().gathered()
+  }
+
+  expect 8 * caught >= 7 * gathered
 }
