@@ -82,6 +82,8 @@ These are tested on all fifteen trees:
 - **A rhythm that's found is the branch's own,** within a quarter of the rate at which it rings when
   it's tapped, however the hand changes its grip and tempo. The chart's bar for a tempo is about
   what that tempo does to a tree at rest, though a swing from before can add a sixth of a full bar.
+- **Once the cyclist has stood still for a second, she and her basket are in the picture.** With the
+  steady hand going through the tempos, she catches seven apples in eight over the whole orchard.
 - Every rhythm can be found, every apple can be brought down, and the breeze alone drops none.
 
 These are tested on a tree or two:
@@ -111,6 +113,8 @@ In building it:
   few beats to appear.
 - An apple is *gathered* once it's in the basket or has come to rest in the grass. One that has
   touched the grass can't be caught on the bounce.
+- Near the edge of the picture, the cyclist pulls up with her back to the trunk, and stops no
+  further out than her basket fits. Her front wheel may be cut off there.
 - A hand has limited strength, and no rhythm would loosen some green apples. So the apples that are
   left ripen as their branch, and then the whole tree, is thinned.
 - A person's pull takes most of a second to reach the tree, until they've made one whole shake at

@@ -27,11 +27,11 @@ test "left to herself she passes under the tree and back" {
   expect places.any(x => x > 4.0) and places.any(x => x < -4.0) and places.all(x => x.abs() < 4.5)
 }
 
-test "she pulls up where she's called, whether it's ahead or behind, and later rides on" {
+test "she pulls up where she's called, ahead or behind, if that's in view, and later rides on" {
   var cyclist = Cyclist()
-  stop = each(3.0, -2.5, -3.5)
+  (call, stop) = each((3.0, 3.0), (-2.5, -2.5), (-3.5, -3.29))
   for _ in 0..3 {
-    cyclist.call_to(stop)
+    cyclist.call_to(call)
     _ = ride_for(edit cyclist, 1)
   }
 
@@ -45,12 +45,13 @@ const picture = Camera { width: 904.0, height: 800.0 }
 // As she's painted, her back wheel ends 2.04 m behind the middle of the basket, and its rim 0.69 m
 // to each side.
 fn is_in_view(cyclist: Cyclist) -> Bool {
-  cyclist.facing.abs() == 1.0 and [-2.04 * cyclist.facing, -0.69, 0.69].all(offset => {
+  [-2.04 * cyclist.facing, -0.69, 0.69].all(offset => {
     0.0 <= picture.to_pixel(xy(cyclist.x + offset, lane)).x <= picture.width
   })
 }
 
 // Counts the ticks for which she has moved at under 20 cm a second, and looks once it's a second.
+// A look counts only if she isn't in the middle of turning round.
 type Watch { x: F64 = 0.0, still_ticks: Int = 0, looks: Int = 0 }
 
 fn Watch.check(edit self, cyclist: Cyclist) {
@@ -58,7 +59,7 @@ fn Watch.check(edit self, cyclist: Cyclist) {
   @x = cyclist.x
   if @still_ticks < 120 { return }
   expect is_in_view(cyclist)
-  @looks += 1
+  if cyclist.facing.abs() == 1.0 { @looks += 1 }
 }
 
 test "wherever she's called and from wherever, she stands in view" (calls: [(i8, u8); 6]) {
