@@ -5,7 +5,8 @@ each branch has a rhythm of its own. Shake a bough at that rhythm, and that one 
 and drops its fruit, while a passing cyclist pulls up to catch it.
 
 - **Drag any bough to and fro,** with a mouse or a finger. Slow heaves rock the trunk, quick shivers
-  reach only the twigs, and the branches answer in between.
+  reach only the twigs, and the branches answer in between. A tug brings nothing down from a laden
+  tree, but the way that the branch swings back hints at its rhythm.
 - **Or press Shake for me,** and move the slider. The chart above it remembers what each tempo did.
 - **Find all five rhythms, and fill the basket.** The orchard keeps your best at each tree in the
   browser. Press `?` for help and the keys.
@@ -58,12 +59,13 @@ These are tested on all fifteen trees:
   and from every bough, held four fifths of the way out, except for tree 7's Violet from its own.
 - **One tug drops no fruit from a laden tree at rest.** That's tried with a full pull both ways,
   from three grips on each limb that can be held, and with random grips, directions, distances and
-  lengths. The hold ends by letting go, or by Shake for me at its slowest.
+  lengths. The hold ends by letting go, or by Shake for me at its slowest. Near a branch's rhythm,
+  Shake for me goes on to drop fruit, and the swing that's left from the tug can add to that.
 - **A branch that's let go from a full pull near its tip swings three times,** at about its own
-  rhythm. The third swing is about 7 cm from side to side for most, and over 1.2 cm for all.
-- **Heaves of 30 a minute or slower drop no fruit from a laden tree at rest, however abrupt.** That's
-  tried at 24 and 30 from both ends of each limb that can be held, where they rock the trunk as
-  smooth ones do. It's also tried with arched strokes, and with random grips, tempos, uneven
+  rhythm. The third swing is typically 7 cm from side to side, and over 1.2 cm on the stiffest.
+- **Heaves of 30 a minute or slower drop no fruit from a laden tree at rest, however abrupt.**
+  That's tried at 24 and 30 from both ends of each limb that can be held, where they rock the trunk
+  as smooth ones do. It's also tried with arched strokes, and with random grips, tempos, uneven
   strokes, tremors and endings.
 - **Every rhythm can be found by hand from the trunk,** with smooth strokes or abrupt ones. Within
   eight seconds it's found, and three of its branch's apples are down.

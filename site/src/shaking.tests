@@ -8,7 +8,7 @@ import ./plane { Vector, xy }
 import ./sway { Sway, tick }
 import ./tempo { Notch, rate_of }
 import ./tree { Curve, Rank, Ribbon, Spot, Tree }
-import ./tugging { pull_to }
+import ./tugging { grips_on, pull_to }
 
 type Shaker = steady_hand | pointer
 
@@ -80,24 +80,15 @@ fn Shaking.run(edit self, seconds: Int, measured: Int) -> Response {
   response
 }
 
-// Both ends of the stretch that can be held, on each limb that can be held.
-fn grips_on(tree: Tree) -> List<Spot> {
-  var grips = List<Spot>()
-  for limb, wood in tree.limbs {
-    if wood.rank is :trunk | :bough | :branch {
-      grips += [Spot { limb, along: 0.35 }, Spot { limb, along: 1.0 }]
-    }
-  }
-
-  grips
-}
+// Both ends of the stretch of a limb that can be held.
+const ends = [0.35, 1.0]
 
 test "a slow heave from any grip rocks the trunk, and drops no fruit from a laden tree" {
   set_time_limit(120s)
   tree = grow.from_seed(each(1..=15))
   shaker = each(Shaker.steady_hand, Shaker.pointer)
   notch: Notch = each(0, 8)
-  for grip in grips_on(tree) {
+  for grip in grips_on(tree, ends) {
     var shaking = Shaking(tree.seed, grip, shaker, notch)
     response = shaking.run(6, 3)
     trunk = response.sweeps[0].bend()
@@ -121,7 +112,7 @@ test "a quick shiver from any grip reaches only the twigs, and drops no fruit fr
 
   // The caption calls it a shiver from notch 79, and the twigs answer best near 90.
   notch: Notch = each(79, 90, 96)
-  for grip in grips_on(tree) {
+  for grip in grips_on(tree, ends) {
     var shaking = Shaking(tree.seed, grip, shaker, notch)
     response = shaking.run(5, 1)
     twig = response.most(:twig, Sweep.bend)

@@ -1,4 +1,4 @@
-// What one tug does to a laden tree.
+// What one tug does to a laden tree. The tests of heaving and shaking share its steps.
 import math { tau }
 import random { Rng }
 import test_tabs { BrowserTab, css, wait }
@@ -50,6 +50,7 @@ test "Gold keeps its apples when Shake for me takes over from a pull" with test_
   expect counts(tab) == [41, 0, 0, 41]
 }
 
+// These places along each limb that can be held.
 pub fn grips_on(tree: Tree, alongs: [F64]) -> List<Spot> {
   var grips = List<Spot>()
   for limb, wood in tree.limbs {
