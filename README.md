@@ -10,6 +10,7 @@ and drops its fruit, while a passing cyclist pulls up to catch it.
 - **Or press Shake for me,** and move the slider. The chart above it remembers what each tempo did.
 - **Find all five rhythms, and fill the basket.** The orchard keeps your best at each tree in the
   browser. Press `?` for help and the keys.
+- **Or press Take orders,** and loosen just the branch that the cyclist asks for, to earn stars.
 
 It's written in Stet, whose pages are experimental. It has been tried only in Chromium.
 
@@ -18,6 +19,27 @@ It's written in Stet, whose pages are experimental. It has been tried only in Ch
     stet test --thorough --scripts    # the page's tests need Chromium
 
 ## The rules
+
+### Orders
+
+- **Starting.** The page opens in free picking. Take orders, or `T`, regrows the tree and starts a
+  round, and Pick freely, or `T` again, regrows it without one. While taking orders, Regrow, Try
+  again and going to another tree each start a new round.
+- **Each tree has three orders,** always the same, for 4, 5 and 6 apples from different branches,
+  which never come in order of tempo. One is open at a time, with no time limit.
+- **An apple belongs to the order that's open when its stem breaks.** From that order's branch, it
+  counts when it lands in the basket, if the order is still open. Shaken off a branch that no order
+  so far has named, it's a *stray* at once. Any other is neither, so a knock never makes a stray.
+- **An order is *filled* when its count reaches what it asks.** It's *missed* as soon as its count,
+  its own falling apples and those hanging on its branch add up to less, even as it opens.
+- **A filled order earns a star,** another if it had no strays, and another if none of the apples
+  that it counted came off while the hand held their branch. A missed one earns none.
+- **While an order is open,** the cyclist waits beneath its branch and goes after its apples alone.
+  The order is in view on every screen, and its branch is marked. The caption never urges another
+  branch on, and when one answers, it says whether the ordered one's rhythm is quicker or slower.
+- **Shortly after the third order closes,** the hand lets go and a summary appears. If the tree is
+  bare too, that's the only one. The orchard keeps the best finished round at each tree.
+- **Orders change no tree,** and on every tree Shake for me can earn all nine stars.
 
 ### Proved
 
