@@ -1,3 +1,4 @@
+import ./order { Order }
 import ./tree { Ribbon }
 
 // Something in a harvest that's worth seeing or hearing. An `id` is an apple's place in the ledger.
@@ -8,3 +9,4 @@ pub type Happening =
   | caught
   | bell_rang
   | found_rhythm(Ribbon)
+  | closed_order(place: Size, order: Order)

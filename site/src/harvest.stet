@@ -9,6 +9,7 @@ import ./hand { Hand }
 import ./happening { Happening }
 import ./plane { Vector, xy }
 import ./release { Release }
+import ./round { Round, order_count }
 import ./sway { Push, Sway, pose, tick }
 import ./tempo { notch_near }
 import ./tree { Curve, Ribbon, Spot, Tree }
@@ -19,6 +20,8 @@ pub type Harvest {
   pub readonly apples: Apples,
   pub readonly ear: Ear,
   pub readonly cyclist: Cyclist = Cyclist(),
+  // This is none in free picking.
+  pub readonly round: Round?,
   // The limbs as they're bent now.
   pub readonly curves: List<Curve>,
   pub readonly seconds: F64 = 0.0,
@@ -37,14 +40,17 @@ pub type Harvest {
   claim every method { is_later(old @crop, @crop) }
   claim every method except [advance, step, move_apples] { has_lost_none(old @crop, @crop) }
 
-pub fn Harvest.new(seed: Int) -> Harvest {
+// `orders` are the branches that the cyclist will ask for.
+pub fn Harvest.new(seed: Int, orders: [Ribbon; order_count]? = none) -> Harvest {
   tree = grow.from_seed(seed)
   crop = tree.crop()
   sway = Sway(tree, crop)
   curves = pose(tree, sway.bends)
   apples = Apples(tree.fruit.map(fruit => tree.point(fruit.spur())))
   ear = Ear(tips_of(tree, curves))
-  Harvest { sway, tree: Frozen.of(tree), crop, apples, ear, curves }
+  ribbons = List.filled_by(tree.fruit.size, id => tree.ribbon_of(id))
+  round = orders.map(wanted => Round(wanted, ribbons))
+  Harvest { sway, tree: Frozen.of(tree), crop, apples, ear, round, curves }
 }
 
 fn tips_of(tree: Tree, curves: [Curve]) -> List<Vector> {
@@ -60,6 +66,12 @@ pub fn Harvest.grip_near(self, point: Vector) -> Spot? { hand.grip_near(@tree, @
 
 pub fn Harvest.branches(self) -> List<Branch> { branches.survey(@tree, @crop, @sway.resting_bends) }
 
+// The branch that the open order is from.
+pub fn Harvest.ordered(self) -> Ribbon? { @round?.open_order()?.ribbon }
+
+// The branch that the hand is holding, if it isn't on the trunk or a bough.
+fn Harvest.held(self) -> Ribbon? { @tree.limbs[try @hand?.spot.limb].ribbon }
+
 // Each twig's tip, and how many radians a second it's turning at.
 pub fn Harvest.twigs(self) -> List<(Vector, F64)> {
   var twigs = List<(Vector, F64)>()
@@ -72,12 +84,7 @@ pub fn Harvest.twigs(self) -> List<(Vector, F64)> {
 
 // What the hand is doing, if it's keeping to a rhythm.
 pub fn Harvest.shake(self) -> Shake? {
-  holding = try @hand
-  Shake {
-    notch: try holding.notch(),
-    held: @tree.limbs[holding.spot.limb].ribbon,
-    rhythms: @sway.branch_rates.map(notch_near),
-  }
+  Shake { notch: try @hand?.notch(), held: @held(), rhythms: @sway.branch_rates.map(notch_near) }
 }
 
 pub fn Harvest.advance(edit self, seconds: F64) -> List<Happening> {
@@ -157,13 +164,19 @@ fn Harvest.move_cyclist(edit self, edit happenings: List<Happening>) {
 fn Harvest.next_to_land(self) -> F64? {
   if not @cyclist.is_called() { return none }
   bodies = falling_ids(@crop)
+    .filter(id => @is_worth_chasing(id))
     .map(id => @apples.bodies[id])
     .filter(body => body.center.y > basket_rim and not body.is_bruised)
   bodies.min_by(body => body.center.y).map(body => body.center.x + 0.2 * body.velocity.x)
 }
 
-// The middle of one branch's fruit, if it's plain that that branch will be the next to drop any.
-// The cyclist ignores bare branches, and needs only half the swing that the ear does.
+// While an order is open, only an apple that would count for it is.
+fn Harvest.is_worth_chasing(self, id: Size) -> Bool {
+  if @round is some(round) and not round.is_over() { round.awaits(id) } else { true }
+}
+
+// The middle of one branch's fruit, if it's ordered, or else plainly the next to drop any. The
+// cyclist ignores bare branches, and needs only half the swing that the ear does.
 fn Harvest.likely_landing(self) -> F64? {
   swings = @ear.swings()
   hanging = Ribbon.all.map(
@@ -171,7 +184,8 @@ fn Harvest.likely_landing(self) -> F64? {
   )
   laden_swings =
     List.filled_by(swings.size, i => if hanging[i].is_empty() { 0.0 } else { 2.0 * swings[i] })
-  ids = hanging[try alone_among(laden_swings)]
+  ids = hanging[@ordered().map(ribbon => Int(ribbon)) else try alone_among(laden_swings)]
+  if ids.is_empty() { return none }
   ids.sum(id => @tree.point(@tree.fruit[id].spur()).x) / F64(ids.size)
 }
 
@@ -182,8 +196,10 @@ fn Harvest.move_apples(edit self, edit happenings: List<Happening>) {
   }
 
   spurs = @tree.fruit.map(fruit => @point(fruit.spur()))
+  held = @held()
   has_broken = @apples.swing(edit @crop, spurs, edit happenings)
   @apples.fall(edit @crop, @cyclist, edit happenings)
+  if edit @round is some(round) { round.follow(@crop, edit happenings, held) }
   if not has_broken { return }
   @sway.relieve(@tree, @crop)
   for branch in @branches() {

@@ -1,5 +1,7 @@
 // The score of a round of orders. It hears of breaks and landings, and never touches the tree.
 import ./apple { Landing }
+import ./crop { Crop }
+import ./happening { Happening }
 import ./order { Order, most_stars }
 import ./tree { Ribbon }
 
@@ -43,7 +45,21 @@ pub fn Round.stars(self) -> Stars { @orders[0].stars() + @orders[1].stars() + @o
 // Whether an apple is falling, and would count for the open order if it were caught.
 pub fn Round.awaits(self, id: Size) -> Bool { @entries[id].is_awaited_by(@closed) }
 
-// Takes the news that a stem has broken. `held` is the branch that the hand is on, if any.
+// Catches up with the ledger after a tick, in which stems break before any apple lands. `held` is
+// the branch that the hand is on, if any.
+pub fn Round.follow(edit self, crop: Crop, edit happenings: List<Happening>, held: Ribbon?) {
+  for id, apple in crop.apples {
+    if apple.place != :hanging { @note_break(id, happenings.has(:knocked_off(id)), held) }
+  }
+
+  was_open = @closed
+  for id, apple in crop.apples {
+    if apple.place is :gathered(landing) { @note_landing(id, landing) }
+  }
+
+  for place in was_open..@closed { happenings.push(:closed_order(place, @orders[place])) }
+}
+
 fn Round.note_break(edit self, id: Size, is_knocked: Bool, held: Ribbon?) {
   entry = copy @entries[id]
   if entry.fate != :hanging { return }

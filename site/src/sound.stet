@@ -79,6 +79,9 @@ pub fn play(happening: Happening) {
     :found_rhythm(_) => for i, note in [2, 4, 5, 7] {
       tone(scale[note], 1.2, 0.08, delay: 0.1 * F64(i))
     }
+    :closed_order(_, order) => for star in 0..order.stars() {
+      tone(2.0 * scale[2 + star], 0.6, 0.06, delay: 0.15 * F64(star + 1))
+    }
   }
 }
 
