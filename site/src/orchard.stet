@@ -1,6 +1,8 @@
-// The orchard's trees, and the best that a person has done at each.
+// The orchard's trees, their orders, and the best that a person has done at each.
 import json { Json }
 import ./grow { Habit, habit_of }
+import ./round { order_count }
+import ./tree { Ribbon }
 
 pub const tree_count = 15
 
@@ -17,6 +19,26 @@ pub fn after(number: TreeNumber) -> TreeNumber { number % tree_count + 1 }
 
 // An address that names no tree leads to the first.
 pub fn number_from(text: Str) -> TreeNumber { TreeNumber.of(text.to_int() else 1) else 1 }
+
+// The branches that the cyclist orders from. They were picked by trial, so that the steady hand can
+// fill each order from the first bough, and none knocks down too many of a later one's apples.
+pub table orders_at(number: TreeNumber) -> [Ribbon; order_count] {
+  1  => [:blue, :white, :gold]
+  2  => [:pink, :blue, :white]
+  3  => [:gold, :white, :violet]
+  4  => [:white, :pink, :blue]
+  5  => [:white, :pink, :violet]
+  6  => [:gold, :white, :pink]
+  7  => [:pink, :gold, :white]
+  8  => [:white, :pink, :blue]
+  9  => [:violet, :gold, :pink]
+  10 => [:gold, :pink, :white]
+  11 => [:gold, :white, :blue]
+  12 => [:pink, :white, :violet]
+  13 => [:pink, :blue, :gold]
+  14 => [:blue, :pink, :violet]
+  15 => [:violet, :pink, :gold]
+}
 
 pub data Best { tree: Int, caught: Int = 0, rhythms: Int = 0 }
 Best is Json

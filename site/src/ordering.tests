@@ -2,22 +2,25 @@
 import ./hand { Hand }
 import ./happening { Happening }
 import ./harvest { Harvest }
+import ./orchard { TreeNumber, orders_at }
 import ./order { Order }
 import ./round { Round }
-import ./sway { tick }
-import ./tempo { Notch, notch_near }
+import ./sway { Sway, tick }
+import ./tempo { Notch, notch_near, per_minute }
 import ./tree { Ribbon, Spot }
 
 const first_bough = Spot { limb: 1, along: 0.7 }
 
-fn first_tree() -> Harvest { Harvest(1, orders: [:blue, :white, :gold]) }
+fn with_orders(number: TreeNumber) -> Harvest { Harvest(number, orders: orders_at(number)) }
+
+fn first_tree() -> Harvest { with_orders(1) }
 
 fn round_of(harvest: Harvest) -> Round { harvest.round else panic("it has no orders") }
 
 // Shakes for ten seconds, and waits for three.
-fn shake_at(edit harvest: Harvest, per_minute: Int, grip: Spot = first_bough) -> List<Happening> {
+fn shake_at(edit harvest: Harvest, tempo: Int, grip: Spot = first_bough) -> List<Happening> {
   harvest.hand = Hand(harvest.tree, grip)
-  if edit harvest.hand is some(holding) { holding.keep_time(notch_near(F64(per_minute) / 60.0)) }
+  if edit harvest.hand is some(holding) { holding.keep_time(notch_near(F64(tempo) / 60.0)) }
   happenings = harvest.advance(10.0)
   harvest.hand = none
   happenings + harvest.advance(3.0)
@@ -113,4 +116,42 @@ test "the cyclist doesn't stir for strays" {
   }
 
   expect round_of(harvest).orders[0].strays >= 7
+}
+
+// The tempos of a tree's three ordered branches, under the full crop.
+fn ordered_tempos(harvest: Harvest) -> List<Int> {
+  rates = Sway(harvest.tree, harvest.crop).branch_rates
+  round_of(harvest).orders.map(order => per_minute(notch_near(rates[Int(order.ribbon)])))
+}
+
+expect ordered_tempos(first_tree()) == [93, 74, 143]
+
+test "each tree's orders are from three branches, which aren't in order of tempo" {
+  harvest = with_orders(each(1..=15))
+  [first, second, third] = ordered_tempos(harvest) else panic("there aren't three orders")
+  expect second > max(first, third) or second < min(first, third)
+  expect first != third and round_of(harvest).closed == 0
+  expect round_of(harvest).orders.map(order => order.asked) == [4, 5, 6]
+}
+
+test "on every tree, the steady hand earns nine stars at the branches' own tempos" {
+  set_time_limit(120s)
+  var harvest = with_orders(each(1..=15))
+  _ = harvest.advance(each(0.0, 0.8, 2.5, 7.0))
+  for tempo in ordered_tempos(harvest) { _ = shake_at(edit harvest, tempo) }
+  expect round_of(harvest).is_over() and round_of(harvest).stars() == 9
+}
+
+test "a blind sweep of the slider, either way, earns at most five stars" {
+  set_time_limit(120s)
+  var harvest = with_orders(each(1..=15))
+  is_rising = each(true, false)
+  harvest.hand = Hand(harvest.tree, first_bough)
+  for step in 0..=42 {
+    notch: Notch = if is_rising { 36 + step } else { 78 - step }
+    if edit harvest.hand is some(holding) { holding.keep_time(notch) }
+    _ = harvest.advance(1.5)
+  }
+
+  expect round_of(harvest).stars() <= 5
 }
