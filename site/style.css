@@ -37,6 +37,8 @@ dialog.help { width: min(34rem, 100vw - 1.5rem) }
 body { background: var(--forest) }
 main { display: grid; grid-template-columns: minmax(0, 1fr) 23.5rem; height: 100dvh }
 
+.scene { display: grid; grid-template: minmax(0, 1fr) auto / minmax(0, 1fr) }
+
 aside {
   background: var(--forest);
   display: flex;
@@ -52,7 +54,9 @@ aside section header { display: flex; align-items: baseline; justify-content: sp
 h1 { margin: 0; font-size: 1.6rem }
 h2 { font-family: var(--font-heading) }
 .masthead { display: grid; gap: 0.15rem }
-.tools { gap: 0.4rem; margin-top: 0.5rem }
+/* The buttons are snug, since a second row of them would push the controls off a short screen. */
+.tools { gap: 0.25rem; margin-top: 0.5rem }
+.tools button:not(.icon) { gap: 0.25rem; padding-inline: 0.4rem }
 aside h2 { font-size: 1.2rem }
 aside small { color: var(--sage) }
 

@@ -12,6 +12,7 @@ import ./help { HelpDialog }
 import ./orchard
 import ./play
 import ./rhythm { RhythmControls }
+import ./slip { OrderSlip }
 import ./sound
 import ./stage { Stage }
 
@@ -33,12 +34,13 @@ fn open(chosen: Overlay) {
 
 fn press_key(event: KeyEvent) {
   sound.wake()
-  order = @keyboard.press(event, help.commands) else return
-  match order {
+  shortcut = @keyboard.press(event, help.commands) else return
+  match shortcut {
     :shake => if not event.repeat { play.toggle_steady_hand() }
     :slower => play.set_notch(play.notch - 1)
     :quicker => play.set_notch(play.notch + 1)
     :next_bough => play.next_grip()
+    :orders => if not event.repeat { play.toggle_orders() }
     :orchard => open(:orchard)
     :sound => if not event.repeat { sound.toggle() }
     :help => open(:help)
@@ -52,7 +54,10 @@ view Page() {
     on.pointerup={sound.wake()}
     on.keydown={press_key(event)}
   >
-    <Stage/>
+    <div class="scene">
+      <Stage/>
+      <OrderSlip/>
+    </div>
     <aside>
       <Masthead/>
       <CropCount/>
@@ -80,6 +85,9 @@ view Masthead() {
         <Icon name={icons.trees}/>"Orchard"
       </button>
       <button class="small" on.click={play.regrow()}><Icon name={icons.sprout}/>"Regrow"</button>
+      <button class="small" on.click={play.toggle_orders()}>
+        if play.takes_orders { "Pick freely" } else { "Take orders" }
+      </button>
       <button
         class="small icon ghost end"
         aria-label="Sound"

@@ -122,18 +122,47 @@ test "on a phone held sideways, the tree and its controls are all in view" {
   expect out_of_view(open_page("/?tree=14"), 800, 380) == []
 }
 
+// The narrowest are what's left of a phone beside its browser's bars.
+const screens: List<(Int, Int)> = [
+  (280, 653), (320, 568), (330, 844), (360, 640), (360, 700), (375, 667), (390, 769), (414, 736),
+  (430, 932), (449, 900), (480, 854), (600, 960), (768, 1024),
+]
+
 test "the tree and its controls are in view on phones and tablets, either way up" {
   set_time_limit(120s)
   tab = open_page()
-
-  // The narrowest are what's left of a phone beside its browser's bars.
-  screens = [
-    (280, 653), (320, 568), (330, 844), (360, 640), (360, 700), (375, 667), (390, 769), (414, 736),
-    (430, 932), (449, 900), (480, 854), (600, 960), (768, 1024),
-  ]
-
   for (short, long) in screens {
     expect out_of_view(tab, long, short) == [] and out_of_view(tab, short, long) == []
+  }
+}
+
+// Whether the order is wholly in the window, and lies over neither the picture nor the panel.
+fn is_order_in_the_clear(tab: BrowserTab, width: Int, height: Int) -> Bool {
+  slip = tab.bounding_box(css(".slip"))
+  0.0 <= slip.x < slip.x + slip.width <= F64(width)
+    and 0.0 <= slip.y < slip.y + slip.height <= F64(height)
+    and not tab.overflows_horizontally(css(".slip"))
+    and not slip.overlaps(tab.bounding_box(css("#tree")))
+    and not slip.overlaps(tab.bounding_box(css("aside")))
+}
+
+test "case 8: the open order is in view with the tree and its controls, and hides none of them" {
+  set_time_limit(120s)
+  tab = open_page()
+  tab.click("Take orders")
+  for (short, long) in screens + [(390, 700), (380, 800), (310, 700), (1080, 1920)] {
+    for (width, height) in [(short, long), (long, short)] {
+      expect out_of_view(tab, width, height) == [] and is_order_in_the_clear(tab, width, height)
+    }
+  }
+}
+
+test "the masthead's buttons keep to one row beside the picture" {
+  set_time_limit(120s)
+  tab = open_page()
+  for label in ["Take orders", "Pick freely"] {
+    expect tab.bounding_box("Help").y.is_near(tab.bounding_box("Orchard").y, 2.0)
+    tab.click(label)
   }
 }
 

@@ -2,13 +2,14 @@
 import widgets/dialog
 import widgets/shortcuts { Command }
 
-pub type Order = shake | slower | quicker | next_bough | orchard | sound | help
+pub type Shortcut = shake | slower | quicker | next_bough | orders | orchard | sound | help
 
-pub const commands: List<Command<Order>> = [
+pub const commands: List<Command<Shortcut>> = [
   Command { id: :shake, label: "Start or stop shaking", keys: "s" },
   Command { id: :slower, label: "Slower", keys: "left" },
   Command { id: :quicker, label: "Quicker", keys: "right" },
   Command { id: :next_bough, label: "Move to the next bough", keys: "b" },
+  Command { id: :orders, label: "Take orders, or pick freely", keys: "t" },
   Command { id: :orchard, label: "Open the orchard", keys: "o" },
   Command { id: :sound, label: "Sound on or off", keys: "m" },
   Command { id: :help, label: "Show this help", keys: "?" },

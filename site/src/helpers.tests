@@ -1,7 +1,8 @@
 // Steps and questions that the page tests share, in the orchard's meters.
-import test_tabs { BrowserTab, TestColor, css, open_blank_tab, wait }
+import test_tabs { BrowserTab, TestColor, becomes_true, css, open_blank_tab, wait }
 import ./camera { Camera }
 import ./plane { Vector }
+import ./tempo { notch_near }
 
 // Opens the page in a small window with few frames a second, which makes a long wait quick.
 pub fn open_page(address: Str = "/") -> BrowserTab {
@@ -46,4 +47,27 @@ pub fn shake_by_hand(tab: BrowserTab, point: Vector, shakes: Int) {
 // The hanging, falling and gathered apples, and the whole crop.
 pub fn counts(tab: BrowserTab) -> List<Int> {
   tab.texts(css(".sum dd")).map(text => text.to_int() else panic("a count isn't a number"))
+}
+
+// Opens the page in a window that's quick to paint, and starts a round.
+pub fn open_round(address: Str = "/") -> BrowserTab {
+  tab = open_page(address: address)
+  tab.resize(640, 400)
+  tab.click("Take orders")
+  tab
+}
+
+pub fn slip(tab: BrowserTab) -> List<Text> { tab.texts(css(".slip")) }
+
+pub fn start_shaking(tab: BrowserTab, per_minute: Int) {
+  tab.type("Tempo", "{notch_near(F64(per_minute) / 60.0)}")
+  tab.click("Shake for me")
+}
+
+// Runs Shake for me for ten seconds and waits for three, unless a summary appears.
+pub fn shake_at(tab: BrowserTab, per_minute: Int) {
+  start_shaking(tab, per_minute)
+  if becomes_true(10s, () => tab.count(css("dialog")) > 0) { return }
+  tab.click("Stop shaking")
+  wait(3s)
 }

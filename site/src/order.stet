@@ -15,6 +15,11 @@ pub data Order {
 
 pub fn Order.is_filled(self) -> Bool { @count >= @asked }
 
+// What became of an order that has closed.
+pub fn Order.result(self) -> Str {
+  if @is_filled() { "filled" } else { "missed" }
+}
+
 pub fn Order.stars(self) -> OrderStars {
   claim (result == 0) == (@count < @asked)
   claim (result == 1) == (@count >= @asked and @strays != 0 and @was_held)

@@ -6,6 +6,7 @@ import ./hand { Hand }
 import ./harvest { Harvest }
 import ./litter { Litter }
 import ./orchard { Best, Records, TreeNumber }
+import ./order { Order }
 import ./plane { Vector }
 import ./sound
 import ./tempo { Notch, per_minute, top_notch }
@@ -14,6 +15,7 @@ import ./tree { Ribbon }
 pub live tree_number = orchard.number_from(router.query("tree") else "")
 pub var harvest = Harvest(@tree_number)
 pub var litter = Litter()
+pub live takes_orders = @harvest.round is not none
 
 live saved = storage.slot("orchard", Records {})
 pub live records = @saved.value
@@ -39,6 +41,7 @@ pub fn advance(seconds: F64) {
   for happening in @harvest.advance(seconds) {
     sound.play(happening)
     if happening is :found_rhythm(ribbon) { announce(ribbon) }
+    if happening is :closed_order(place, order) { announce_closing(place, order) }
     if happening is :found_rhythm(_) | :caught { save_record() }
   }
 
@@ -54,6 +57,15 @@ fn announce(ribbon: Ribbon) {
     "You found {ribbon.label}'s rhythm: {per_minute(found)} a minute.",
     kind: :success,
     duration: 3s,
+  )
+}
+
+fn announce_closing(place: Size, order: Order) {
+  (result, stars) = (order.result(), order.stars().with_noun("star", "stars"))
+  toasts.show(
+    "Order {place + 1}, {order.ribbon.label}, is {result}: {stars}.",
+    kind: if order.is_filled() { :success } else { :warning },
+    duration: 4s,
   )
 }
 
@@ -79,8 +91,13 @@ task follow_address {
   if @harvest.tree.seed != @tree_number { regrow() }
 }
 
-pub fn regrow() {
-  @harvest = Harvest(@tree_number)
+pub fn regrow() { start_afresh(@takes_orders) }
+
+pub fn toggle_orders() { start_afresh(not @takes_orders) }
+
+fn start_afresh(with_orders: Bool) {
+  orders = if with_orders { orchard.orders_at(@tree_number) } else { none }
+  @harvest = Harvest(@tree_number, orders: orders)
   @litter = Litter()
   @grip = hand.grip_after(@harvest.tree, 0)
   @drag = none

@@ -1,6 +1,7 @@
 // The bows that tell the branches apart.
 import browser
-import ../plane { Vector, xy }
+import math { pi }
+import ../plane { Vector, direction, xy }
 import ../tree { Curve, Ribbon }
 import ./brush { Pen }
 
@@ -33,6 +34,25 @@ pub fn paint_glow(pen: Pen, ribbon: Ribbon, branch: Curve) {
   pen.global_alpha = 0.3
   for width in [0.24, 0.15] { brush.line(pen, ribbon.color, width, points) }
   pen.global_alpha = 1
+}
+
+// Marks the ordered branch with bands of its color, and a star at its tip.
+pub fn paint_mark(pen: Pen, ribbon: Ribbon, branch: Curve) {
+  tip = branch.point(1.0)
+  star = List.filled_by(
+    11,
+    i => tip + direction(F64(i) * pi / 5.0) * (if i % 2 == 0 { 0.24 } else { 0.11 }),
+  )
+  for (color, edge) in [("rgb(30 25 15 / 0.75)", 0.04), (ribbon.color, 0.0)] {
+    for band in 0..8 {
+      along = 0.06 + 0.12 * F64(band)
+      brush.line(pen, color, 0.07 + edge, [branch.point(along), branch.point(along + 0.04)])
+    }
+
+    brush.line(pen, color, 0.02 + edge, star)
+  }
+
+  brush.polygon(pen, ribbon.color, star)
 }
 
 fn tail(knot: Vector, side: F64, seconds: F64) -> List<Vector> {

@@ -47,6 +47,10 @@ fn Painter.paint_tree(self, harvest: Harvest) {
   }
 
   wood.paint_frame(@pen, harvest.tree, harvest.curves)
+  if harvest.ordered() is some(ribbon) {
+    ribbons.paint_mark(@pen, ribbon, harvest.curve_of(ribbon))
+  }
+
   for ribbon in Ribbon.all {
     ribbons.paint(@pen, ribbon, harvest.curve_of(ribbon), harvest.seconds)
   }

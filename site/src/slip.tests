@@ -1,0 +1,79 @@
+import test_tabs { BrowserTab, becomes_true, css, role, wait }
+import ./grow
+import ./helpers { color_at, counts, open_page, open_round, shake_at, slip, start_shaking }
+import ./plane { direction }
+import ./tree { Ribbon, Spot }
+
+with test_tabs
+
+// The branches that have a star of their own color at the tip.
+fn marked(tab: BrowserTab, seed: Int) -> List<Ribbon> {
+  wait(200ms)
+  tree = grow.from_seed(seed)
+  Ribbon.all.filter(ribbon => {
+    tip = tree.point(Spot { limb: tree.branches[Int(ribbon)], along: 1.0 })
+
+    // An apple may hang in front of one of its points.
+    [-1.26, 0.0, 1.26].any(angle => {
+      color = color_at(tab, tip + direction(angle) * 0.1)
+      "#{color.r.hex(2)}{color.g.hex(2)}{color.b.hex(2)}" == "{ribbon.color}"
+    })
+  })
+}
+
+test "cases 1 and 2: Blue is ordered and marked, its filling is announced, and White opens" {
+  set_time_limit(180s)
+  tab = open_round()
+  wait(5s)
+  expect slip(tab) == ["Order 1 of 3 Blue 0 of 4 no strays"] and counts(tab) == [41, 0, 0, 41]
+  expect tab.texts(role(:status)).has(slip(tab)[0]) and marked(tab, 1) == [:blue]
+  start_shaking(tab, 93)
+  expect becomes_true(10s, () => slip(tab) == ["Order 1 of 3 Blue 1 of 4 no strays"])
+  expect becomes_true(5s, () => tab.is_visible("Order 1, Blue, is filled: 3 stars."))
+  expect slip(tab) == ["Order 2 of 3 White 0 of 5 no strays"] and marked(tab, 1) == [:white]
+}
+
+test "an order that's missed as it opens is announced too" {
+  set_time_limit(180s)
+  tab = open_round()
+  shake_at(tab, 74)
+  expect slip(tab) == ["Order 1 of 3 Blue 0 of 4 9 strays"]
+  start_shaking(tab, 93)
+  expect becomes_true(10s, () => tab.is_visible("Order 1, Blue, is filled: 2 stars."))
+  expect tab.is_visible("Order 2, White, is missed: 0 stars.")
+  expect slip(tab) == ["Order 3 of 3 Gold 0 of 6 no strays"]
+}
+
+test "T and the button go between the two kinds of play, and each time regrow the tree" {
+  set_time_limit(180s)
+  tab = open_page()
+  expect slip(tab) == [] and marked(tab, 1) == []
+  for label in ["Pick freely", "Take orders"] {
+    start_shaking(tab, 74)
+    expect becomes_true(8s, () => counts(tab)[1] > 0)
+    tab.key_down("t")
+    tab.key_repeat("t")
+    tab.key_up("t")
+    expect tab.is_visible(label) and tab.is_visible("Shake for me") and counts(tab)[0] == 41
+  }
+
+  expect slip(tab) == []
+}
+
+test "another tree starts a new round, the same tree doesn't, and a reload picks freely" {
+  set_time_limit(180s)
+  tab = open_round()
+  tab.click("Orchard")
+  tab.click("Upright Reinette")
+  expect slip(tab) == ["Order 1 of 3 Pink 0 of 4 no strays"] and marked(tab, 13) == [:pink]
+  tab.click("Pick freely")
+  expect slip(tab) == [] and marked(tab, 13) == [] and counts(tab) == [39, 0, 0, 39]
+  tab.click("Take orders")
+  tab.back()
+  shake_at(tab, 117)
+  tab.click("Orchard")
+  tab.click("Round Pippin")
+  expect slip(tab) == ["Order 1 of 3 Blue 0 of 4 7 strays"]
+  tab.reload()
+  expect slip(tab) == [] and tab.is_visible("Take orders")
+}
