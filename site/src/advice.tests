@@ -15,3 +15,19 @@ expect while_shaking(Shake { ..from_a_bough, held: :gold }, laden)
 
 expect while_shaking(Shake { ..from_a_bough, notch: 43 }, laden).ends_with("quicker than this.")
 expect while_shaking(Shake { ..from_a_bough, notch: 57 }, laden).ends_with("slower than this.")
+
+test "when another branch answers, however it's held or laden, the advice points to the order" {
+  shake = Shake { ..from_a_bough, held: each(none, some(Ribbon.gold), some(Ribbon.blue)) }
+  soloist = Branch { ..laden, hanging: each(0, 3) }
+  expect while_filling(shake, soloist, :blue)
+    == "Gold is swinging, but Blue's rhythm is slower than this."
+  expect while_filling(Shake { ..shake, notch: 56 }, soloist, :pink)
+    == "Gold is swinging, but Pink's rhythm is quicker than this."
+  expect while_filling(Shake { ..shake, notch: 57 }, soloist, :pink)
+    == "Gold is swinging, but Pink's rhythm is just this tempo."
+}
+
+expect while_filling(from_a_bough, none, :pink).ends_with("watch for Pink to answer.")
+expect while_filling(from_a_bough, laden, :gold).starts_with("Gold has caught the rhythm")
+expect while_filling(from_a_bough, Branch { ..laden, hanging: 0 }, :gold).ends_with("way down.")
+expect while_filling(Shake { ..from_a_bough, held: :gold }, laden, :gold).contains("costs a star")

@@ -77,3 +77,31 @@ test "another tree starts a new round, the same tree doesn't, and a reload picks
   tab.reload()
   expect slip(tab) == [] and tab.is_visible("Take orders")
 }
+
+fn caption(tab: BrowserTab) -> Text { tab.texts(css(".caption"))[0] }
+
+test "case 4: when Pink answers, the caption points to Blue from whatever the tempo is now" {
+  set_time_limit(180s)
+  tab = open_round()
+  expect caption(tab) == "The cyclist wants Blue's apples. Shake down those alone."
+  start_shaking(tab, 117)
+  expect becomes_true(8s, () => caption(tab).starts_with("Pink"))
+  expect caption(tab) == "Pink is swinging, but Blue's rhythm is slower than this."
+  tab.type("Tempo", "20")
+  expect caption(tab) == "Pink is swinging, but Blue's rhythm is quicker than this."
+  tab.click("Regrow")
+  shake_at(tab, 117)
+  expect slip(tab) == ["Order 1 of 3 Blue 0 of 4 7 strays"]
+  start_shaking(tab, 93)
+  expect becomes_true(10s, () => tab.is_visible("Order 1, Blue, is filled: 2 stars."))
+  expect slip(tab) == ["Order 2 of 3 White 0 of 5 no strays"]
+}
+
+test "the caption stops urging Blue on in the very frame that White's order opens" {
+  set_time_limit(180s)
+  tab = open_round()
+  start_shaking(tab, 93)
+  expect becomes_true(8s, () => caption(tab).starts_with("Blue has caught the rhythm"))
+  always(() => slip(tab)[0].contains("Blue") or caption(tab).contains("White"), () => wait(6s))
+  expect caption(tab) == "Blue is swinging, but White's rhythm is slower than this."
+}

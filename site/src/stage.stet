@@ -54,12 +54,14 @@ pub view Stage() {
   </div>
 }
 
-// Each piece of advice stays for long enough to be read, even if the tree has moved on.
+// Each piece of advice stays for long enough to be read, even if the tree has moved on. But
+// none outlasts its order, or points the wrong way to it.
 view Caption() {
   var words = advice.about(play.harvest)
+  live premise = advice.premise(play.harvest)
 
   task refresh {
-    restart on play.is_dragging, play.is_steady
+    restart on play.is_dragging, play.is_steady, @premise
 
     loop {
       @words = advice.about(play.harvest)
