@@ -2,6 +2,7 @@
 .trees { display: grid; grid-template-columns: repeat(auto-fill, minmax(max(8.5rem, 17%), 1fr)); gap: 0.9rem }
 .trees button { display: grid; grid-template-columns: 100%; gap: 0; align-content: start; text-align: center }
 .trees small { color: var(--sage) }
+.stars { color: var(--primary); font-weight: 600 }
 .trees canvas {
   width: 100%;
   aspect-ratio: 9 / 7;

@@ -2,15 +2,17 @@
 import browser
 import widgets/dialog
 import ./grow
-import ./orchard { TreeNumber, name_of, tree_count }
+import ./orchard { TreeNumber, all_stars, name_of, tree_count }
 import ./paint/brush
 import ./paint/portrait
 import ./play
+import ./round { full_stars }
 
 pub view OrchardDialog(on.close) {
   <dialog.Dialog class="orchard" aria-label="The orchard" on.close={on.close()}>
     <header>
       <h2>"The orchard"</h2>
+      <span class="stars total">"{play.records.total_stars()} of {all_stars} stars"</span>
       <button class="ghost" on.click={on.close()}>"Close"</button>
     </header>
     <div class="trees">
@@ -39,12 +41,13 @@ view TreeChoice(number: TreeNumber, on.choose) {
     <canvas aria-hidden="true" on.mount={show_portrait(element, number)}></canvas>
     <strong>{name_of(number)}</strong>
     <small>
-      if @best.caught == 0 and @best.rhythms == 0 {
+      if @best.caught == 0 and @best.rhythms == 0 and @best.stars is none {
         "No record yet"
       } else {
         "{@best.caught} caught · {@best.rhythms.with_noun("rhythm", "rhythms")}"
       }
     </small>
+    if @best.stars is some(stars) { <span class="stars">"{stars} of {full_stars} stars"</span> }
   </button>
 }
 

@@ -1,10 +1,11 @@
 // The orchard's trees, their orders, and the best that a person has done at each.
 import json { Json }
 import ./grow { Habit, habit_of }
-import ./round { order_count }
+import ./round { Stars, full_stars, order_count }
 import ./tree { Ribbon }
 
 pub const tree_count = 15
+pub const all_stars = tree_count * full_stars
 
 // A tree's number is also its seed.
 pub type TreeNumber = Int where 1 <= it <= tree_count
@@ -40,7 +41,8 @@ pub table orders_at(number: TreeNumber) -> [Ribbon; order_count] {
   15 => [:violet, :pink, :gold]
 }
 
-pub data Best { tree: Int, caught: Int = 0, rhythms: Int = 0 }
+// `stars` is none until a round has been finished there.
+pub data Best { tree: Int, caught: Int = 0, rhythms: Int = 0, stars: Stars? = none }
 Best is Json
 
 pub data Records { bests: List<Best> = [] }
@@ -48,6 +50,12 @@ pub Records is Json
 
 pub fn Records.best_at(self, tree: Int) -> Best {
   @bests.first_where(best => best.tree == tree) else Best { tree }
+}
+
+pub fn Records.total_stars(self) -> Int {
+  var total = 0
+  for tree in 1..=tree_count { total += @best_at(tree).stars else 0 }
+  total
 }
 
 // Keeps the better of each figure, even if they come from different harvests.
@@ -58,5 +66,6 @@ pub fn Records.note(edit self, latest: Best) {
     ..latest,
     caught: max(best.caught, latest.caught),
     rhythms: max(best.rhythms, latest.rhythms),
+    stars: if latest.stars is some(stars) { max(best.stars else 0, stars) } else { best.stars },
   })
 }

@@ -42,7 +42,7 @@ pub fn advance(seconds: F64) {
     sound.play(happening)
     if happening is :found_rhythm(ribbon) { announce(ribbon) }
     if happening is :closed_order(place, order) { announce_closing(place, order) }
-    if happening is :found_rhythm(_) | :caught { save_record() }
+    if happening is :found_rhythm(_) | :caught | :closed_order(_, _) { save_record() }
   }
 
   twigs = @harvest.twigs()
@@ -74,6 +74,7 @@ fn save_record() {
     tree: @harvest.tree.seed,
     caught: @harvest.crop.tally().in_basket,
     rhythms: @harvest.ear.found.size,
+    stars: @harvest.round?.final_stars(),
   }
 
   @saved.change(it => it.note(latest))
