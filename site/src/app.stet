@@ -5,7 +5,7 @@ import widgets/toasts
 import widgets/tooltips
 import ./apples
 import ./crop
-import ./dialogs { OrchardDialog, SummaryDialog }
+import ./dialogs { OrchardDialog, RoundDialog, SummaryDialog }
 import ./figures { BranchList, CropCount }
 import ./harvest
 import ./help { HelpDialog }
@@ -67,7 +67,12 @@ view Page() {
     match @overlay {
       some(:orchard) => <OrchardDialog on.close={@overlay = none}/>
       some(:help) => <HelpDialog on.close={@overlay = none}/>
-      none => if play.shows_summary { <SummaryDialog/> }
+      none => {
+        if play.summary == :of_harvest { <SummaryDialog/> }
+        if play.summary == :of_round and play.harvest.round is some(round) {
+          <RoundDialog round={round}/>
+        }
+      }
     }
     <toasts.ToastList/>
     <tooltips.Tooltips/>

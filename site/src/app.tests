@@ -88,6 +88,7 @@ test "the keys in the help do what it says" {
   expect tab.attribute("Sound", "aria-pressed") == "false"
   tab.press("?")
   expect tab.texts(css("dialog h2")) == ["How to shake a tree"]
+  expect tab.texts(css("dialog strong"))[3..] == ["Take orders.", "Earn stars."]
   tab.press("escape")
   expect tab.is_visible("Shake for me")
   tab.press("o")

@@ -1,4 +1,5 @@
 .orchard { width: min(60rem, 100vw - 1.5rem); max-width: none }
+.orchard header h2 { margin: 0 }
 .trees { display: grid; grid-template-columns: repeat(auto-fill, minmax(max(8.5rem, 17%), 1fr)); gap: 0.9rem }
 .trees button { display: grid; grid-template-columns: 100%; gap: 0; align-content: start; text-align: center }
 .trees small { color: var(--sage) }
@@ -20,3 +21,10 @@
 .summary dl div { display: flex; flex-direction: column-reverse }
 .summary dd { margin: 0; color: var(--primary); font: 600 2.1rem / 1.2 var(--font-heading) }
 .summary footer { justify-content: center }
+
+.round ol { display: grid; gap: 0.5rem; padding: 0; list-style: none; text-align: start }
+.round li { display: grid; grid-template-columns: 1fr auto; align-items: center; margin: 0 }
+.round li p { margin: 0 }
+.round li small { grid-column: 1 / -1; color: var(--sage) }
+.round .stars { display: flex; gap: 0.15rem; font-size: 1.15rem }
+.round .earned { fill: currentColor }

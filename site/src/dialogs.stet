@@ -1,18 +1,22 @@
-// The orchard to choose a tree from, and the summary at the end of a harvest.
+// The orchard to choose a tree from, and the summaries at the end of a harvest and of a round.
 import browser
+import icons { Icon }
 import widgets/dialog
 import ./grow
 import ./orchard { TreeNumber, all_stars, name_of, tree_count }
+import ./order { Order, most_stars }
 import ./paint/brush
 import ./paint/portrait
 import ./play
-import ./round { full_stars }
+import ./round { Round, full_stars }
 
 pub view OrchardDialog(on.close) {
   <dialog.Dialog class="orchard" aria-label="The orchard" on.close={on.close()}>
     <header>
-      <h2>"The orchard"</h2>
-      <span class="stars total">"{play.records.total_stars()} of {all_stars} stars"</span>
+      <div>
+        <h2>"The orchard"</h2>
+        <span class="stars">"{play.records.total_stars()} of {all_stars} stars"</span>
+      </div>
       <button class="ghost" on.click={on.close()}>"Close"</button>
     </header>
     <div class="trees">
@@ -77,10 +81,49 @@ pub view SummaryDialog() {
         "To catch more, loosen a few at a time."
       }
     </p>
-    <footer>
-      <button class="ghost" on.click={play.close_summary()}>"Stay here"</button>
-      <button on.click={play.regrow()}>"Try again"</button>
-      <button class="primary" autofocus on.click={play.walk_on()}>"Next tree"</button>
-    </footer>
+    <WaysOn/>
   </dialog.Dialog>
+}
+
+pub view RoundDialog(round: Round) {
+  live best = play.records.best_at(play.tree_number).stars else round.stars()
+
+  <dialog.Dialog
+    class="summary round"
+    aria-label="The round is over"
+    on.close={play.close_summary()}
+  >
+    <h2>"The round is over"</h2>
+    <ol>
+      for place, order in round.orders key place { <OrderResult order={order}/> }
+    </ol>
+    <dl>
+      <div><dt>"stars this round"</dt><dd>"{round.stars()} of {full_stars}"</dd></div>
+      <div><dt>"your best at this tree"</dt><dd>"{@best} of {full_stars}"</dd></div>
+    </dl>
+    <WaysOn/>
+  </dialog.Dialog>
+}
+
+view OrderResult(order: Order) {
+  <li>
+    <p>
+      <strong style.color={order.ribbon.color}>{order.ribbon.label}</strong>
+      " {order.result()}, {order.count} of {order.asked}"
+    </p>
+    <span class="stars" role="img" aria-label={order.stars().with_noun("star", "stars")}>
+      for star in 0..most_stars {
+        <Icon name={icons.star} class.earned={star < order.stars()}/>
+      }
+    </span>
+    for loss in order.losses() { <small>{loss}</small> }
+  </li>
+}
+
+view WaysOn() {
+  <footer>
+    <button class="ghost" on.click={play.close_summary()}>"Stay here"</button>
+    <button on.click={play.regrow()}>"Try again"</button>
+    <button class="primary" autofocus on.click={play.walk_on()}>"Next tree"</button>
+  </footer>
 }

@@ -54,3 +54,84 @@ test "a round is recorded the moment that it's over, even if the page is reloade
   tab.reload()
   expect stars_in_orchard(tab) == ["9 of 135 stars", "2 of 9 stars", "0 of 9 stars", "7 of 9 stars"]
 }
+
+// The summary's lines for the three orders, their stars, and then the total and the best.
+fn summary(tab: BrowserTab) -> List<List<Text>> {
+  expect tab.texts(css("dialog h2")) == ["The round is over"]
+  stars = List.filled_by(3, i => {
+    marks = ".round li:nth-child({i + 1}) .stars"
+    "{tab.count(css("{marks} .earned"))}: {tab.name_of(css(marks))}"
+  })
+
+  [tab.texts(css(".round li :is(p, small)")), stars, tab.texts(css(".round dd"))]
+}
+
+test "cases 3 and 5: nine stars, then five on trying again, and the best outlasts a reload" {
+  set_time_limit(300s)
+  tab = open_round()
+  for tempo in [93, 74, 143] { shake_at(tab, tempo) }
+  expect summary(tab) == [
+    ["Blue filled, 4 of 4", "White filled, 5 of 5", "Gold filled, 6 of 6"],
+    ["3: 3 stars", "3: 3 stars", "3: 3 stars"],
+    ["9 of 9", "9 of 9"],
+  ]
+
+  tab.click("Try again")
+  expect slip(tab) == ["Order 1 of 3 Blue 0 of 4 no strays"]
+  for tempo in [74, 93, 143] { shake_at(tab, tempo) }
+  expect summary(tab) == [
+    [
+      "Blue filled, 4 of 4",
+      "9 strays cost a star.",
+      "White missed, 0 of 5",
+      "Too few of White's apples were left to fill it.",
+      "Gold filled, 6 of 6",
+    ],
+    ["2: 2 stars", "0: 0 stars", "3: 3 stars"],
+    ["5 of 9", "9 of 9"],
+  ]
+
+  tab.click("Next tree")
+  expect tab.address() == "/?tree=2" and slip(tab) == ["Order 1 of 3 Pink 0 of 4 no strays"]
+  tab.reload()
+  expect slip(tab) == [] and stars_in_orchard(tab) == ["9 of 135 stars", "9 of 9 stars"]
+}
+
+test "after Stay here the rest is picked freely, and ends in the harvest's own summary" {
+  set_time_limit(300s)
+  tab = open_round()
+  for tempo in [74, 143, 93] { shake_at(tab, tempo) }
+  before = summary(tab)
+  tab.click("Stay here")
+  expect tab.is_visible("Shake for me") and counts(tab)[0] > 0
+
+  // Blue goes last, since its last five hold until the whole tree has been thinned.
+  for tempo in [117, 175, 96] { shake_at(tab, tempo) }
+  expect tab.texts(css("dialog h2")) == ["The harvest is in"]
+  expect before[2] == ["2 of 9", "2 of 9"] and slip(tab) == ["The round is over 2 of 9 stars"]
+  tab.click("Try again")
+  expect slip(tab) == ["Order 1 of 3 Blue 0 of 4 no strays"]
+}
+
+test "a round that leaves the tree bare has only its own summary" {
+  set_time_limit(300s)
+  tab = open_round()
+  for tempo in [74, 143, 117, 175, 96] { shake_at(tab, tempo) }
+  expect counts(tab)[0] == 0
+  wait(each(0s, 5s))
+  expect summary(tab)[2] == ["2 of 9", "2 of 9"]
+  tab.click("Stay here")
+  wait(5s)
+  expect counts(tab) == [0, 0, 41, 41] and tab.count(css("dialog")) == 0
+}
+
+test "regrowing just after the last order closes calls off the summary" {
+  set_time_limit(300s)
+  tab = open_round()
+  for tempo in [74, 143] { shake_at(tab, tempo) }
+  start_shaking(tab, 93)
+  expect becomes_true(10s, () => slip(tab) == ["The round is over 2 of 9 stars"])
+  tab.click("Regrow")
+  wait(3s)
+  expect tab.count(css("dialog")) == 0 and stars_in_orchard(tab)[0] == "2 of 135 stars"
+}

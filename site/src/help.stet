@@ -37,6 +37,18 @@ pub view HelpDialog(on.close) {
       "When just one laden branch is swinging, the cyclist pulls up beneath it. "
       "Shake them all at once, and she rides on by."
     </p>
+    <p>
+      <strong>"Take orders. "</strong>
+      "The cyclist asks for 4, then 5, then 6 apples, each lot from one marked branch. "
+      "They count when they land in her basket, and an order is missed once too few are left. "
+      "An apple that's shaken off a branch she hasn't yet asked for is a stray, "
+      "but one that's knocked off isn't."
+    </p>
+    <p>
+      <strong>"Earn stars. "</strong>
+      "A filled order earns a star, another if it had no strays, "
+      "and another if none of the apples that it counted came off while you held their own branch."
+    </p>
     <shortcuts.Sheet commands={commands}/>
   </dialog.Dialog>
 }

@@ -20,6 +20,20 @@ pub fn Order.result(self) -> Str {
   if @is_filled() { "filled" } else { "missed" }
 }
 
+// A sentence for each reason that an order which has closed lost a star.
+pub fn Order.losses(self) -> List<Text> {
+  name = @ribbon.label
+  if not @is_filled() { return ["Too few of {name}'s apples were left to fill it."] }
+
+  var losses = List<Text>()
+  if @strays > 0 {
+    losses.push("{@strays.with_noun("stray", "strays")} cost a star.")
+  }
+
+  if @was_held { losses.push("Holding {name} itself cost a star.") }
+  losses
+}
+
 pub fn Order.stars(self) -> OrderStars {
   claim (result == 0) == (@count < @asked)
   claim (result == 1) == (@count >= @asked and @strays != 0 and @was_held)

@@ -21,7 +21,13 @@ live saved = storage.slot("orchard", Records {})
 pub live records = @saved.value
 
 live is_finished = @harvest.crop.tally().gathered() == @harvest.crop.original_size
-pub var shows_summary = false
+live is_round_over = @harvest.round?.is_over() else false
+
+pub type Summary = of_harvest | of_round
+pub var summary: Summary? = none
+
+// Whether a person has stayed after a round, with apples left to pick.
+var is_picking_on = false
 
 // The pointer that's holding the tree, and where it last was.
 type Drag { pointer: Int, point: Vector }
@@ -65,7 +71,7 @@ fn announce_closing(place: Size, order: Order) {
   toasts.show(
     "Order {place + 1}, {order.ribbon.label}, is {result}: {stars}.",
     kind: if order.is_filled() { :success } else { :warning },
-    duration: 4s,
+    duration: 3s,
   )
 }
 
@@ -102,18 +108,32 @@ fn start_afresh(with_orders: Bool) {
   @litter = Litter()
   @grip = hand.grip_after(@harvest.tree, 0)
   @drag = none
-  @shows_summary = false
+  @summary = none
+  @is_picking_on = false
 }
 
-task sum_up {
-  run while @is_finished
+task sum_up_harvest {
+  run while @is_finished and (@is_picking_on or not @takes_orders)
 
+  await sum_up(:of_harvest)
+}
+
+task sum_up_round {
+  run while @is_round_over
+
+  await sum_up(:of_round)
+}
+
+fn sum_up(summary: Summary) {
   await sleep(1.5s)
   let_go()
-  @shows_summary = true
+  @summary = summary
 }
 
-pub fn close_summary() { @shows_summary = false }
+pub fn close_summary() {
+  @is_picking_on = @summary == :of_round and @harvest.crop.tally().hanging > 0
+  @summary = none
+}
 
 pub fn set_notch(wanted: Int) {
   @notch = wanted.clamp(0, top_notch)

@@ -43,7 +43,9 @@ pub fn Round.is_over(self) -> Bool { @closed == @orders.size }
 pub fn Round.stars(self) -> Stars { @orders[0].stars() + @orders[1].stars() + @orders[2].stars() }
 
 // A round that's abandoned earns nothing.
-pub fn Round.final_stars(self) -> Stars? { if @is_over() { @stars() } else { none } }
+pub fn Round.final_stars(self) -> Stars? {
+  if @is_over() { @stars() } else { none }
+}
 
 // Whether an apple is falling, and would count for the open order if it were caught.
 pub fn Round.awaits(self, id: Size) -> Bool { @entries[id].is_awaited_by(@closed) }
