@@ -9,7 +9,7 @@ import ./hand { Hand }
 import ./happening { Happening }
 import ./plane { Vector, xy }
 import ./release { Release }
-import ./round { Round, order_count }
+import ./round { Round, keeps_score, order_count }
 import ./sway { Push, Sway, pose, tick }
 import ./tempo { notch_near }
 import ./tree { Curve, Ribbon, Spot, Tree }
@@ -37,6 +37,11 @@ pub type Harvest {
   // The limbs swing and sag by the fruit that the ledger has now, and are drawn as they're bent.
   claim @sway.bears(@tree, @crop)
   claim identical(@curves, pose(@tree, @sway.bends))
+  // A round counts only apples that the ledger has in the basket, and overlooks none that falls.
+  claim if @round is some(round) { round.agrees_with(@crop) }
+  claim every method {
+    if old @round is some(was) { @round is some(now) and keeps_score(was, now) }
+  }
   claim every method { is_later(old @crop, @crop) }
   claim every method except [advance, step, move_apples] { has_lost_none(old @crop, @crop) }
 

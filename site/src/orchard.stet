@@ -53,13 +53,25 @@ pub fn Records.best_at(self, tree: Int) -> Best {
 }
 
 pub fn Records.total_stars(self) -> Int {
+  claim 0 <= result <= 135
+
   var total = 0
   for tree in 1..=tree_count { total += @best_at(tree).stars else 0 }
   total
 }
 
+spec fn is_as_good(one: Best, other: Best) -> Bool {
+  one.caught >= other.caught
+    and one.rhythms >= other.rhythms
+    and (one.stars else -1) >= (other.stars else -1)
+}
+
 // Keeps the better of each figure, even if they come from different harvests.
 pub fn Records.note(edit self, latest: Best) {
+  // No record is ever lost or lowered, at this tree or another.
+  claim every tree: Int { is_as_good(@best_at(tree), (old self).best_at(tree)) }
+  claim is_as_good(@best_at(latest.tree), latest)
+
   best = copy @best_at(latest.tree)
   @bests.retain(other => other.tree != latest.tree)
   @bests.push(Best {
