@@ -1,4 +1,5 @@
 // Rounds of orders on real trees, without the page.
+import ./cyclist { Cyclist }
 import ./hand { Hand }
 import ./happening { Happening }
 import ./harvest { Harvest }
@@ -104,6 +105,14 @@ test "case 6: shaking Blue by Blue itself fills its order, with two stars" {
   expect round_of(harvest).stars() == 2
 }
 
+test "case 7: without orders, the cyclist rides up and down" {
+  var harvest = Harvest(13), alone = Cyclist()
+  for _ in 0..2400 {
+    alone.ride()
+    expect harvest.advance(tick) == [] and harvest.cyclist == alone
+  }
+}
+
 test "the cyclist doesn't stir for strays" {
   var harvest = first_tree()
   _ = harvest.advance(5.0)
@@ -138,7 +147,11 @@ test "on every tree, the steady hand earns nine stars at the branches' own tempo
   set_time_limit(120s)
   var harvest = with_orders(each(1..=15))
   _ = harvest.advance(each(0.0, 0.8, 2.5, 7.0))
-  for tempo in ordered_tempos(harvest) { _ = shake_at(edit harvest, tempo) }
+  for tempo in ordered_tempos(harvest) {
+    _ = shake_at(edit harvest, tempo)
+    if harvest.ordered() is some(next) { expect is_beneath(harvest, next) }
+  }
+
   expect round_of(harvest).is_over() and round_of(harvest).stars() == 9
 }
 
