@@ -35,7 +35,7 @@ pub table orders_at(number: TreeNumber) -> [Ribbon; order_count] {
   9  => [:violet, :gold, :pink]
   10 => [:gold, :pink, :white]
   11 => [:gold, :white, :blue]
-  12 => [:pink, :white, :violet]
+  12 => [:white, :pink, :gold]
   13 => [:pink, :blue, :gold]
   14 => [:blue, :pink, :violet]
   15 => [:violet, :pink, :gold]

@@ -146,7 +146,7 @@ test "each tree's orders are from three branches, which aren't in order of tempo
 test "on every tree, the steady hand earns nine stars at the branches' own tempos" {
   set_time_limit(120s)
   var harvest = with_orders(each(1..=15))
-  _ = harvest.advance(each(0.0, 0.8, 2.5, 7.0))
+  _ = harvest.advance(each(0.0, 0.8, 2.5, 7.0, 46.01))
   for tempo in ordered_tempos(harvest) {
     _ = shake_at(edit harvest, tempo)
     if harvest.ordered() is some(next) { expect is_beneath(harvest, next) }
