@@ -61,6 +61,14 @@ and what a limb carries. These hold for any tree and any order of events:
 - **A rhythm is found only near the figure that's given as the branch's own,** within six notches of
   the slider, and with the hand on another limb. That figure, and that rhythms get found at all,
   are only tested.
+- **An order's count and strays are exactly the apples that the rules above describe,** given which
+  branch each apple is from, whether it was knocked off, what the hand held and where it landed.
+  That the round is told those rightly, and a tick's breaks before its landings, is only tested. It
+  does hear of every break in its own tick, and counts only apples that are in the ledger's basket.
+- **No apple is scored twice, and a closed order never changes.** An order is open just for as long
+  as it isn't filled and still could be, and its stars follow from its figures as above.
+- **Noting a record never lowers a best,** of apples, rhythms or stars, at any tree. When stars are
+  noted, and adding them up, is only tested.
 
 The proofs say which values go into the formulas of the physics, and not that those formulas are
 right. They don't cover when two apples touch, how hard a knock is, whether the limbs then move by
@@ -108,15 +116,24 @@ These are tested on all fifteen trees:
   what that tempo does to a tree at rest, though a swing from before can add a sixth of a full bar.
 - **Once the cyclist has stood still for a second, she and her basket are in the picture.** With the
   steady hand going through the tempos, she catches seven apples in eight over the whole orchard.
+- **The score of a round.** At every tick of four random rounds on each tree, a model written apart
+  from the scoring agrees on each order's figures and on each closing.
+- **Orders change no tree.** Under random shaking, the same stems break in the same ticks as in free
+  picking, and the limbs bend alike.
+- **Shake for me earns all nine stars,** from the grip that the page starts with, in ten seconds at
+  each ordered branch's own tempo. That's tried after five different waits. One blind sweep of the
+  slider, up or down, earns at most five. No tree's orders are in order of tempo.
 - Every rhythm can be found, every apple can be brought down, and the breeze alone drops none.
 
 These are tested on a tree or two:
 
 - A branch of twice the thickness bends a sixteenth as far.
 - The tree, the slider, Shake for me and Next bough are in view without scrolling, on phones and
-  tablets of thirteen sizes, either way up.
-- The counts, the branches' figures, the chart, the records and parts of the picture are read back
-  from the page. The tests run the code for sound, but nobody has listened to it.
+  tablets of thirteen sizes, either way up. So is the open order, which lies over none of them.
+- The cyclist doesn't stir for strays, and the caption changes in the frame that the order does.
+- The counts, the branches' figures, the chart, the open order, the summaries, the records and parts
+  of the picture are read back from the page. The tests run the code for sound, but nobody has
+  listened to it.
 
 ## What was decided
 
@@ -137,6 +154,12 @@ In building it:
   few beats to appear.
 - An apple is *gathered* once it's in the basket or has come to rest in the grass. One that has
   touched the grass can't be caught on the bounce.
+- An apple that's still bouncing is *falling*, so an order that it dooms is missed once it rests.
+- The hand *holds* a branch only until it lets go. What the leftover swing drops costs no star.
+- After Stay here, the page is still taking orders, with none open. The round's stars stand, Regrow
+  starts a new round, and picking the tree bare brings the usual summary of the harvest.
+- A round is recorded as its third order closes, even if it earned no star.
+- If another branch answers at the ordered one's very tempo, the caption says that instead.
 - Near the edge of the picture, the cyclist pulls up with her back to the trunk, and stops no
   further out than her basket fits. Her front wheel may be cut off there.
 - A hand has limited strength, and no rhythm would loosen some green apples. So the apples that are
@@ -158,12 +181,14 @@ It's all in site/src.
 | Part | Files |
 |-|-|
 | The ledger and its proofs | apple, load, crop |
-| The models that audit a harvest | stem_audit.tests, limb_audit.tests |
+| Orders and their proofs | order, round |
+| The models that audit a harvest | stem_audit.tests, limb_audit.tests, scoring.tests |
 | Growing a tree | tree, grow, thicken |
 | Physics | sway, inertia, sag, hand, release, body, apples |
 | The game | harvest, ear, tempo, cyclist, branches, advice, litter, orchard |
-| State and views | play, sound, app, stage, rhythm, figures, dialogs, help |
+| State and views | play, sound, app, stage, slip, rhythm, figures, dialogs, help |
 | Painting | camera, paint/ |
 
 It uses Stet's look, icons, dialog, toasts, tooltips and shortcuts. It leaves extra/data_table,
-since the branches are five live meters in the tree's own order, with nothing to sort or filter.
+since the branches are five live meters in the tree's own order, and a round's summary is three
+results in theirs, with nothing to sort or filter.
