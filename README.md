@@ -41,6 +41,22 @@ It's written in Stet, whose pages are experimental. It has been tried only in Ch
   bare too, that's the only one. The orchard keeps the best finished round at each tree.
 - **Orders change no tree,** and on every tree Shake for me can earn all nine stars.
 
+### Remembered rhythms
+
+- **A rhythm that's found stays found when the same tree regrows,** by Regrow, Try again, Take
+  orders or Pick freely. It keeps its tempo, counts in the list of branches, the harvest's summary
+  and the tree's record, and isn't announced again. The chart still starts empty.
+- **No tree shows another's.** Going to another tree, or a reload, forgets them all.
+- **A regrown tree plays just as a new one does.** The same shaking loosens the same apples, and
+  earns the same stars.
+- **Each found tempo in the list is a button,** which sets the slider straight to it. It doesn't
+  start or stop the shaking, or change the grip.
+
+### Announcements
+
+- **Found rhythms and closed orders are announced one at a time,** in order, on every screen.
+- **Opening a summary, or regrowing, clears any that are left.**
+
 ### Proved
 
 The simulation reports each pull and each landing to a ledger, which alone decides where an apple is
@@ -144,6 +160,7 @@ By the owner:
 - Once thinning has ripened fruit, a heave, a shiver or a tug may drop it.
 - Twigs may bend as far as they do. At a quick branch's rhythm, that's 2 to 3 radians.
 - A reload, or going to another tree, starts the harvest afresh and keeps only the records.
+- The hand *holds* a branch only until it lets go. What the leftover swing drops costs no star.
 
 In building it:
 
@@ -155,7 +172,6 @@ In building it:
 - An apple is *gathered* once it's in the basket or has come to rest in the grass. One that has
   touched the grass can't be caught on the bounce.
 - An apple that's still bouncing is *falling*, so an order that it dooms is missed once it rests.
-- The hand *holds* a branch only until it lets go. What the leftover swing drops costs no star.
 - After Stay here, the page is still taking orders, with none open. The round's stars stand, Regrow
   starts a new round, and picking the tree bare brings the usual summary of the harvest.
 - A round is recorded as its third order closes, even if it earned no star.
