@@ -100,6 +100,9 @@ pub fn Ear.new(tips: [Vector]) -> Ear {
   Ear { answers: List.filled(top_notch + 1, Answer {}), tips: tips.map(point => Tip { point }) }
 }
 
+// Of all that an earlier ear heard, this takes over just the rhythms that it found.
+pub fn Ear.remembering(take self, earlier: Ear) -> Ear { Ear { ..self, found: earlier.found } }
+
 pub fn Ear.swings(self) -> List<F64> { @tips.map(tip => tip.swing()) }
 
 pub fn Ear.note_bare(edit self, ribbon: Ribbon) { @tips[Int(ribbon)].is_bare = true }

@@ -58,6 +58,13 @@ pub fn Harvest.new(seed: Int, orders: [Ribbon; order_count]? = none) -> Harvest 
   Harvest { sway, tree: Frozen.of(tree), crop, apples, ear, round, curves }
 }
 
+// The harvest that follows this one. It knows the rhythms found so far, if it's at the same tree.
+pub fn Harvest.next(self, seed: Int, orders: [Ribbon; order_count]?) -> Harvest {
+  var next = Harvest(seed, orders: orders)
+  if seed == @tree.seed { next.ear = next.ear.remembering(@ear) }
+  next
+}
+
 fn tips_of(tree: Tree, curves: [Curve]) -> List<Vector> {
   tree.branches.map(limb => curves[limb].point(1.0))
 }

@@ -104,7 +104,7 @@ pub fn toggle_orders() { start_afresh(not @takes_orders) }
 
 fn start_afresh(with_orders: Bool) {
   orders = if with_orders { orchard.orders_at(@tree_number) } else { none }
-  @harvest = Harvest(@tree_number, orders: orders)
+  @harvest = @harvest.next(@tree_number, orders)
   @litter = Litter()
   @grip = hand.grip_after(@harvest.tree, 0)
   @drag = none

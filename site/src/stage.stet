@@ -55,13 +55,13 @@ pub view Stage() {
 }
 
 // Each piece of advice stays for long enough to be read, even if the tree has moved on. But
-// none outlasts its order, or points the wrong way to it.
+// none outlasts its tree or its order, or points the wrong way to that.
 view Caption() {
   var words = advice.about(play.harvest)
   live premise = advice.premise(play.harvest)
 
   task refresh {
-    restart on play.is_dragging, play.is_steady, @premise
+    restart on play.is_dragging, play.is_steady, play.harvest.tree.seed, @premise
 
     loop {
       @words = advice.about(play.harvest)
