@@ -19,6 +19,14 @@
   transition: background 0.3s;
 }
 .branches li.alone { background: color-mix(in srgb, currentColor 15%, transparent) }
-.found { display: flex; align-items: center; gap: 0.25rem; font-weight: 600 }
+/* The button reaches into its row's padding, so that finding a rhythm moves none of the others. */
+.found {
+  align-self: end;
+  gap: 0.25rem;
+  margin-block: -1rem -0.1rem;
+  padding-inline: 0.5rem;
+  color: inherit;
+  font-weight: 600;
+}
 .swing { grid-column: 1 / -1; height: 4px; border-radius: 2px; background: var(--rule) }
 .swing div { height: 100%; border-radius: inherit; background: currentColor }

@@ -48,7 +48,13 @@ view BranchRow(branch: Branch) {
       if @centimeters > 0 { " · up {@centimeters} cm" }
     </small>
     if play.harvest.ear.found.get(branch.ribbon) is some(notch) {
-      <span class="found"><Icon name={icons.music}/>"{per_minute(notch)}"</span>
+      <button
+        class="found small"
+        aria-label="{branch.ribbon.label}'s rhythm, {per_minute(notch)} a minute"
+        on.click={play.set_notch(notch)}
+      >
+        <Icon name={icons.music}/>"{per_minute(notch)}"
+      </button>
     }
     <div
       class="swing"

@@ -25,7 +25,9 @@ pub view HelpDialog(on.close) {
       <strong>"Find a rhythm. "</strong>
       "Drag a bough to and fro, or press Shake for me and move the slider. "
       "At just the right tempo, one branch swings wide while the rest barely stirs. "
-      "The chart remembers what each tempo did."
+      "The chart remembers what each tempo did. "
+      "A rhythm that you've found stays in the list of branches when the same tree regrows. "
+      "Press its tempo there to set the slider to it."
     </p>
     <p>
       <strong>"Follow it. "</strong>

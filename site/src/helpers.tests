@@ -1,7 +1,7 @@
 // Steps and questions that the page tests share, in the orchard's meters.
 import test_tabs { BrowserTab, TestColor, becomes_true, css, open_blank_tab, wait }
 import ./camera { Camera }
-import ./plane { Vector }
+import ./plane { Vector, xy }
 import ./tempo { notch_near }
 
 // Opens the page in a small window with few frames a second, which makes a long wait quick.
@@ -29,6 +29,12 @@ pub fn point_at(tab: BrowserTab, point: Vector) {
 pub fn color_at(tab: BrowserTab, point: Vector) -> TestColor {
   pixel = pixel_of(tab, point)
   tab.color_at(picture(), pixel.x, pixel.y)
+}
+
+// Whether the white ring that invites a grab is drawn round a point.
+pub fn is_ringed(tab: BrowserTab, point: Vector) -> Bool {
+  color = color_at(tab, point + xy(0.0, 0.16))
+  min(color.r, color.b) > 220
 }
 
 // Drags from side to side about a point, at 75 shakes a minute, and keeps hold.
@@ -67,6 +73,10 @@ pub fn start_shaking(tab: BrowserTab, per_minute: Int) {
 // Runs Shake for me for ten seconds and waits for three, unless a summary appears.
 pub fn shake_at(tab: BrowserTab, per_minute: Int) {
   start_shaking(tab, per_minute)
+  finish_shaking(tab)
+}
+
+pub fn finish_shaking(tab: BrowserTab) {
   if becomes_true(10s, () => tab.count(css("dialog")) > 0) { return }
   tab.click("Stop shaking")
   wait(3s)

@@ -1,7 +1,7 @@
 import test_tabs { BrowserTab, css, wait }
 import ./cyclist { basket_rim, lane }
 import ./grow
-import ./helpers { color_at, counts, open_page, picture, pixel_of, point_at }
+import ./helpers { color_at, counts, is_ringed, open_page, picture, pixel_of, point_at }
 import ./tree { Ribbon, Spot }
 
 with test_tabs
@@ -119,12 +119,6 @@ test "the ribbons in the picture run from left to right, in the list's order and
   colors = knots.map(knot => color_at(tab, knot + xy(0.1, 0.035)))
   expect colors.map(color => "#{color.r.hex(2)}{color.g.hex(2)}{color.b.hex(2)}")
     == Ribbon.all.map(ribbon => "{ribbon.color}")
-}
-
-// Whether the white ring that invites a grab is drawn round a point.
-fn is_ringed(tab: BrowserTab, point: Vector) -> Bool {
-  color = color_at(tab, point + xy(0.0, 0.16))
-  min(color.r, color.b) > 220
 }
 
 test "Next bough moves the ring to the next bough, and a pointer brings it to itself" {
