@@ -1,7 +1,7 @@
 // The state of the page, and all the ways in which a person can change it.
 import router
 import storage
-import widgets/toasts
+import ./announcements
 import ./hand { Hand }
 import ./harvest { Harvest }
 import ./litter { Litter }
@@ -59,19 +59,14 @@ pub fn advance(seconds: F64) {
 
 fn announce(ribbon: Ribbon) {
   found = @harvest.ear.found.get(ribbon) else return
-  toasts.show(
-    "You found {ribbon.label}'s rhythm: {per_minute(found)} a minute.",
-    kind: :success,
-    duration: 3s,
-  )
+  announcements.show("You found {ribbon.label}'s rhythm: {per_minute(found)} a minute.", :success)
 }
 
 fn announce_closing(place: Size, order: Order) {
   (result, stars) = (order.result(), order.stars().with_noun("star", "stars"))
-  toasts.show(
+  announcements.show(
     "Order {place + 1}, {order.ribbon.label}, is {result}: {stars}.",
-    kind: if order.is_filled() { :success } else { :warning },
-    duration: 3s,
+    if order.is_filled() { :success } else { :warning },
   )
 }
 
@@ -110,6 +105,7 @@ fn start_afresh(with_orders: Bool) {
   @drag = none
   @summary = none
   @is_picking_on = false
+  announcements.clear()
 }
 
 task sum_up_harvest {
@@ -127,6 +123,7 @@ task sum_up_round {
 fn sum_up(summary: Summary) {
   await sleep(1.5s)
   let_go()
+  announcements.clear()
   @summary = summary
 }
 

@@ -40,8 +40,9 @@ test "an order that's missed as it opens is announced too" {
   expect slip(tab) == ["Order 1 of 3 Blue 0 of 4 9 strays"]
   start_shaking(tab, 93)
   expect becomes_true(10s, () => tab.is_visible("Order 1, Blue, is filled: 2 stars."))
-  expect tab.is_visible("Order 2, White, is missed: 0 stars.")
   expect slip(tab) == ["Order 3 of 3 Gold 0 of 6 no strays"]
+  wait(3s)
+  expect tab.is_visible("Order 2, White, is missed: 0 stars.")
 }
 
 test "T and the button go between the two kinds of play, and each time regrow the tree" {
