@@ -6,6 +6,7 @@ import widgets/tooltips
 import ./apples
 import ./crop
 import ./dialogs { OrchardDialog, RoundDialog, SummaryDialog }
+import ./ear
 import ./figures { BranchList, CropCount }
 import ./harvest
 import ./help { HelpDialog }
@@ -20,6 +21,9 @@ import ./stage { Stage }
 claim never uses crop.Crop.pull except [apples.Apples.swing]
 claim never uses crop.Crop.gather except [apples.Apples.fall]
 claim never uses apples.Apples.swing except [harvest.Harvest.move_apples]
+
+// Nor can one hand a tree another's rhythms.
+claim never uses ear.Ear.remembering except [harvest.Harvest.next]
 
 type Overlay = orchard | help
 

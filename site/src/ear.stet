@@ -82,6 +82,17 @@ pub type Ear {
   recent_notch: F64 = 0.0,
 }
   claim every method except [listen, note_drop, find] { identical(@found, old @found) }
+  claim every method { knows_all_of(self, old self) }
+
+// Whether `ear` has every rhythm that `other` has found, at the same tempo.
+pub spec fn knows_all_of(ear: Ear, other: Ear) -> Bool {
+  every ribbon, notch in other.found { ear.found.get(ribbon) == notch }
+}
+
+// Whether the two differ in nothing but the rhythms that they've found.
+pub spec fn hears_alike(ear: Ear, other: Ear) -> Bool {
+  identical(Ear { ..ear, found: other.found }, other)
+}
 
 // Whether every rhythm in `now` was already found, or is the tempo of a hand that's on another
 // limb, and within six notches of that branch's own.
@@ -110,6 +121,7 @@ pub fn Ear.note_bare(edit self, ribbon: Ribbon) { @tips[Int(ribbon)].is_bare = t
 // Takes the branches' tips in the next tick, and returns any branch whose rhythm that has found.
 pub fn Ear.listen(edit self, points: [Vector], shake: Shake?) -> Ribbon? {
   claim are_earned(old @found, @found, shake)
+  claim if result is some(news) { @found.has(news) and not (old @found).has(news) }
 
   @follow(points)
   some(hand) = shake else {
@@ -136,6 +148,7 @@ pub fn Ear.listen(edit self, points: [Vector], shake: Shake?) -> Ribbon? {
 // rhythm.
 pub fn Ear.note_drop(edit self, ribbon: Ribbon, shake: Shake?) -> Ribbon? {
   claim are_earned(old @found, @found, shake)
+  claim if result is some(news) { @found.has(news) and not (old @found).has(news) }
 
   hand = try shake
   if hand.held == ribbon { return none }

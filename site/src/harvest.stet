@@ -3,7 +3,7 @@ import ./apples { Apples, falling_ids }
 import ./branches { Branch }
 import ./crop { Crop, has_lost_none, is_later }
 import ./cyclist { Cyclist, basket_rim }
-import ./ear { Ear, Shake, alone_among }
+import ./ear { Ear, Shake, alone_among, hears_alike, knows_all_of }
 import ./grow
 import ./hand { Hand }
 import ./happening { Happening }
@@ -42,6 +42,7 @@ pub type Harvest {
   claim every method {
     if old @round is some(was) { @round is some(now) and keeps_score(was, now) }
   }
+  claim every method { knows_all_of(@ear, old @ear) }
   claim every method { is_later(old @crop, @crop) }
   claim every method except [advance, step, move_apples] { has_lost_none(old @crop, @crop) }
 
@@ -60,6 +61,15 @@ pub fn Harvest.new(seed: Int, orders: [Ribbon; order_count]? = none) -> Harvest 
 
 // The harvest that follows this one. It knows the rhythms found so far, if it's at the same tree.
 pub fn Harvest.next(self, seed: Int, orders: [Ribbon; order_count]?) -> Harvest {
+  claim result.tree.seed == seed
+  claim if seed == @tree.seed { result.ear.found == @ear.found }
+  claim if result.tree.seed != @tree.seed { result.ear.found.is_empty() }
+
+  // Nothing else is carried over.
+  spec fresh = Harvest(seed, orders: orders)
+  claim hears_alike(result.ear, fresh.ear)
+    and identical(Harvest { ..result, ear: fresh.ear }, fresh)
+
   var next = Harvest(seed, orders: orders)
   if seed == @tree.seed { next.ear = next.ear.remembering(@ear) }
   next
