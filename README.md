@@ -9,7 +9,8 @@ and drops its fruit, while a passing cyclist pulls up to catch it.
   tree, but the way that the branch swings back hints at its rhythm.
 - **Or press Shake for me,** and move the slider. The chart above it remembers what each tempo did.
 - **Find all five rhythms, and fill the basket.** The orchard keeps your best at each tree in the
-  browser. Press `?` for help and the keys.
+  browser. A tempo that you've found outlasts regrowing, and pressing it sets the slider. Press `?`
+  for help and the keys.
 - **Or press Take orders,** and loosen just the branch that the cyclist asks for, to earn stars.
 
 It's written in Stet, whose pages are experimental. It has been tried only in Chromium.
@@ -77,6 +78,11 @@ and what a limb carries. These hold for any tree and any order of events:
 - **A rhythm is found only near the figure that's given as the branch's own,** within six notches of
   the slider, and with the hand on another limb. That figure, and that rhythms get found at all,
   are only tested.
+- **A rhythm that's found keeps its tempo for the rest of the harvest,** and isn't found again. That
+  only a new find is announced is only tested.
+- **The next harvest at the same tree starts with exactly the rhythms found so far, and one at
+  another tree with none.** In all else it starts just as a new one does. That it goes on to play
+  alike, and that the page regrows a tree in this way, is only tested.
 - **An order's count and strays are exactly the apples that the rules above describe,** given which
   branch each apple is from, whether it was knocked off, what the hand held and where it landed.
   That the round is told those rightly, and a tick's breaks before its landings, is only tested. It
@@ -136,6 +142,8 @@ These are tested on all fifteen trees:
   from the scoring agrees on each order's figures and on each closing.
 - **Orders change no tree.** Under random shaking, the same stems break in the same ticks as in free
   picking, and the limbs bend alike.
+- **A regrown tree plays as a new one does.** Under the same shaking, with orders or without, its
+  limbs, apples, cyclist and score are the same in every tick.
 - **Shake for me earns all nine stars,** from the grip that the page starts with, in ten seconds at
   each ordered branch's own tempo. That's tried after five different waits. One blind sweep of the
   slider, up or down, earns at most five. No tree's orders are in order of tempo.
@@ -147,6 +155,8 @@ These are tested on a tree or two:
 - The tree, the slider, Shake for me and Next bough are in view without scrolling, on phones and
   tablets of thirteen sizes, either way up. So is the open order, which lies over none of them.
 - The cyclist doesn't stir for strays, and the caption changes in the frame that the order does.
+- Each way of regrowing keeps the rhythms, and their buttons work by pointer and by keyboard.
+- Announcements show in order and never two at once, and a summary or regrowing clears the rest.
 - The counts, the branches' figures, the chart, the open order, the summaries, the records and parts
   of the picture are read back from the page. The tests run the code for sound, but nobody has
   listened to it.
@@ -167,6 +177,10 @@ In building it:
 - A rhythm is *found* when its branch swings well beyond the others for most of a second, or is the
   only one to shed four apples in a row. It doesn't count while you hold that branch itself, or
   unless the tempo is within six notches of the slider, about a fifth, of the branch's own rhythm.
+- A rhythm keeps the tempo at which it was first found, even if a better one is tried after
+  regrowing. The caption counts remembered rhythms as found.
+- Each announcement shows for three seconds, or for as long as it's pointed at, and its × brings on
+  the next. Going to another tree clears them too. Chimes don't wait for their announcements.
 - The chart credits a tempo only with branches that are swinging in time with it, so a bar takes a
   few beats to appear.
 - An apple is *gathered* once it's in the basket or has come to rest in the grass. One that has
@@ -202,7 +216,7 @@ It's all in site/src.
 | Growing a tree | tree, grow, thicken |
 | Physics | sway, inertia, sag, hand, release, body, apples |
 | The game | harvest, ear, tempo, cyclist, branches, advice, litter, orchard |
-| State and views | play, sound, app, stage, slip, rhythm, figures, dialogs, help |
+| State and views | play, announcements, sound, app, stage, slip, rhythm, figures, dialogs, help |
 | Painting | camera, paint/ |
 
 It uses Stet's look, icons, dialog, toasts, tooltips and shortcuts. It leaves extra/data_table,
