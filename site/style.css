@@ -33,8 +33,8 @@ dialog > header { display: flex; align-items: center; justify-content: space-bet
 dialog h2 { font-size: 1.6rem }
 dialog.help { width: min(34rem, 100vw - 1.5rem) }
 .toasts { --toasts-inset: 0.75rem auto auto 0.75rem }
-/* An announcement has a button only so that it can be waited for. Its × already does as much. */
-.toast button:not(.toast-dismiss) { display: none }
+/* An announcement has a button only so that it can be waited for, so that and its key are hidden. */
+.toast :is(button:not(.toast-dismiss), kbd) { display: none }
 
 body { background: var(--forest) }
 main { display: grid; grid-template-columns: minmax(0, 1fr) 23.5rem; height: 100dvh }

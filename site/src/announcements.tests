@@ -75,7 +75,10 @@ test "regrowing or leaving the tree clears those that are left" {
 test "the × is an announcement's only button, and brings on the next at once" {
   set_time_limit(180s)
   tab = open_with_backlog()
-  expect tab.texts(css(".toast button")) == ["×"]
+
+  // After a key is pressed, a toast that has a button would name the key that leads to it.
+  tab.press("right")
+  expect tab.texts(css(".toast > *")) == [blue_filled, "×"]
   tab.tap("Dismiss")
   expect showing(tab) == [white_missed]
   expect watch(tab, 7).keys() == [white_missed, blue_found] and showing(tab) == []
