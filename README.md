@@ -60,42 +60,50 @@ It's written in Stet, whose pages are experimental. It has been tried only in Ch
 
 ### Proved
 
-The simulation reports each pull and each landing to a ledger, which alone decides where an apple is
-and what a limb carries. These hold for any tree and any order of events:
+These hold for any tree and any order of events. The simulation reports each pull and each landing
+to a *ledger*, which alone decides where an apple is and what a limb carries. It runs in *ticks*,
+120 to a second.
 
 - **An apple falls only when the pull on its stem exceeds a strength set by its ripeness,** and then
   it always does. A riper stem is always weaker, and none is too weak for its apple's own weight.
-  Only the simulation can report a pull, and it does so in every tick. Unless a falling apple is
-  touching it, an apple's pull is worked out from its own mass, its own swing and the motion of its
-  spur on the bent limb.
+  Nothing but the simulation can pull on a stem, and it does so in every tick. Unless a falling
+  apple is touching it, an apple's pull comes from just its own mass, its own swing and the motion
+  of the spot that it hangs from.
 - **Each limb carries exactly the wood and the hanging fruit beyond it,** its own included, to the
-  gram. Losing an apple never makes a limb heavier. The ledger has the same forks, wood and apples
-  as the tree, and after every tick the limbs' inertia and sag are those worked out from the fruit
-  that still hangs.
+  gram. Losing an apple never makes a limb heavier. The ledger has the same limbs and apples as the
+  tree, and after every tick the limbs' inertia and sag are worked out from the fruit that's left.
 - **Hanging, falling and gathered apples add up to the original crop.** An apple never goes back a
-  stage, ripens only on the tree, and stays where it was first gathered. None that's marked as
-  bruised goes into the basket. Marking them, and that falling apples land at all, is only tested.
-- **A rhythm is found only near the figure that's given as the branch's own,** within six notches of
-  the slider, and with the hand on another limb. That figure, and that rhythms get found at all,
-  are only tested.
-- **A rhythm that's found keeps its tempo for the rest of the harvest,** and isn't found again. That
-  only a new find is announced is only tested.
-- **The next harvest at the same tree starts with exactly the rhythms found so far, and one at
-  another tree with none.** In all else it starts just as a new one does. That it goes on to play
-  alike, and that the page regrows a tree in this way, is only tested.
-- **An order's count and strays are exactly the apples that the rules above describe,** given which
-  branch each apple is from, whether it was knocked off, what the hand held and where it landed.
-  That the round is told those rightly, and a tick's breaks before its landings, is only tested. It
-  does hear of every break in its own tick, and counts only apples that are in the ledger's basket.
+  stage, ripens only on the tree, and stays where it was first gathered. One that's marked as
+  bruised never goes into the basket. That touching the grass marks it, and that falling apples land
+  at all, is only tested.
+- **A branch's rhythm is found only at a tempo within six notches of its own,** which is about a
+  fifth, and only with the hand on another limb. Its own is the one that it has at that moment,
+  which quickens as it loses fruit. Branches are only about seven notches apart, so a found tempo
+  may loosen nothing, or another branch's fruit (see REVIEWS.md). That rhythms get found at all is
+  only tested.
+- **A rhythm that's found keeps its tempo for the rest of the harvest,** and isn't found again.
+- **A regrown tree starts with exactly the rhythms found so far, and another tree with none.** In
+  all else it starts just as a new one does. That it goes on to play alike is only tested.
+- **An order's count and strays are exactly the apples that the rules above describe.** No fall is
+  overlooked, and only apples in the basket are counted.
 - **No apple is scored twice, and a closed order never changes.** An order is open just for as long
-  as it isn't filled and still could be, and its stars follow from its figures as above.
-- **Noting a record never lowers a best,** of apples, rhythms or stars, at any tree. When stars are
-  noted, and adding them up, is only tested.
+  as it isn't filled and still could be, and it earns its stars as above. Adding up the stars of a
+  round, or of the orchard, is only tested.
+- **A new result never lowers a best,** of apples, rhythms or stars, at any tree. That a best is no
+  more than was earned is only tested.
 
-The proofs say which values go into the formulas of the physics, and not that those formulas are
-right. They don't cover when two apples touch, how hard a knock is, whether the limbs then move by
-their inertia and sag, or what the page shows. Nor do they rule out a panic. Indexes are checked at
-run time, and so is that a new tree has all its fruit and lists each limb after its parent.
+The proofs stop short of these:
+
+- **The physics.** They say which values go into its formulas, and not that the formulas are right.
+  They don't cover when two apples touch, how hard a knock is, whether the limbs move by their
+  inertia and sag, or what a branch's own rhythm is.
+- **What the rules for rhythms and orders are told.** They take on trust the hand's tempo, which
+  branch it holds, which branch an apple is from, whether it was knocked off, and that a tick's
+  falls are scored before its landings.
+- **The page.** What it shows and announces, that its buttons regrow a tree as above, and that
+  records are saved in the browser and read back, are only tested.
+- **A panic.** Indexes are checked at run time, and so is that a new tree has all its fruit and
+  lists each limb after its parent.
 
 ### Only tested
 
@@ -133,9 +141,9 @@ These are tested on all fifteen trees:
 - **Losing fruit elsewhere can lower a branch,** since the trunk leans away from the lighter side.
   That leaves a bare branch at most 2 cm lower than under the full crop. On bare trees it sinks
   Violet on tree 4, White and Violet on tree 9, and Gold on tree 14.
-- **A rhythm that's found is the branch's own,** within a quarter of the rate at which it rings when
-  it's tapped, however the hand changes its grip and tempo. The chart's bar for a tempo is about
-  what that tempo does to a tree at rest, though a swing from before can add a sixth of a full bar.
+- **A rhythm that's found is within a quarter of the rate at which its branch then rings** when it's
+  tapped, however the hand changes its grip and tempo. The chart's bar for a tempo is about what
+  that tempo does to a tree at rest, though a swing from before can add a sixth of a full bar.
 - **Once the cyclist has stood still for a second, she and her basket are in the picture.** With the
   steady hand going through the tempos, she catches seven apples in eight over the whole orchard.
 - **The score of a round.** At every tick of four random rounds on each tree, a model written apart
