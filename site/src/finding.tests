@@ -2,6 +2,7 @@
 import math { tau }
 import random { Rng }
 import ./advice
+import ./dice
 import ./hand { Hand }
 import ./harvest { Harvest }
 import ./happening { Happening }
@@ -120,6 +121,39 @@ test "whatever the hand does, a rhythm that's found is near the one at which its
   }
 
   expect finds > 0
+}
+
+// Whether ten seconds at a tempo, from the trunk, shake more apples off this branch than off the
+// others together.
+fn loosens(take harvest: Harvest, ribbon: Ribbon, notch: Notch) -> Bool {
+  harvest.hand = Hand(harvest.tree, trunk)
+  happenings = keep_time(edit harvest, notch, 10.0)
+  own = harvest.tree.apples_on(ribbon).count(id => happenings.has(:dropped(id)))
+  own > happenings.count(happening => happening is :dropped(_)) - own
+}
+
+test "however the rhythms are found, each is kept as a tempo of its own that loosens its branch" {
+  set_time_limit(120s)
+  seed = each(1..=15)
+  var harvest = Harvest(seed), rng = random.new(seed)
+  for _ in 0..each(0, 1, 3) {
+    fidget(edit harvest, edit rng, (_, _) => {})
+  }
+
+  // Sweeps go on until all five are found, whichever way and however fast.
+  harvest.hand = Hand(harvest.tree, trunk)
+  while harvest.ear.found.size < 5 {
+    (is_rising, seconds) = (rng.chance(0.5), dice.between(edit rng, 0.25, 2.0))
+    for step in 0..=50 {
+      _ = keep_time(edit harvest, if is_rising { 30 + step } else { 80 - step }, seconds)
+    }
+  }
+
+  regrown = harvest.next(seed, none)
+  tempos = Ribbon.all.filter_map(ribbon => regrown.ear.found.get(ribbon))
+  expect Set.of(tempos).size == 5
+  for i, ribbon in Ribbon.all { expect loosens(regrown, ribbon, tempos[i]) }
+  expect tempos == Sway(regrown.tree, regrown.crop).branch_rates.map(notch_near)
 }
 
 test "the chart doesn't credit a shiver with the swing that's left over from a branch's rhythm" {
