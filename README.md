@@ -44,6 +44,8 @@ It's written in Stet, whose pages are experimental. It has been tried only in Ch
 
 ### Remembered rhythms
 
+- **A found rhythm is shown as its branch's own tempo under the full crop,** to the nearest notch,
+  whatever tempo found it. That's what is announced, listed and set by its button.
 - **A rhythm that's found stays found when the same tree regrows,** by Regrow, Try again, Take
   orders or Pick freely. It keeps its tempo, counts in the list of branches, the harvest's summary
   and the tree's record, and isn't announced again. The chart still starts empty.
@@ -78,10 +80,10 @@ to a *ledger*, which alone decides where an apple is and what a limb carries. It
   at all, is only tested.
 - **A branch's rhythm is found only at a tempo within six notches of its own,** which is about a
   fifth, and only with the hand on another limb. Its own is the one that it has at that moment,
-  which quickens as it loses fruit. Branches are only about seven notches apart, so a found tempo
-  may loosen nothing, or another branch's fruit (see REVIEWS.md). That rhythms get found at all is
-  only tested.
-- **A rhythm that's found keeps its tempo for the rest of the harvest,** and isn't found again.
+  which quickens as it loses fruit. That rhythms get found at all is only tested.
+- **A rhythm that's found stays found for the rest of the harvest,** and isn't found again.
+- **A found rhythm's tempo is the one that its branch had when the harvest began.** No shaking and
+  no fall can change it, and a rhythm that isn't found has none.
 - **A regrown tree starts with exactly the rhythms found so far, and another tree with none.** In
   all else it starts just as a new one does. That it goes on to play alike is only tested.
 - **An order's count and strays are exactly the apples that the rules above describe.** No fall is
@@ -141,7 +143,10 @@ These are tested on all fifteen trees:
 - **Losing fruit elsewhere can lower a branch,** since the trunk leans away from the lighter side.
   That leaves a bare branch at most 2 cm lower than under the full crop. On bare trees it sinks
   Violet on tree 4, White and Violet on tree 9, and Gold on tree 14.
-- **A rhythm that's found is within a quarter of the rate at which its branch then rings** when it's
+- **A tempo that's shown for a branch brings down that branch's fruit on the regrown tree,** from
+  the trunk, and no two branches show the same. That's tried after random play and random sweeps.
+  Tree 4's Violet sheds just one apple at its tempo, and two tempos shake off one stray as well.
+- **A rhythm is only found within a quarter of the rate at which its branch then rings** when it's
   tapped, however the hand changes its grip and tempo. The chart's bar for a tempo is about what
   that tempo does to a tree at rest, though a swing from before can add a sixth of a full bar.
 - **Once the cyclist has stood still for a second, she and her basket are in the picture.** With the
@@ -185,8 +190,8 @@ In building it:
 - A rhythm is *found* when its branch swings well beyond the others for most of a second, or is the
   only one to shed four apples in a row. It doesn't count while you hold that branch itself, or
   unless the tempo is within six notches of the slider, about a fifth, of the branch's own rhythm.
-- A rhythm keeps the tempo at which it was first found, even if a better one is tried after
-  regrowing. The caption counts remembered rhythms as found.
+- The caption counts remembered rhythms as found. It compares the hand's tempo with the one that a
+  branch has now, which is quicker than the listed one once the branch has lost fruit.
 - Each announcement shows for three seconds, or for as long as it's pointed at, and its × brings on
   the next. Going to another tree clears them too. Chimes don't wait for their announcements.
 - The chart credits a tempo only with branches that are swinging in time with it, so a bar takes a

@@ -73,7 +73,8 @@ pub type Ear {
   pub readonly soloist: Ribbon? = none,
   // One for each notch of the scale.
   pub readonly answers: List<Answer>,
-  pub readonly found: Map<Ribbon, Notch> = Map(),
+  // The branches whose rhythms have been found.
+  pub readonly found: Set<Ribbon> = Set(),
   tips: List<Tip>,
   solo_seconds: F64 = 0.0,
   last_to_shed: Ribbon? = none,
@@ -84,9 +85,9 @@ pub type Ear {
   claim every method except [listen, note_drop, find] { identical(@found, old @found) }
   claim every method { knows_all_of(self, old self) }
 
-// Whether `ear` has every rhythm that `other` has found, at the same tempo.
+// Whether `ear` has every rhythm that `other` has found.
 pub spec fn knows_all_of(ear: Ear, other: Ear) -> Bool {
-  every ribbon, notch in other.found { ear.found.get(ribbon) == notch }
+  every ribbon in other.found { ear.found.has(ribbon) }
 }
 
 // Whether the two differ in nothing but the rhythms that they've found.
@@ -94,16 +95,15 @@ pub spec fn hears_alike(ear: Ear, other: Ear) -> Bool {
   identical(Ear { ..ear, found: other.found }, other)
 }
 
-// Whether every rhythm in `now` was already found, or is the tempo of a hand that's on another
-// limb, and within six notches of that branch's own.
-spec fn are_earned(was: Map<Ribbon, Notch>, now: Map<Ribbon, Notch>, shake: Shake?) -> Bool {
-  every ribbon, notch in now {
-    was.get(ribbon) == notch
+// Whether every rhythm in `now` was already found, or is found by a hand that's on another limb,
+// at a tempo within six notches of that branch's own.
+spec fn are_earned(was: Set<Ribbon>, now: Set<Ribbon>, shake: Shake?) -> Bool {
+  every ribbon in now {
+    was.has(ribbon)
       or (shake is some(hand)
-        and notch == hand.notch
         and hand.held != ribbon
         and Int(ribbon) < hand.rhythms.size
-        and notch - 6 <= hand.rhythms[Int(ribbon)] <= notch + 6)
+        and hand.notch - 6 <= hand.rhythms[Int(ribbon)] <= hand.notch + 6)
   }
 }
 
@@ -160,7 +160,7 @@ pub fn Ear.note_drop(edit self, ribbon: Ribbon, shake: Shake?) -> Ribbon? {
 
 fn Ear.find(edit self, ribbon: Ribbon, hand: Shake) -> Ribbon? {
   if @found.has(ribbon) or not hand.suits(ribbon) { return none }
-  @found[ribbon] = hand.notch
+  @found.add(ribbon)
   ribbon
 }
 

@@ -25,7 +25,7 @@ fn swing_pink(edit ear: Ear, seconds: Int, shake: Shake?) -> List<Ribbon> {
 test "a rhythm is found once, and its answer is noted at its own notch alone" {
   var ear = quiet_ear()
   expect swing_pink(edit ear, 9, at_pinks_rhythm) == [:pink]
-  expect ear.found.get(:pink) == 34 and ear.answers[34].soloist == :pink
+  expect ear.found.has(:pink) and ear.answers[34].soloist == :pink
   expect ear.answers[34].swing.is_near(2.0, 0.2)
   expect ear.answers.count(answer => answer != Answer {}) == 1
 }
@@ -63,7 +63,7 @@ test "four apples in a row find a rhythm too, unless their branch is the one tha
   }
 
   expect ear.note_drop(:blue, none) is none
-  expect ear.note_drop(:blue, shake) == :blue and ear.found.get(:blue) == 70
+  expect ear.note_drop(:blue, shake) == :blue and ear.found.has(:blue)
   expect ear.note_drop(:blue, shake) is none
 }
 

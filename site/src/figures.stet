@@ -47,7 +47,7 @@ view BranchRow(branch: Branch) {
       "{branch.hanging.with_noun("apple", "apples")} · {@kilograms} kg"
       if @centimeters > 0 { " · up {@centimeters} cm" }
     </small>
-    if play.harvest.ear.found.get(branch.ribbon) is some(notch) {
+    if play.harvest.found_tempo(branch.ribbon) is some(notch) {
       <button
         class="found small"
         aria-label="{branch.ribbon.label}'s rhythm, {per_minute(notch)} a minute"

@@ -50,7 +50,7 @@ test "the tempo that the page opens with is too slow to be the rhythm of tree 5'
   _ = keep_time(edit harvest, 30, 10.0)
   expect harvest.ear.found.is_empty()
   _ = keep_time(edit harvest, 42, 5.0)
-  expect harvest.ear.found.get(:pink) == 42
+  expect harvest.found_tempo(:pink) == 42
 }
 
 // How many times a second a branch swings when it's tapped, with the fruit that it has now.
@@ -104,7 +104,7 @@ fn fidget(edit harvest: Harvest, edit rng: Rng, watch: fn(Harvest, [Happening]))
   }
 }
 
-test "whatever the hand does, a rhythm that's found is near the one at which its branch rings" {
+test "whatever the hand does, a rhythm is only found near the tempo at which its branch rings" {
   set_time_limit(120s)
   seed = each(1..=15)
   var rng = random.new(seed), finds = 0
@@ -113,7 +113,8 @@ test "whatever the hand does, a rhythm that's found is near the one at which its
     fidget(edit harvest, edit rng, (now, happenings) => {
       for happening in happenings {
         :found_rhythm(ribbon) = happening else continue
-        notch = now.ear.found.get(ribbon) else panic("a find wasn't kept")
+        notch = now.hand?.notch() else panic("a rhythm was found without a beat")
+        expect now.ear.found.has(ribbon)
         expect 0.8 < rate_of(notch) / ringing_rate(now, ribbon) < 1.25
         finds += 1
       }
@@ -150,7 +151,7 @@ test "however the rhythms are found, each is kept as a tempo of its own that loo
   }
 
   regrown = harvest.next(seed, none)
-  tempos = Ribbon.all.filter_map(ribbon => regrown.ear.found.get(ribbon))
+  tempos = Ribbon.all.filter_map(ribbon => regrown.found_tempo(ribbon))
   expect Set.of(tempos).size == 5
   for i, ribbon in Ribbon.all { expect loosens(regrown, ribbon, tempos[i]) }
   expect tempos == Sway(regrown.tree, regrown.crop).branch_rates.map(notch_near)

@@ -11,7 +11,7 @@ import ./plane { Vector, xy }
 import ./release { Release }
 import ./round { Round, keeps_score, order_count }
 import ./sway { Push, Sway, pose, tick }
-import ./tempo { notch_near }
+import ./tempo { Notch, notch_near }
 import ./tree { Curve, Ribbon, Spot, Tree }
 
 pub type Harvest {
@@ -27,6 +27,8 @@ pub type Harvest {
   pub readonly seconds: F64 = 0.0,
   pub hand: Hand? = none,
   sway: Sway,
+  // Each branch's own tempo under its full crop.
+  laden_tempos: List<Notch>,
   // The limbs that are getting free, and the one that would if the hold ended now.
   releases: List<Release> = [],
   next_release: Release? = none,
@@ -43,11 +45,14 @@ pub type Harvest {
     if old @round is some(was) { @round is some(now) and keeps_score(was, now) }
   }
   claim every method { knows_all_of(@ear, old @ear) }
+  claim every method { identical(@laden_tempos, old @laden_tempos) }
   claim every method { is_later(old @crop, @crop) }
   claim every method except [advance, step, move_apples] { has_lost_none(old @crop, @crop) }
 
 // `orders` are the branches that the cyclist will ask for.
 pub fn Harvest.new(seed: Int, orders: [Ribbon; order_count]? = none) -> Harvest {
+  claim result.laden_tempos == result.sway.branch_rates.map(notch_near)
+
   tree = grow.from_seed(seed)
   crop = tree.crop()
   sway = Sway(tree, crop)
@@ -56,7 +61,8 @@ pub fn Harvest.new(seed: Int, orders: [Ribbon; order_count]? = none) -> Harvest 
   ear = Ear(tips_of(tree, curves))
   ribbons = List.filled_by(tree.fruit.size, id => tree.ribbon_of(id))
   round = orders.map(wanted => Round(wanted, ribbons))
-  Harvest { sway, tree: Frozen.of(tree), crop, apples, ear, round, curves }
+  laden_tempos = sway.branch_rates.map(notch_near)
+  Harvest { sway, laden_tempos, tree: Frozen.of(tree), crop, apples, ear, round, curves }
 }
 
 // The harvest that follows this one. It knows the rhythms found so far, if it's at the same tree.
@@ -87,6 +93,18 @@ pub fn Harvest.curve_of(self, ribbon: Ribbon) -> Curve { @curves[@tree.branches[
 pub fn Harvest.grip_near(self, point: Vector) -> Spot? { hand.grip_near(@tree, @curves, point) }
 
 pub fn Harvest.branches(self) -> List<Branch> { branches.survey(@tree, @crop, @sway.resting_bends) }
+
+// The tempo to show for a branch, once its rhythm is found. It's the one for a regrown tree, since
+// the tempo that found it may be far enough off to shake another branch.
+pub fn Harvest.found_tempo(self, ribbon: Ribbon) -> Notch? {
+  claim if @ear.found.has(ribbon) {
+    result == @laden_tempos.get(Int(ribbon))
+  } else {
+    result is none
+  }
+
+  if @ear.found.has(ribbon) { @laden_tempos[Int(ribbon)] } else { none }
+}
 
 // The branch that the open order is from.
 pub fn Harvest.ordered(self) -> Ribbon? { @round?.open_order()?.ribbon }

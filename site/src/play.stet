@@ -58,7 +58,7 @@ pub fn advance(seconds: F64) {
 }
 
 fn announce(ribbon: Ribbon) {
-  found = @harvest.ear.found.get(ribbon) else return
+  found = @harvest.found_tempo(ribbon) else return
   announcements.show("You found {ribbon.label}'s rhythm: {per_minute(found)} a minute.", :success)
 }
 

@@ -71,7 +71,7 @@ test "a regrown tree plays tick for tick as a new one, but finds no rhythm a sec
 
   expect found_again > 0 and regrown.ear.answers == fresh.ear.answers
   for ribbon in Ribbon.all {
-    expect regrown.ear.found.get(ribbon)
-      == (earlier.ear.found.get(ribbon) else fresh.ear.found.get(ribbon))
+    expect regrown.found_tempo(ribbon)
+      == (earlier.found_tempo(ribbon) else fresh.found_tempo(ribbon))
   }
 }
