@@ -1,9 +1,19 @@
 // How the page times a stroke that arches, as a thumb's does.
 import math { tau }
+import random
 import test_tabs { BrowserTab, css, wait }
+import ./dice
 import ./grow
+import ./hand { Hand }
+import ./harvest { Harvest }
 import ./helpers { open_page, picture, pixel_of }
-import ./tree { Spot }
+import ./plane { Vector, direction, xy }
+import ./sway { Sway, tick }
+import ./tempo { Notch, rate_of }
+import ./tree { Ribbon, Spot }
+import ./tugging { fallen_after, random_grip }
+
+const trunk = Spot { limb: 0, along: 0.7 }
 
 fn open_phone() -> BrowserTab {
   tab = open_page()
@@ -15,7 +25,7 @@ fn open_phone() -> BrowserTab {
 // Sweeps the trunk 100 pixels to each side for ten seconds, with the ends `arch` pixels below the
 // middle. From the third second on, `watch` gets the tempo that the page shows in each frame.
 fn sweep_trunk(tab: BrowserTab, per_minute: F64, arch: F64, watch: fn(Int)) {
-  grip = pixel_of(tab, grow.from_seed(1).point(Spot { limb: 0, along: 0.7 }))
+  grip = pixel_of(tab, grow.from_seed(1).point(trunk))
   tab.point_at(picture(), grip.x, grip.y)
   tab.pointer_down()
   for frame in 1..=250 {
@@ -45,4 +55,92 @@ test "an arched stroke at 74 is told that Blue's rhythm is quicker, never slower
   )
 
   expect tab.has_text(caption, "Blue's rhythm is quicker")
+}
+
+// `reach` goes from the middle to one end, and `arch` is how far the ends bend away, as a share of
+// that.
+data Stroke { reach: Vector, arch: F64 }
+
+// `side` runs from -1 to 1.
+fn Stroke.point(self, side: F64) -> Vector {
+  @reach * side + @reach.perpendicular() * (@arch * side * side)
+}
+
+// Whether a hand that follows `path` reads its tempo to within a notch, in every tick from the
+// third shake to the eighth. The path takes the angle through a shake.
+fn is_timed(sway: Sway, take hand: Hand, notch: Notch, path: fn(F64) -> Vector) -> Bool {
+  (turn, ticks) = (tau * rate_of(notch) * tick, (1.0 / rate_of(notch) / tick).to_int_clamped())
+  for step in 0..8 * ticks {
+    hand.move_by(path(turn * F64(step + 1)) - path(turn * F64(step)))
+    _ = hand.push(sway)
+    if step < 3 * ticks { continue }
+    reading = hand.notch() else return false
+    if (reading - notch).abs() > 1 { return false }
+  }
+
+  true
+}
+
+test "a stroke of any width, slant and tempo is timed, if it arches by up to a third" (luck: u32) {
+  set_time_limit(120s)
+  var rng = random.new(luck)
+  tree = grow.from_seed(1)
+  sway = Sway(tree, tree.crop())
+  for _ in 0..20 {
+    // The widths are from 4 cm to 20 m each way.
+    width = 0.04 * dice.between(edit rng, 0.0, 9.0).exp2()
+    arch = [1.0, -1.0, dice.jitter(edit rng, 1.0)][rng.below(3)] / 3.0
+    stroke = Stroke { reach: direction(dice.between(edit rng, 0.0, tau)) * width, arch }
+    (notch, start) = (rng.between(4, 96), dice.between(edit rng, 0.0, tau))
+    expect is_timed(sway, Hand(tree, trunk), notch, angle => stroke.point((start + angle).sin()))
+  }
+}
+
+test "a shake is timed after a long drag in any direction, and so is a circle of any size" {
+  tree = grow.from_seed(1)
+  sway = Sway(tree, tree.crop())
+  (notch, size) = (each(8, 49, 90), each(0.2, 0.5, 2.0))
+  var hand = Hand(tree, trunk)
+  expect is_timed(sway, hand, notch, angle => direction(angle) * size)
+  hand.move_by(direction(tau * F64(each(0..8)) / 8.0) * 4.0)
+  _ = hand.push(sway)
+  expect is_timed(sway, hand, notch, angle => xy(size * angle.sin(), 0.0))
+}
+
+// Moves the pointer along a stroke for a tick. `side_at` takes the seconds since the harvest began.
+fn follow(edit harvest: Harvest, stroke: Stroke, side_at: fn(F64) -> F64) {
+  move = stroke.point(side_at(harvest.seconds + tick)) - stroke.point(side_at(harvest.seconds))
+  if edit harvest.hand is some(holding) { holding.move_by(move) }
+  _ = harvest.advance(tick)
+}
+
+test "a wide stroke with a full arch finds every rhythm from the trunk" {
+  set_time_limit(120s)
+  laden = Harvest(each(1..=15))
+  stroke = Stroke { reach: xy(2.0, 0.0), arch: each(1.0, -1.0) / 3.0 }
+  for i, rate in Sway(laden.tree, laden.crop).branch_rates {
+    var harvest = copy laden
+    harvest.hand = Hand(harvest.tree, trunk)
+    while harvest.seconds < 10.0 and not harvest.ear.found.has(Ribbon.all[i]) {
+      follow(edit harvest, stroke, seconds => (tau * rate * seconds).sin())
+    }
+
+    expect harvest.ear.found.has(Ribbon.all[i])
+  }
+}
+
+test "wide, arched heaves drop no fruit, whether they're smooth or abrupt" (luck: u32) {
+  set_time_limit(120s)
+  var rng = random.new(luck)
+  var harvest = Harvest(rng.between(1, 15))
+  harvest.hand = Hand(harvest.tree, random_grip(harvest.tree, edit rng))
+  reach = direction(dice.between(edit rng, 0.0, tau)) * dice.between(edit rng, 0.5, 4.0)
+  stroke = Stroke { reach, arch: dice.jitter(edit rng, 1.0 / 3.0) }
+  rate = if rng.chance(0.5) { 0.5 } else { dice.between(edit rng, 0.3, 0.5) }
+  haste = dice.between(edit rng, 0.0, 4.0).exp2()
+  for _ in 0..rng.between(600, 1500) {
+    follow(edit harvest, stroke, seconds => (haste * (tau * rate * seconds).sin()).clamp(-1.0, 1.0))
+  }
+
+  expect fallen_after(harvest, :let_go) == 0
 }
