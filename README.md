@@ -21,6 +21,11 @@ It's written in Stet, whose pages are experimental. It has been tried only in Ch
 
 ## The rules
 
+### Shaking by hand
+
+- **An arched stroke is timed as a straight one is,** at any width. It may arch either way, by up
+  to a third as far as it goes to each side. One that arches further may be misread.
+
 ### Orders
 
 - **Starting.** The page opens in free picking. Take orders, or `T`, regrows the tree and starts a
@@ -130,7 +135,8 @@ These are tested on all fifteen trees:
   as smooth ones do. It's also tried with arched strokes, and with random grips, tempos, uneven
   strokes, tremors and endings.
 - **Every rhythm can be found by hand from the trunk,** with smooth strokes or abrupt ones. Within
-  eight seconds it's found, and three of its branch's apples are down.
+  eight seconds it's found, and three of its branch's apples are down. A stroke of two meters each
+  way, with a full arch up or down, finds it within ten.
 - **Slow heaves rock the trunk, and quick shivers reach only the twigs.** That's tried at 23 and 28
   shakes a minute, and at 220, 303 and 360, with the steady hand and a smooth pointer, from the
   lowest and highest grip on the trunk, each bough and each branch. A heave from a branch rocks the
@@ -165,6 +171,8 @@ These are tested on all fifteen trees:
 These are tested on a tree or two:
 
 - A branch of twice the thickness bends a sixteenth as far.
+- From its third shake, a stroke is timed to within a notch. That's tried with random widths from
+  4 cm to 20 m each way, slants, arches and tempos, and with circles and shakes after a long drag.
 - The tree, the slider, Shake for me and Next bough are in view without scrolling, on phones and
   tablets of thirteen sizes, either way up. So is the open order, which lies over none of them.
 - The cyclist doesn't stir for strays, and the caption changes in the frame that the order does.

@@ -56,7 +56,11 @@ const arm_rate = tau * 0.65
 
 // `aim` and `lean` are shares of a full pull.
 type Arm {
-  meter: Meter = Meter(),
+  // How far the pointer has gone since it took hold. The meter times this and not the pull, whose
+  // limit bends a wide, arched stroke into a figure of eight.
+  travel: Vector = plane.zero,
+  // A shake that follows a long drag may run across it, and never come back along it.
+  meter: Meter = Meter(least_swerve: 0.1),
   aim: Vector = plane.zero,
   lean: Vector = plane.zero,
   speed: Vector = plane.zero,
@@ -64,7 +68,7 @@ type Arm {
 
 // Takes the pointer's pull in the next tick, and returns the share of a full pull that's passed on.
 fn Arm.follow(edit self, pull: Vector) -> Vector {
-  @meter.observe(pull)
+  @meter.observe(@travel)
   asked = limited(pull / full_pull, 1.0)
   @aim = @aim.mix(asked, arm_rate * tick)
   @speed = @speed.mix((@aim - @lean) * arm_rate, arm_rate * tick)
@@ -115,7 +119,10 @@ pub fn Hand.new(tree: Tree, spot: Spot) -> Hand {
 
 // Follows a move of the pointer. Any slack beyond a full pull is soon let out, so that a shake
 // which wanders from where it began still pulls both ways.
-pub fn Hand.move_by(edit self, move: Vector) { @pull = limited(@pull + move, 1.5 * full_pull) }
+pub fn Hand.move_by(edit self, move: Vector) {
+  @pull = limited(@pull + move, 1.5 * full_pull)
+  if edit @drive is :guided(arm) { arm.travel += move }
+}
 
 // Shakes at this rhythm from now on, without missing a beat if it already was.
 pub fn Hand.keep_time(edit self, notch: Notch) {

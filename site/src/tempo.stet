@@ -25,6 +25,8 @@ type Turn { seconds: F64, stroke: F64 }
 
 // Times the strokes of a hand, in whichever direction they run.
 pub type Meter {
+  // It also counts as turning round to go this many meters aside, and get no further.
+  least_swerve: F64,
   seconds: F64 = 0.0,
   stroke_start: Vector = plane.zero,
   furthest: Vector = plane.zero,
@@ -32,17 +34,19 @@ pub type Meter {
   turns: List<Turn> = [],
 }
 
-pub fn Meter.new() -> Meter { Meter {} }
+pub fn Meter.new(least_swerve: F64 = F64.infinity()) -> Meter { Meter { least_swerve } }
 
 // Takes the hand's position in the next tick.
 pub fn Meter.observe(edit self, position: Vector) {
   @seconds += tick
-  stroke = @furthest - @stroke_start
-  if (@furthest - position).dot(stroke.normalize_or_zero()) > least_stroke {
+  (stroke, back) = (@furthest - @stroke_start, @furthest - position)
+  is_further = (position - @stroke_start).length() > stroke.length()
+  has_swerved = not is_further and back.length() > @least_swerve
+  if back.dot(stroke.normalize_or_zero()) > least_stroke or has_swerved {
     (@stroke_start, @furthest) = (@furthest, position)
     @turns.push(Turn { seconds: @seconds, stroke: stroke.length() })
     if @turns.size > 5 { _ = @turns.remove(0) }
-  } else if (position - @stroke_start).length() > stroke.length() {
+  } else if is_further {
     @furthest = position
   }
 
