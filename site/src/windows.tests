@@ -1,8 +1,7 @@
 // What can be seen and reached in a small window.
-import test_tabs { BoundingBox, BrowserTab, css }
-import ./camera
+import test_tabs { BoundingBox, BrowserTab, becomes_true, css, open_blank_tab }
 import ./cyclist { lane }
-import ./helpers { open_page, picture, pixel_of, point_at, slip }
+import ./helpers { open_page, picture, pixel_of, point_at, shake_at, slip, start_shaking }
 import ./plane { xy }
 
 with test_tabs
@@ -15,9 +14,9 @@ fn is_within(inner: BoundingBox, outer: BoundingBox) -> Bool {
 }
 
 // The part of the window where a branch or the basket can be, from the top of the picture down to
-// the cyclist's lane.
+// just under the basket.
 fn playing_area(tab: BrowserTab) -> BoundingBox {
-  BoundingBox { ..tab.bounding_box(picture()), height: pixel_of(tab, xy(0.0, lane)).y }
+  BoundingBox { ..tab.bounding_box(picture()), height: pixel_of(tab, xy(0.0, lane + 0.2)).y }
 }
 
 fn expect_playable(tab: BrowserTab, width: Int, height: Int) {
@@ -25,7 +24,10 @@ fn expect_playable(tab: BrowserTab, width: Int, height: Int) {
   (tree, caption) = (tab.bounding_box(picture()), tab.bounding_box(css(".caption")))
   expect min(tree.width, tree.height) >= 150.0 and is_within(tree, window)
   expect is_within(caption, window) and not caption.overlaps(playing_area(tab))
-  others = [tree, caption, tab.bounding_box(css("aside"))]
+  panel = tab.bounding_box(css("aside"))
+  expect is_within(panel, window) and not panel.overlaps(tree) and not panel.overlaps(caption)
+  expect not tab.overflows_horizontally(css("html, aside, aside button, .caption"))
+  others = [tree, caption, panel]
   for words in tab.bounding_boxes(css(".slip > *")) {
     expect is_within(words, window) and not others.any(other => other.overlaps(words))
   }
@@ -46,4 +48,74 @@ test "in a small, wide window the tree can be grabbed, the order read and the co
   tab.click("Shake for me")
   expect tab.is_visible("Stop shaking")
   expect_playable(tab, width, height)
+}
+
+// These have the sizes on both sides of each change of layout.
+const widths = [320, 359, 390, 479, 544, 560, 561, 631, 679, 681, 896, 897, 920, 1000, 1400]
+const heights = [256, 305, 360, 416, 417, 449, 527, 529, 700, 1000]
+
+test "every window from 320 by 256 up is playable, and the longest caption doesn't move the tree" {
+  set_time_limit(300s)
+  height = each(heights)
+  tab = open_page("/?tree=9")
+  tab.click("Take orders")
+  pictures = widths.map(width => {
+    tab.resize(width, height)
+    expect_playable(tab, width, height)
+    tab.bounding_box(picture())
+  })
+
+  tab.resize(440, 400)
+  start_shaking(tab, 175)
+  expect becomes_true(8s, () => tab.has_text(css(".caption"), "Violet has caught the rhythm!"))
+  for i, width in widths {
+    tab.resize(width, height)
+    expect_playable(tab, width, height)
+    expect tab.bounding_box(picture()) == pictures[i]
+  }
+}
+
+// Pointing at a control scrolls to it, and fails if it's covered.
+fn expect_reachable(tab: BrowserTab, window: BoundingBox, controls: [Text]) {
+  for control in controls {
+    tab.hover(control)
+    expect is_within(tab.bounding_box(control), window)
+  }
+}
+
+test "in the smallest windows, every control of the panel and the dialogs can be scrolled to" {
+  set_time_limit(300s)
+  tab = open_blank_tab()
+  if each(true, false) { tab.add_touch_screen() }
+  tab.resize(320, 256)
+  tab.set_frame_rate(10)
+  tab.visit("/")
+  tab.click("Take orders")
+  for tempo in [74, 143, 93] { shake_at(tab, tempo) }
+  window = BoundingBox { x: 0.0, y: 0.0, width: 320.0, height: 256.0 }
+  expect_reachable(tab, window, ["Next tree", "Try again", "Stay here"])
+  tab.click("Stay here")
+  for (width, height) in [(320, 256), (320, 321), (320, 417), (561, 256)] {
+    tab.resize(width, height)
+    expect_playable(tab, width, height)
+    smallest = BoundingBox { ..window, width: F64(width), height: F64(height) }
+    expect_reachable(tab, smallest, [
+      "Tempo",
+      "Shake for me",
+      "Next bough",
+      "Orchard",
+      "Regrow",
+      "Pick freely",
+      "Sound",
+      "Help",
+      "Blue's rhythm, 93 a minute",
+    ])
+
+    tab.click("Orchard")
+    expect_reachable(tab, smallest, [css(".trees button:last-child"), "Close"])
+    tab.click("Close")
+    tab.click("Help")
+    expect_reachable(tab, smallest, ["Close"])
+    tab.click("Close")
+  }
 }
