@@ -65,6 +65,13 @@ It's written in Stet, whose pages are experimental. It has been tried only in Ch
 - **Found rhythms and closed orders are announced one at a time,** in order, on every screen.
 - **Opening a summary, or regrowing, clears any that are left.**
 
+### Windows
+
+- **In every window from 320 by 256 up,** the picture is at least 150 pixels each way, the caption
+  hides neither the branches nor the basket, and the open order can be read whole. Every control
+  can be reached, by scrolling the panel or a dialog if need be.
+- **The caption lies on the grass of a large picture,** and has a strip below a smaller one.
+
 ### Proved
 
 These hold for any tree and any order of events. The simulation reports each pull and each landing
@@ -174,7 +181,9 @@ These are tested on a tree or two:
 - From its third shake, a stroke is timed to within a notch. That's tried with random widths from
   4 cm to 20 m each way, slants, arches and tempos, and with circles and shakes after a long drag.
 - The tree, the slider, Shake for me and Next bough are in view without scrolling, on phones and
-  tablets of thirteen sizes, either way up. So is the open order, which lies over none of them.
+  tablets of fourteen sizes, either way up. So is the open order, which lies over none of them.
+- The rules for windows hold at 150 sizes from 320 by 256 to 1400 by 1000, with a short caption and
+  with the longest, which doesn't move the tree. Reaching the controls is tried in four small ones.
 - The cyclist doesn't stir for strays, and the caption changes in the frame that the order does.
 - Each way of regrowing keeps the rhythms, and their buttons work by pointer and by keyboard.
 - Announcements show in order and never two at once, and a summary or regrowing clears the rest.

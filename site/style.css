@@ -37,17 +37,23 @@ dialog.help { width: min(34rem, 100vw - 1.5rem) }
 .toast :is(button:not(.toast-dismiss), kbd) { display: none }
 
 body { background: var(--forest) }
-main { display: grid; grid-template-columns: minmax(0, 1fr) 23.5rem; height: 100dvh }
+main { display: grid; grid-template-columns: minmax(16rem, 1fr) minmax(0, 23.5rem); height: 100dvh }
 
-.scene { display: grid; grid-template: minmax(0, 1fr) auto / minmax(0, 1fr) }
+.scene {
+  container: scene / size;
+  display: grid;
+  grid-template: "picture" minmax(0, 1fr) "caption" "order" / minmax(0, 1fr);
+}
 
 aside {
+  container: panel / inline-size;
   background: var(--forest);
   display: flex;
   flex-direction: column;
   gap: 0.9rem;
   padding: 1.1rem 1.25rem;
   overflow-y: auto;
+  scroll-padding-block: 0.5rem;
   color: var(--cream);
   font-variant-numeric: tabular-nums;
 }
@@ -78,7 +84,19 @@ aside small { color: var(--sage) }
   .masthead, .rhythm { order: -1 }
 }
 
+/* In a small, short window, the caption and the order run under both the picture and the panel. */
+@media (max-width: 35rem) and (orientation: landscape), (max-width: 35rem) and (max-height: 26rem) {
+  main {
+    grid-template:
+      "picture panel" minmax(0, 1fr) "caption caption" "order order"
+      / max(9.5rem, 40%) minmax(0, 1fr);
+  }
+  .scene { display: contents }
+  aside { grid-area: panel; padding-inline: 0.5rem }
+}
+
 /* Where the panel has no room for both the title and the controls, the controls come first. */
-@media (max-height: 19rem), (max-height: 48rem) and (orientation: portrait) {
+@media (max-height: 19rem), (max-height: 48rem) and (orientation: portrait),
+  (width < 39.5rem) and (orientation: landscape) {
   aside .rhythm { order: -2; padding-top: 0; border-top: none }
 }

@@ -111,10 +111,12 @@ test "on a phone, the tree and the steady hand's button are in view together" {
 fn out_of_view(tab: BrowserTab, width: Int, height: Int) -> List<Text> {
   tab.resize(width, height)
   needs: List<Text> = [css("#tree"), "Tempo", "Shake for me", "Next bough"]
+  panel = tab.bounding_box(css("aside"))
   needs.filter(target => {
     box = tab.bounding_box(target)
+    bottom = if target == css("#tree") { F64(height) } else { panel.y + panel.height }
     not (0.0 <= box.x < box.x + box.width <= F64(width)
-      and 0.0 <= box.y < box.y + box.height <= F64(height))
+      and 0.0 <= box.y < box.y + box.height <= bottom <= F64(height))
   })
 }
 
@@ -125,8 +127,8 @@ test "on a phone held sideways, the tree and its controls are all in view" {
 
 // The narrowest are what's left of a phone beside its browser's bars.
 const screens: List<(Int, Int)> = [
-  (280, 653), (320, 568), (330, 844), (360, 640), (360, 700), (375, 667), (390, 769), (414, 736),
-  (430, 932), (449, 900), (480, 854), (600, 960), (768, 1024),
+  (280, 653), (320, 480), (320, 568), (330, 844), (360, 640), (360, 700), (375, 667), (390, 769),
+  (414, 736), (430, 932), (449, 900), (480, 854), (600, 960), (768, 1024),
 ]
 
 test "the tree and its controls are in view on phones and tablets, either way up" {

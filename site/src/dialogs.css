@@ -6,6 +6,7 @@
 .stars { color: var(--primary); font-weight: 600 }
 .trees canvas {
   width: 100%;
+  max-height: 45dvh;
   aspect-ratio: 9 / 7;
   contain: size;
   margin-bottom: 0.35rem;

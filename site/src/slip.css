@@ -1,3 +1,4 @@
+.order { grid-area: order }
 .slip {
   display: flex;
   flex-wrap: wrap;

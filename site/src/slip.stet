@@ -3,7 +3,7 @@ import ./play
 import ./round { full_stars, order_count }
 
 pub view OrderSlip() {
-  <div role="status">
+  <div class="order" role="status">
     if play.harvest.round is some(round) {
       <p class="slip">
         if round.open_order() is some(order) {

@@ -50,8 +50,8 @@ pub view Stage() {
       on.pointercancel={play.release(event.id)}
       on.pointerleave={play.leave()}
     ></canvas>
-    <Caption/>
   </div>
+  <Caption/>
 }
 
 // Each piece of advice stays for long enough to be read, even if the tree has moved on. But
