@@ -135,3 +135,16 @@ test "regrowing just after the last order closes calls off the summary" {
   wait(3s)
   expect tab.count(css("dialog")) == 0 and stars_in_orchard(tab)[0] == "2 of 135 stars"
 }
+
+test "Space and Enter, meant for Stop shaking, leave the round's summary open" {
+  set_time_limit(300s)
+  tab = open_round()
+  for tempo in [93, 74, 143] { shake_at(tab, tempo) }
+  for key in ["space", "enter"] { tab.press(key) }
+  expect tab.address() == "/" and tab.texts(css("dialog h2")) == ["The round is over"]
+  for key in ["tab", "tab"] { tab.press(key) }
+  expect tab.is_focused("Try again")
+  tab.press("enter")
+  expect tab.address() == "/" and counts(tab) == [41, 0, 0, 41]
+  expect tab.texts(css(".found")) == ["93", "143", "74"]
+}
