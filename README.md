@@ -65,6 +65,11 @@ It's written in Stet, whose pages are experimental. It has been tried only in Ch
 - **Found rhythms and closed orders are announced one at a time,** in order, on every screen.
 - **Opening a summary, or regrowing, clears any that are left.**
 
+### The keyboard and screen readers
+
+- **When either summary opens, Space and Enter do nothing** until you've moved to one of its
+  buttons. Tab reaches them, and Escape closes it.
+
 ### Windows
 
 - **In every window from 320 by 256 up,** the picture is at least 150 pixels each way, the caption
@@ -186,6 +191,8 @@ These are tested on a tree or two:
   with the longest, which doesn't move the tree. Reaching the controls is tried in four small ones.
 - The cyclist doesn't stir for strays, and the caption changes in the frame that the order does.
 - Each way of regrowing keeps the rhythms, and their buttons work by pointer and by keyboard.
+- Space and Enter change nothing at either summary, whether it opens by itself, with Space held or
+  from behind the help.
 - Announcements show in order and never two at once, and a summary or regrowing clears the rest.
 - The counts, the branches' figures, the chart, the open order, the summaries, the records and parts
   of the picture are read back from the page. The tests run the code for sound, but nobody has

@@ -18,6 +18,7 @@
 .trees [aria-current] canvas { outline: 3px solid var(--primary); outline-offset: 2px }
 
 .summary { text-align: center }
+.summary h2 { outline: none }
 .summary dl { display: grid; grid-template-columns: 1fr 1fr }
 .summary dl div { display: flex; flex-direction: column-reverse }
 .summary dd { margin: 0; color: var(--primary); font: 600 2.1rem / 1.2 var(--font-heading) }

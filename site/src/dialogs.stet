@@ -66,7 +66,7 @@ pub view SummaryDialog() {
   live best = play.records.best_at(play.tree_number).caught
 
   <dialog.Dialog class="summary" aria-label="The harvest is in" on.close={play.close_summary()}>
-    <h2>"The harvest is in"</h2>
+    <SummaryTitle>"The harvest is in"</SummaryTitle>
     <dl>
       <div><dt>"apples in the basket"</dt><dd>"{@caught} of {@crop}"</dd></div>
       <div><dt>"rhythms found"</dt><dd>"{play.harvest.ear.found.size} of 5"</dd></div>
@@ -93,7 +93,7 @@ pub view RoundDialog(round: Round) {
     aria-label="The round is over"
     on.close={play.close_summary()}
   >
-    <h2>"The round is over"</h2>
+    <SummaryTitle>"The round is over"</SummaryTitle>
     <ol>
       for place, order in round.orders key place { <OrderResult order={order}/> }
     </ol>
@@ -120,10 +120,18 @@ view OrderResult(order: Order) {
   </li>
 }
 
+// A summary opens by itself, perhaps just as Space is pressed to stop shaking. So the focus starts
+// here, where that neither presses a button nor scrolls.
+view SummaryTitle(children: view()) {
+  <h2 tabindex="-1" autofocus on.keydown={if event.key == " " { event.prevent_default() }}>
+    children()
+  </h2>
+}
+
 view WaysOn() {
   <footer>
     <button class="ghost" on.click={play.close_summary()}>"Stay here"</button>
     <button on.click={play.regrow()}>"Try again"</button>
-    <button class="primary" autofocus on.click={play.walk_on()}>"Next tree"</button>
+    <button class="primary" on.click={play.walk_on()}>"Next tree"</button>
   </footer>
 }
