@@ -202,3 +202,16 @@ test "however either summary opens, Space and Enter do nothing until Tab has rea
   tab.press("escape")
   expect tab.count(css("dialog")) == 0 and tab.address() == "/"
 }
+
+fn spoken_name(tab: BrowserTab, tree: Int) -> Text {
+  tab.name_of(css(".trees button:nth-child({tree})"))
+}
+
+test "a screen reader hears each tree's name, and then its record" {
+  set_time_limit(300s)
+  tab = open_round()
+  for tempo in [93, 74, 143] { shake_at(tab, tempo) }
+  for label in ["Try again", "Orchard"] { tab.click(label) }
+  expect spoken_name(tab, 1) == "Round Pippin 20 caught · 3 rhythms 9 of 9 stars"
+  expect spoken_name(tab, 2) == "Spreading Pippin No record yet"
+}
