@@ -1,6 +1,8 @@
+import json
 import test_tabs { BrowserTab, becomes_true, css, wait }
 import ./grow
 import ./helpers { counts, open_page, open_round, point_at, shake_at, slip, start_shaking }
+import ./orchard { Best, Records }
 import ./play { Summary }
 import ./tree { Spot }
 
@@ -214,4 +216,34 @@ test "a screen reader hears each tree's name, and then its record" {
   for label in ["Try again", "Orchard"] { tab.click(label) }
   expect spoken_name(tab, 1) == "Round Pippin 20 caught · 3 rhythms 9 of 9 stars"
   expect spoken_name(tab, 2) == "Spreading Pippin No record yet"
+}
+
+fn expect_all_spoken(tab: BrowserTab, buttons: Str) {
+  for text in tab.texts(css(buttons)) {
+    if not text.is_blank() { expect tab.name_of(css(buttons, text: text)).contains(text) }
+  }
+}
+
+test "every button's spoken name has all that it shows, whatever the records are" {
+  set_time_limit(300s)
+  tab = open_round()
+  bests = List.filled_by(12, i => Best {
+    tree: i + 2,
+    caught: [0, 17][i % 2],
+    rhythms: [0, 1][i / 2 % 2],
+    stars: [none, some(0), some(7)][i / 4],
+  })
+
+  tab.store(:local, "orchard", json.encode(Records { bests }))
+  for tempo in [93, 74, 143] { shake_at(tab, tempo) }
+  expect_all_spoken(tab, "dialog button")
+  tab.click("Stay here")
+  expect_all_spoken(tab, "button")
+  for label in ["Help", "Orchard"] {
+    tab.press("escape")
+    tab.click(label)
+    expect_all_spoken(tab, "dialog button")
+  }
+
+  for tree in 1..=15 { expect spoken_name(tab, tree).starts_with(name_of(tree)) }
 }
