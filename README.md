@@ -69,6 +69,7 @@ It's written in Stet, whose pages are experimental. It has been tried only in Ch
 
 - **When either summary opens, Space and Enter do nothing** until you've moved to one of its
   buttons. Tab reaches them, and Escape closes it.
+- **A tree's button in the orchard is read with its name first,** and then all of its record.
 
 ### Windows
 
@@ -193,6 +194,7 @@ These are tested on a tree or two:
 - Each way of regrowing keeps the rhythms, and their buttons work by pointer and by keyboard.
 - Space and Enter change nothing at either summary, whether it opens by itself, with Space held or
   from behind the help.
+- Each button's spoken name has all the words that it shows. No real screen reader has been tried.
 - Announcements show in order and never two at once, and a summary or regrowing clears the rest.
 - The counts, the branches' figures, the chart, the open order, the summaries, the records and parts
   of the picture are read back from the page. The tests run the code for sound, but nobody has

@@ -1,5 +1,5 @@
 import test_tabs { BrowserTab, becomes_true, css, wait }
-import ./helpers { open_round, shake_at, slip, start_shaking }
+import ./helpers { open_round, shake_at, slip, start_shaking, tree_named }
 
 with test_tabs
 
@@ -65,7 +65,7 @@ test "regrowing or leaving the tree clears those that are left" {
   set_time_limit(300s)
   tab = open_with_backlog()
   match each("Regrow", "Pick freely", "Orchard") {
-    "Orchard" => for label in ["Orchard", "Upright Reinette"] { tab.click(label) }
+    "Orchard" => for label in ["Orchard", tree_named("Upright Reinette")] { tab.click(label) }
     label => tab.click(label)
   }
 

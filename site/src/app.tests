@@ -1,7 +1,7 @@
 import json
 import test_tabs { BrowserTab, becomes_true, css, wait }
 import ./grow
-import ./helpers { counts, open_page }
+import ./helpers { counts, open_page, tree_named }
 import ./orchard { Best, Records }
 
 with test_tabs
@@ -17,7 +17,7 @@ test "a tree that's chosen in the orchard has its own address, and Back returns"
   tab.click("Shake for me")
   tab.click("Orchard")
   expect tab.count(css(".trees button")) == 15
-  tab.click("Weeping Pippin")
+  tab.click(tree_named("Weeping Pippin"))
   expect tab.address() == "/?tree=5" and tab.is_visible("Weeping Pippin · tree 5 of 15")
   expect counts(tab) == full_crop(5) and full_crop(5) != full_crop(1)
   expect tab.is_visible("Shake for me") and tab.count(css("dialog")) == 0
@@ -34,7 +34,7 @@ test "choosing the same tree keeps its harvest, and regrowing in mid-fall starts
   tab.click("Shake for me")
   expect becomes_true(8s, () => counts(tab)[1] > 1)
   tab.click("Orchard")
-  tab.click("Round Pippin")
+  tab.click(tree_named("Round Pippin"))
   expect counts(tab)[1] > 0
   tab.click("Regrow")
   wait(1s)

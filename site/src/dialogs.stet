@@ -38,7 +38,6 @@ view TreeChoice(number: TreeNumber, on.choose) {
 
   <button
     class="plain"
-    aria-label={name_of(number)}
     aria-current={if number == play.tree_number { "true" }}
     on.click={on.choose()}
   >

@@ -63,6 +63,9 @@ pub fn open_round(address: Str = "/") -> BrowserTab {
   tab
 }
 
+// A tree's button in the orchard, whose whole name has its record too.
+pub fn tree_named(name: Str) -> Text { css(".trees button", showing: name) }
+
 pub fn slip(tab: BrowserTab) -> List<Text> { tab.texts(css(".slip")) }
 
 pub fn start_shaking(tab: BrowserTab, per_minute: Int) {

@@ -3,6 +3,7 @@ import test_tabs { BrowserTab, becomes_true, css, open_blank_tab, role, wait }
 import ./grow
 import ./helpers {
   counts, finish_shaking, is_ringed, open_page, open_round, point_at, shake_at, slip, start_shaking,
+  tree_named,
 }
 import ./tree { Ribbon, Spot }
 
@@ -39,7 +40,7 @@ fn first_record(tab: BrowserTab) -> Text {
 
 fn walk_to(tab: BrowserTab, name: Str) {
   tab.click("Orchard")
-  tab.click(name)
+  tab.click(tree_named(name))
 }
 
 test "case 1: each way of regrowing keeps the rhythms, and empties the chart" {

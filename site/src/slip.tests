@@ -1,6 +1,8 @@
 import test_tabs { BrowserTab, becomes_true, css, role, wait }
 import ./grow
-import ./helpers { color_at, counts, open_page, open_round, shake_at, slip, start_shaking }
+import ./helpers {
+  color_at, counts, open_page, open_round, shake_at, slip, start_shaking, tree_named,
+}
 import ./plane { direction }
 import ./tree { Ribbon, Spot }
 
@@ -65,7 +67,7 @@ test "another tree starts a new round, the same tree doesn't, and a reload picks
   set_time_limit(180s)
   tab = open_round()
   tab.click("Orchard")
-  tab.click("Upright Reinette")
+  tab.click(tree_named("Upright Reinette"))
   expect slip(tab) == ["Order 1 of 3 Pink 0 of 4 no strays"] and marked(tab, 13) == [:pink]
   tab.click("Pick freely")
   expect slip(tab) == [] and marked(tab, 13) == [] and counts(tab) == [39, 0, 0, 39]
@@ -73,7 +75,7 @@ test "another tree starts a new round, the same tree doesn't, and a reload picks
   tab.back()
   shake_at(tab, 117)
   tab.click("Orchard")
-  tab.click("Round Pippin")
+  tab.click(tree_named("Round Pippin"))
   expect slip(tab) == ["Order 1 of 3 Blue 0 of 4 7 strays"]
   tab.reload()
   expect slip(tab) == [] and tab.is_visible("Take orders")
