@@ -35,7 +35,7 @@ It's written in Stet, whose pages are experimental. It has been tried only in Ch
   which never come in order of tempo. One is open at a time, with no time limit.
 - **An apple belongs to the order that's open when its stem breaks.** From that order's branch, it
   counts when it lands in the basket, if the order is still open. Shaken off a branch that no order
-  so far has named, it's a *stray* at once. Any other is neither, so a knock never makes a stray.
+  so far has named, it's a *stray* at once. Any other, such as one that's knocked off, is neither.
 - **An order is *filled* when its count reaches what it asks.** It's *missed* as soon as its count,
   its own falling apples and those hanging on its branch add up to less, even as it opens.
 - **A filled order earns a star,** another if it had no strays, and another if none of the apples
@@ -145,8 +145,8 @@ These are tested on all fifteen trees:
   rhythm. The third swing is typically 7 cm from side to side, and over 1.2 cm on the stiffest.
 - **Heaves of 30 a minute or slower drop no fruit from a laden tree at rest, however abrupt.**
   That's tried at 24 and 30 from both ends of each limb that can be held, where they rock the trunk
-  as smooth ones do. It's also tried with arched strokes, and with random grips, tempos, uneven
-  strokes, tremors and endings.
+  as smooth ones do. It's also tried with wide and arched strokes, and with random grips, tempos,
+  uneven strokes, tremors and endings.
 - **Every rhythm can be found by hand from the trunk,** with smooth strokes or abrupt ones. Within
   eight seconds it's found, and three of its branch's apples are down. A stroke of two meters each
   way, with a full arch up or down, finds it within ten.
@@ -164,7 +164,7 @@ These are tested on all fifteen trees:
   Violet on tree 4, White and Violet on tree 9, and Gold on tree 14.
 - **A tempo that's shown for a branch brings down that branch's fruit on the regrown tree,** from
   the trunk, and no two branches show the same. That's tried after random play and random sweeps.
-  Tree 4's Violet sheds just one apple at its tempo, and two tempos shake off one stray as well.
+  Tree 4's Violet sheds just one apple at its tempo, and two tempos drop one of another branch's.
 - **A rhythm is only found within a quarter of the rate at which its branch then rings** when it's
   tapped, however the hand changes its grip and tempo. The chart's bar for a tempo is about what
   that tempo does to a tree at rest, though a swing from before can add a sixth of a full bar.
@@ -210,6 +210,10 @@ By the owner:
 - Twigs may bend as far as they do. At a quick branch's rhythm, that's 2 to 3 radians.
 - A reload, or going to another tree, starts the harvest afresh and keeps only the records.
 - The hand *holds* a branch only until it lets go. What the leftover swing drops costs no star.
+- Abrupt heaves of about 60 a minute may drop fruit, even from a laden tree.
+- Suddenly ending a heave or a shiver while holding a branch itself may drop fruit.
+- An apple that comes off a moment after a knock is shaken off, and may be a stray.
+- Announcements may trail the play.
 
 In building it:
 
