@@ -184,7 +184,7 @@ These are tested on all fifteen trees:
 These are tested on a tree or two:
 
 - A branch of twice the thickness bends a sixteenth as far.
-- From its third shake, a stroke is timed to within a notch. That's tried with random widths from
+- After three shakes, a stroke is timed to within a notch. That's tried with random widths from
   4 cm to 20 m each way, slants, arches and tempos, and with circles and shakes after a long drag.
 - The tree, the slider, Shake for me and Next bough are in view without scrolling, on phones and
   tablets of fourteen sizes, either way up. So is the open order, which lies over none of them.

@@ -67,8 +67,8 @@ fn Stroke.point(self, side: F64) -> Vector {
   @reach * side + @reach.perpendicular() * (@arch * side * side)
 }
 
-// Whether a hand that follows `path` reads its tempo to within a notch, in every tick from the
-// third shake to the eighth. The path takes the angle through a shake.
+// Whether a hand that follows `path` reads its tempo to within a notch, in every tick of the
+// five shakes after its first three. The path takes the angle through a shake.
 fn is_timed(sway: Sway, take hand: Hand, notch: Notch, path: fn(F64) -> Vector) -> Bool {
   (turn, ticks) = (tau * rate_of(notch) * tick, (1.0 / rate_of(notch) / tick).to_int_clamped())
   for step in 0..8 * ticks {
