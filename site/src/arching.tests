@@ -6,14 +6,12 @@ import ./dice
 import ./grow
 import ./hand { Hand }
 import ./harvest { Harvest }
+import ./harvest_steps { fallen_after, move_by, own_rates, random_grip, take_hold, trunk }
 import ./helpers { open_page, picture, pixel_of }
 import ./plane { Vector, direction, xy }
 import ./sway { Sway, tick }
 import ./tempo { Notch, rate_of }
-import ./tree { Ribbon, Spot }
-import ./tugging { fallen_after, random_grip }
-
-const trunk = Spot { limb: 0, along: 0.7 }
+import ./tree { Ribbon }
 
 fn open_phone() -> BrowserTab {
   tab = open_page()
@@ -111,7 +109,7 @@ test "a shake is timed after a long drag in any direction, and so is a circle of
 // Moves the pointer along a stroke for a tick. `side_at` takes the seconds since the harvest began.
 fn follow(edit harvest: Harvest, stroke: Stroke, side_at: fn(F64) -> F64) {
   move = stroke.point(side_at(harvest.seconds + tick)) - stroke.point(side_at(harvest.seconds))
-  if edit harvest.hand is some(holding) { holding.move_by(move) }
+  move_by(edit harvest, move)
   _ = harvest.advance(tick)
 }
 
@@ -119,9 +117,9 @@ test "a wide stroke with a full arch finds every rhythm from the trunk" {
   set_time_limit(120s)
   laden = Harvest(each(1..=15))
   stroke = Stroke { reach: xy(2.0, 0.0), arch: each(1.0, -1.0) / 3.0 }
-  for i, rate in Sway(laden.tree, laden.crop).branch_rates {
+  for i, rate in own_rates(laden) {
     var harvest = copy laden
-    harvest.hand = Hand(harvest.tree, trunk)
+    take_hold(edit harvest, trunk)
     while harvest.seconds < 10.0 and not harvest.ear.found.has(Ribbon.all[i]) {
       follow(edit harvest, stroke, seconds => (tau * rate * seconds).sin())
     }
@@ -134,7 +132,7 @@ test "wide, arched heaves drop no fruit, whether they're smooth or abrupt" (luck
   set_time_limit(120s)
   var rng = random.new(luck)
   var harvest = Harvest(rng.between(1, 15))
-  harvest.hand = Hand(harvest.tree, random_grip(harvest.tree, edit rng))
+  take_hold(edit harvest, random_grip(harvest.tree, edit rng))
   reach = direction(dice.between(edit rng, 0.0, tau)) * dice.between(edit rng, 0.5, 4.0)
   stroke = Stroke { reach, arch: dice.jitter(edit rng, 1.0 / 3.0) }
   rate = if rng.chance(0.5) { 0.5 } else { dice.between(edit rng, 0.3, 0.5) }

@@ -1,5 +1,6 @@
 import random
 import ./grow
+import ./harvest_steps { on_branch }
 import ./sway { Sway }
 import ./tree { Curve, Spot }
 
@@ -33,10 +34,6 @@ fn rise_of(spot: Spot, before: [Curve], after: [Curve]) -> F64 {
   after[spot.limb].point(spot.along).y - before[spot.limb].point(spot.along).y
 }
 
-fn tip_of(tree: Tree, ribbon: Ribbon) -> Spot {
-  Spot { limb: tree.branches[Int(ribbon)], along: 1.0 }
-}
-
 fn all_apples(tree: Tree) -> List<Size> { List.filled_by(tree.fruit.size, id => id) }
 
 test "every fall leaves that apple's spur higher, in whatever order they come" {
@@ -63,7 +60,7 @@ fn choices_besides(ribbon: Ribbon) -> List<List<Ribbon>> {
 test "stripping a branch lifts it, whichever others are already bare" {
   tree = grow.from_seed(each(1..=15))
   for ribbon in Ribbon.all {
-    (ids, tip) = (tree.apples_on(ribbon), tip_of(tree, ribbon))
+    (ids, tip) = (tree.apples_on(ribbon), on_branch(tree, ribbon, 1.0))
     reach = (tree.point(tip).x - tree.limbs[tip.limb].curve.base.x).abs()
     for bare in choices_besides(ribbon) {
       fallen = bare.flat_map(other => tree.apples_on(other))
@@ -84,9 +81,9 @@ test "a bare branch is left lower only by the lean of the trunk, and by under tw
     for bare in choices_besides(ribbon) {
       fallen = (bare + [ribbon]).flat_map(other => tree.apples_on(other))
       var bends = without(tree, fallen).1.resting_bends
-      expect rise_of(tip_of(tree, ribbon), laden, pose(tree, bends)) > -0.02
+      expect rise_of(on_branch(tree, ribbon, 1.0), laden, pose(tree, bends)) > -0.02
       bends[0] = 0.0
-      expect rise_of(tip_of(tree, ribbon), laden, pose(tree, bends)) > -0.0005
+      expect rise_of(on_branch(tree, ribbon, 1.0), laden, pose(tree, bends)) > -0.0005
     }
   }
 }
@@ -115,7 +112,7 @@ test "on every tree, the limbs settle where the branches' figures say that they 
     for _ in 0..6000 { sway.step(tree, []) }
     for branch in survey(tree, crop, sway.resting_bends) {
       expect branch.rise.is_near(
-        rise_of(tip_of(tree, branch.ribbon), laden, pose(tree, sway.bends)),
+        rise_of(on_branch(tree, branch.ribbon, 1.0), laden, pose(tree, sway.bends)),
         1e-4,
       )
     }

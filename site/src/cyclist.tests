@@ -1,8 +1,7 @@
 import ./camera { Camera }
-import ./hand { Hand }
 import ./harvest { Harvest }
+import ./harvest_steps { shake, take_hold, trunk }
 import ./plane { xy }
-import ./tree { Spot }
 
 // She starts with her basket at x = -2, and its rim is at y = 0.31.
 expect Cyclist().catches(xy(-1.4, 0.35), xy(-1.4, 0.28))
@@ -80,10 +79,9 @@ test "through a harvest of each tree she stands in view, and catches seven apple
   var caught = 0, gathered = 0
   for seed in 1..=15 {
     var harvest = Harvest(seed), watch = Watch {}
-    harvest.hand = Hand(harvest.tree, Spot { limb: 0, along: 0.7 })
+    take_hold(edit harvest, trunk)
     for step in 0..43 * 240 {
-      if edit harvest.hand is some(holding) { holding.keep_time(36 + step / 240) }
-      _ = harvest.advance(tick)
+      _ = shake(edit harvest, 36 + step / 240, tick)
       watch.check(harvest.cyclist)
     }
 

@@ -4,41 +4,36 @@ import random { Rng }
 import ./advice
 import ./dice
 import ./hand { Hand }
-import ./harvest { Harvest }
 import ./happening { Happening }
+import ./harvest { Harvest }
+import ./harvest_steps {
+  first_bough, keep_time, move_by, on_branch, own_notches, pull_to, shake, sweep, take_hold, trunk,
+}
 import ./sway { Push, Sway, tick }
 import ./tempo { Notch, notch_near, rate_of }
 import ./tree { Ribbon, Spot }
 
-const trunk = Spot { limb: 0, along: 0.7 }
-const first_bough = Spot { limb: 1, along: 0.7 }
-
-fn keep_time(edit harvest: Harvest, notch: Notch, seconds: F64) -> List<Happening> {
-  if edit harvest.hand is some(holding) { holding.keep_time(notch) }
-  harvest.advance(seconds)
-}
-
 // Swings a branch by its own tip, and lets it ring as the hand moves to the trunk.
 fn set_ringing(edit harvest: Harvest, ribbon: Ribbon) {
-  harvest.hand = Hand(harvest.tree, Spot { limb: harvest.tree.branches[Int(ribbon)], along: 0.9 })
-  _ = keep_time(edit harvest, notch_near(ringing_rate(harvest, ribbon)), 4.0)
-  harvest.hand = Hand(harvest.tree, trunk)
+  take_hold(edit harvest, on_branch(harvest.tree, ribbon, 0.9))
+  _ = shake(edit harvest, notch_near(ringing_rate(harvest, ribbon)), 4.0)
+  take_hold(edit harvest, trunk)
 }
 
 // White's rhythm on the first tree is at notch 41.
 test "apples that fall just after a change of tempo don't make the new tempo a rhythm" {
   var harvest = Harvest(1)
-  harvest.hand = Hand(harvest.tree, first_bough)
-  while harvest.crop.tally().hanging > 38 { _ = keep_time(edit harvest, 42, tick) }
+  take_hold(edit harvest, first_bough)
+  while harvest.crop.tally().hanging > 38 { _ = shake(edit harvest, 42, tick) }
   expect harvest.ear.found.is_empty()
-  expect keep_time(edit harvest, each(0, 96), 4.0).any(happening => happening is :dropped(_))
+  expect shake(edit harvest, each(0, 96), 4.0).any(happening => happening is :dropped(_))
   expect harvest.ear.found.is_empty()
 }
 
 test "a branch that's left to ring hasn't caught the rhythm of a shiver" {
   var harvest = Harvest(1)
   set_ringing(edit harvest, :blue)
-  _ = keep_time(edit harvest, 96, 3.5)
+  _ = shake(edit harvest, 96, 3.5)
   expect harvest.ear.soloist == :blue
   expect harvest.ear.found.is_empty()
   expect not advice.about(harvest).contains("caught the rhythm")
@@ -46,10 +41,10 @@ test "a branch that's left to ring hasn't caught the rhythm of a shiver" {
 
 test "the tempo that the page opens with is too slow to be the rhythm of tree 5's Pink" {
   var harvest = Harvest(5)
-  harvest.hand = Hand(harvest.tree, trunk)
-  _ = keep_time(edit harvest, 30, 10.0)
+  take_hold(edit harvest, trunk)
+  _ = shake(edit harvest, 30, 10.0)
   expect harvest.ear.found.is_empty()
-  _ = keep_time(edit harvest, 42, 5.0)
+  _ = shake(edit harvest, 42, 5.0)
   expect harvest.found_tempo(:pink) == 42
 }
 
@@ -72,12 +67,12 @@ type Style = steady | jerky | pulling | resting
 
 // Shakes in some style for a tick.
 fn move_hand(edit harvest: Harvest, style: Style, notch: Notch) -> List<Happening> {
-  if edit harvest.hand is some(holding) {
+  if harvest.hand?.across is some(across) {
     wave = (tau * rate_of(notch) * harvest.seconds).sin()
     match style {
-      :steady => holding.keep_time(notch)
-      :jerky => holding.move_by(holding.across * (2.0 * wave).clamp(-0.45, 0.45) - holding.pull)
-      :pulling => holding.move_by(holding.across)
+      :steady => keep_time(edit harvest, notch)
+      :jerky => pull_to(edit harvest, across * (2.0 * wave).clamp(-0.45, 0.45))
+      :pulling => move_by(edit harvest, across)
       :resting => harvest.hand = none
     }
   }
@@ -90,9 +85,9 @@ fn fidget(edit harvest: Harvest, edit rng: Rng, watch: fn(Harvest, [Happening]))
   var style = Style.resting
   for _ in 0..8 {
     if style != :steady or rng.chance(0.5) {
-      limb = harvest.tree.branches[rng.below(5)]
-      grip = [trunk, first_bough, Spot { limb, along: 0.9 }][rng.below(3)]
-      harvest.hand = Hand(harvest.tree, grip)
+      near_tip = on_branch(harvest.tree, Ribbon.all[rng.below(5)], 0.9)
+      grip = [trunk, first_bough, near_tip][rng.below(3)]
+      take_hold(edit harvest, grip)
       style = [Style.steady, :steady, :steady, :jerky, :pulling, :resting][rng.below(6)]
     }
 
@@ -127,8 +122,8 @@ test "whatever the hand does, a rhythm is only found near the tempo at which its
 // Whether ten seconds at a tempo, from the trunk, shake more apples off this branch than off the
 // others together.
 fn loosens(take harvest: Harvest, ribbon: Ribbon, notch: Notch) -> Bool {
-  harvest.hand = Hand(harvest.tree, trunk)
-  happenings = keep_time(edit harvest, notch, 10.0)
+  take_hold(edit harvest, trunk)
+  happenings = shake(edit harvest, notch, 10.0)
   own = harvest.tree.apples_on(ribbon).count(id => happenings.has(:dropped(id)))
   own > happenings.count(happening => happening is :dropped(_)) - own
 }
@@ -142,26 +137,25 @@ test "however the rhythms are found, each is kept as a tempo of its own that loo
   }
 
   // Sweeps go on until all five are found, whichever way and however fast.
-  harvest.hand = Hand(harvest.tree, trunk)
+  take_hold(edit harvest, trunk)
   while harvest.ear.found.size < 5 {
     (is_rising, seconds) = (rng.chance(0.5), dice.between(edit rng, 0.25, 2.0))
-    for step in 0..=50 {
-      _ = keep_time(edit harvest, if is_rising { 30 + step } else { 80 - step }, seconds)
-    }
+    (first, last) = if is_rising { (30, 80) } else { (80, 30) }
+    _ = sweep(edit harvest, first, last, seconds)
   }
 
   regrown = harvest.next(seed, none)
   tempos = Ribbon.all.filter_map(ribbon => regrown.found_tempo(ribbon))
   expect Set.of(tempos).size == 5
   for i, ribbon in Ribbon.all { expect loosens(regrown, ribbon, tempos[i]) }
-  expect tempos == Sway(regrown.tree, regrown.crop).branch_rates.map(notch_near)
+  expect tempos == own_notches(regrown)
 }
 
 test "the chart doesn't credit a shiver with the swing that's left over from a branch's rhythm" {
   var harvest = Harvest(1)
-  harvest.hand = Hand(harvest.tree, first_bough)
-  _ = keep_time(edit harvest, 43, 6.0)
-  _ = keep_time(edit harvest, 96, 6.0)
+  take_hold(edit harvest, first_bough)
+  _ = shake(edit harvest, 43, 6.0)
+  _ = shake(edit harvest, 96, 6.0)
   expect harvest.ear.answers[43].swing > 2.0 and harvest.ear.answers[43].soloist == :white
   expect harvest.ear.answers[96].swing < 0.3 and harvest.ear.answers[96].soloist is none
 }
@@ -171,10 +165,10 @@ fn top_speed_from_rest(take harvest: Harvest, notch: Notch, seconds: Int) -> F64
   var calm = harvest, most = 0.0
   calm.hand = none
   _ = calm.advance(15.0)
-  calm.hand = Hand(calm.tree, trunk)
+  take_hold(edit calm, trunk)
   for _ in 0..seconds * 120 {
     tips = Ribbon.all.map(ribbon => calm.curve_of(ribbon).point(1.0))
-    _ = keep_time(edit calm, notch, tick)
+    _ = shake(edit calm, notch, tick)
     for i, ribbon in Ribbon.all {
       most = max(most, (calm.curve_of(ribbon).point(1.0) - tips[i]).length() / tick)
     }
@@ -190,17 +184,17 @@ test "whatever was swinging before, a tempo's bar shows what that tempo does to 
   for ribbon in Ribbon.all {
     var harvest = Harvest(seed)
     rhythm = notch_near(ringing_rate(harvest, ribbon))
-    harvest.hand = Hand(harvest.tree, trunk)
+    take_hold(edit harvest, trunk)
     if rng.chance(0.5) {
       set_ringing(edit harvest, ribbon)
     } else {
-      _ = keep_time(edit harvest, rhythm, 6.0)
+      _ = shake(edit harvest, rhythm, 6.0)
     }
 
     // Any tempo but those that would keep that branch going.
     notch: Notch = (rhythm + rng.between(10, 87)) % 97
     before = top_speed_from_rest(harvest, notch, 12)
-    _ = keep_time(edit harvest, notch, 12.0)
+    _ = shake(edit harvest, notch, 12.0)
 
     // Fruit that has fallen meanwhile changes what the tempo does.
     after = top_speed_from_rest(harvest, notch, 12)

@@ -1,4 +1,5 @@
 import ./grow
+import ./harvest_steps { outer_first_bough }
 import ./plane { xy }
 
 test "the hand takes the nearest thick limb, and nothing from far off" {
@@ -18,7 +19,7 @@ fn settled_force(edit hand: Hand, sway: Sway) -> F64 {
 test "a long drag pulls no harder than a full pull, and turns round as soon" {
   tree = grow.from_seed(1)
   sway = Sway(tree, tree.crop())
-  var hand = Hand(tree, Spot { limb: 1, along: 0.8 })
+  var hand = Hand(tree, outer_first_bough)
   hand.move_by(xy(full_pull, 0.0))
   full = settled_force(edit hand, sway)
   expect full > 100.0

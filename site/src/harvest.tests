@@ -1,30 +1,10 @@
 import random
 import ./dice
+import ./harvest_steps {
+  keep_time, move_by, outer_first_bough, shake, sweep, take_hold, trunk, upper_trunk,
+}
 import ./limb_audit { LimbAudit }
 import ./stem_audit { StemAudit }
-import ./tempo { Notch }
-import ./tree { Ribbon }
-
-const trunk = Spot { limb: 0, along: 0.8 }
-const first_bough = Spot { limb: 1, along: 0.8 }
-
-// Shakes a spot steadily, for the same time at each notch from `first` to `last`.
-fn shake(
-  edit harvest: Harvest,
-  spot: Spot,
-  first: Notch,
-  last: Notch,
-  seconds: F64,
-) -> List<Happening> {
-  var happenings = List<Happening>()
-  harvest.hand = Hand(harvest.tree, spot)
-  for notch in first..=last {
-    if edit harvest.hand is some(holding) { holding.keep_time(notch) }
-    happenings += harvest.advance(seconds)
-  }
-
-  happenings
-}
 
 test "the breeze alone brings nothing down, however ripe" {
   var harvest = Harvest(each(1..=15))
@@ -38,7 +18,8 @@ test "each branch has a rhythm that shakes down its fruit and no other's" {
   var singled_out = Set<Ribbon>()
   for notch in 36..=76 {
     var harvest = Harvest(seed), shaken = Set<Ribbon>()
-    for happening in shake(edit harvest, trunk, notch, notch, 8.0) {
+    take_hold(edit harvest, upper_trunk)
+    for happening in shake(edit harvest, notch, 8.0) {
       :dropped(id) = happening else continue
       shaken.add(harvest.tree.ribbon_of(id))
     }
@@ -54,8 +35,10 @@ test "each branch has a rhythm that shakes down its fruit and no other's" {
 test "going through the rhythms a few times brings down the whole crop, and leaves only wood" {
   set_time_limit(120s)
   var harvest = Harvest(each(1..=15))
-  for spot in [first_bough, trunk, first_bough, trunk] {
-    if harvest.crop.tally().hanging > 0 { _ = shake(edit harvest, spot, 36, 78, 1.5) }
+  for spot in [outer_first_bough, upper_trunk, outer_first_bough, upper_trunk] {
+    if harvest.crop.tally().hanging == 0 { break }
+    take_hold(edit harvest, spot)
+    _ = sweep(edit harvest, 36, 78, 1.5)
   }
 
   _ = harvest.advance(5.0)
@@ -65,11 +48,11 @@ test "going through the rhythms a few times brings down the whole crop, and leav
 
 // Plays a tree bare, and shows `watch` each tick: the pushes on the tree, and what came of them.
 fn play_through(edit harvest: Harvest, watch: fn(Harvest, [Push], [Happening])) {
-  for spot in [first_bough, trunk, first_bough, trunk] {
-    harvest.hand = Hand(harvest.tree, spot)
+  for spot in [outer_first_bough, upper_trunk, outer_first_bough, upper_trunk] {
+    take_hold(edit harvest, spot)
     for notch in 36..=78 {
       if harvest.crop.tally().gathered() == harvest.crop.original_size { return }
-      if edit harvest.hand is some(holding) { holding.keep_time(notch) }
+      keep_time(edit harvest, notch)
       for _ in 0..180 {
         var twin = copy harvest
         pushes = twin.hand_pushes()
@@ -110,14 +93,19 @@ test "all five rhythms can be found from the trunk, whether the tree is laden or
 
   // On tree 4, falling fruit strips Blue before its turn, and it can't be heard until Pink is bare
   // too.
-  var happenings = shake(edit harvest, trunk, 36, 78, 2.0)
-  happenings += shake(edit harvest, trunk, 36, 78, 2.0)
+  var happenings = List<Happening>()
+  for _ in 0..2 {
+    take_hold(edit harvest, upper_trunk)
+    happenings += sweep(edit harvest, 36, 78, 2.0)
+  }
+
   expect happenings.count(happening => happening is :found_rhythm(_)) == 5
 }
 
 test "with one branch shaken at a time, the cyclist catches most of the crop" {
   var harvest = Harvest(each(1..=15))
-  _ = shake(edit harvest, trunk, 36, 78, 2.0)
+  take_hold(edit harvest, upper_trunk)
+  _ = sweep(edit harvest, 36, 78, 2.0)
   tally = harvest.crop.tally()
   expect tally.in_basket > tally.in_grass and tally.in_basket == harvest.apples.caught.size
 }
@@ -129,9 +117,9 @@ test "no yanking of any limb throws the tree out of shape" (
 ) {
   var harvest = Harvest(seed)
   tip = harvest.curves[Int(limb) % harvest.curves.size].point(1.0)
-  harvest.hand = Hand(harvest.tree, harvest.grip_near(tip) else first_bough)
+  take_hold(edit harvest, harvest.grip_near(tip) else outer_first_bough)
   for (x, y, pause) in yanks {
-    if edit harvest.hand is some(holding) { holding.move_by(xy(F64(x), F64(y))) }
+    move_by(edit harvest, xy(F64(x), F64(y)))
     _ = harvest.advance(F64(pause) / 400.0)
     expect harvest.sway.bends.all(bend => bend.abs() < 1.6)
   }
@@ -151,18 +139,19 @@ test "thinning a branch ripens the rest of its own fruit, and no other's" {
 
 test "the cyclist rides on by while a heave moves every branch" {
   var harvest = Harvest(each(1..=15))
-  expect not shake(edit harvest, trunk, 8, 8, 12.0).has(:bell_rang)
+  take_hold(edit harvest, upper_trunk)
+  expect not shake(edit harvest, 8, 12.0).has(:bell_rang)
 }
 
 test "a person's uneven shaking is enough to find a rhythm and bring its fruit down" {
   var harvest = Harvest(1), rng = random.new(each(0..10))
-  harvest.hand = Hand(harvest.tree, first_bough)
+  take_hold(edit harvest, outer_first_bough)
   for stroke in 0..24 {
     // Each stroke's time is out by up to a tenth, and its length by up to a third.
     ticks = rng.between(43, 53)
     length = dice.between(edit rng, 0.4, 0.8) * (if stroke % 2 == 0 { 1.0 } else { -1.0 })
     for _ in 0..ticks {
-      if edit harvest.hand is some(holding) { holding.move_by(xy(length / F64(ticks), 0.0)) }
+      move_by(edit harvest, xy(length / F64(ticks), 0.0))
       _ = harvest.advance(tick)
     }
   }
@@ -176,11 +165,10 @@ test "a person's uneven shaking is enough to find a rhythm and bring its fruit d
 
 test "on tree 12, no apple bounces off the grass and into the basket" {
   var harvest = Harvest(12), grounded = Set<Size>()
-  harvest.hand = Hand(harvest.tree, Spot { limb: 0, along: 0.7 })
+  take_hold(edit harvest, trunk)
   for notch in 36..=78 {
-    if edit harvest.hand is some(holding) { holding.keep_time(notch) }
     for _ in 0..60 {
-      _ = harvest.step()
+      _ = shake(edit harvest, notch, tick)
       for id, body in harvest.apples.bodies {
         if body.center.y <= 0.0 { grounded.add(id) }
       }

@@ -5,13 +5,14 @@ import test_tabs { BrowserTab, css, wait }
 import ./dice
 import ./hand { Hand, full_pull }
 import ./harvest { Harvest }
+import ./harvest_steps {
+  Ending, fallen_after, grips_on, move_by, on_branch, pull_to, random_grip, shake, take_hold,
+}
 import ./helpers { counts, open_page, point_at }
 import ./plane { Vector, direction, xy }
 import ./stem_audit { StemAudit }
 import ./sway { tick }
 import ./tempo { Notch }
-import ./tree { Ribbon, Spot }
-import ./tugging { Ending, fallen_after, grips_on, pull_to, random_grip }
 
 // Holds the trunk, and flicks the pointer past a full pull to each side in turn.
 fn flick_trunk(tab: BrowserTab, rest: Duration, heaves: Int) {
@@ -68,7 +69,7 @@ test "abrupt heaves from any grip rock the trunk, and drop no fruit" {
   rest = each(1.0, 1.25)
   for grip in grips_on(laden.tree, [0.35, 1.0]) {
     var harvest = copy laden
-    harvest.hand = Hand(harvest.tree, grip)
+    take_hold(edit harvest, grip)
     rock = flick(edit harvest, Hand(harvest.tree, grip).across * (1.5 * full_pull), rest, 5)
     expect fallen_after(harvest, :let_go) == 0
 
@@ -81,7 +82,7 @@ test "no heaves of 30 a minute or slower drop fruit, however uneven or shaky" (l
   set_time_limit(120s)
   var rng = random.new(luck)
   var harvest = Harvest(rng.between(1, 15))
-  harvest.hand = Hand(harvest.tree, random_grip(harvest.tree, edit rng))
+  take_hold(edit harvest, random_grip(harvest.tree, edit rng))
   pull = direction(dice.between(edit rng, 0.0, tau)) * dice.between(edit rng, 0.2, 0.6)
   ticks = rng.between(240, 400)
   ticks_out = rng.between(10, ticks - 10)
@@ -106,7 +107,7 @@ test "long flicks that go out by one arc and back by another drop no fruit" {
   var rng = random.new(laden.tree.seed)
   for _ in 0..30 {
     var harvest = copy laden, pointer = plane.zero
-    harvest.hand = Hand(harvest.tree, random_grip(harvest.tree, edit rng))
+    take_hold(edit harvest, random_grip(harvest.tree, edit rng))
     (ticks, moving) = (rng.between(120, 135), F64(rng.between(8, 24)))
     arch = dice.between(edit rng, -0.3, 0.3)
     for stroke in 0..12 {
@@ -115,7 +116,7 @@ test "long flicks that go out by one arc and back by another drop no fruit" {
       for step in 1..=ticks {
         share = min(F64(step) / moving, 1.0)
         next = from.mix(to, share) + xy(0.0, side * arch * 4.0 * share * (1.0 - share))
-        if edit harvest.hand is some(holding) { holding.move_by(next - pointer) }
+        move_by(edit harvest, next - pointer)
         pointer = next
         _ = harvest.advance(tick)
       }
@@ -131,9 +132,8 @@ test "stopping the steady hand at any point of a heave drops no fruit" {
   notch: Notch = each(0, 10)
   for grip in grips_on(laden.tree, [1.0]) {
     var harvest = copy laden
-    harvest.hand = Hand(harvest.tree, grip)
-    if edit harvest.hand is some(holding) { holding.keep_time(notch) }
-    _ = harvest.advance(3.0)
+    take_hold(edit harvest, grip)
+    _ = shake(edit harvest, notch, 3.0)
     for _ in 0..8 {
       _ = harvest.advance(0.3)
       expect fallen_after(harvest, :let_go) == 0
@@ -143,8 +143,8 @@ test "stopping the steady hand at any point of a heave drops no fruit" {
 
 test "the fruit that outlasts abrupt heaves and a release is seen to be pulled too little to fall" {
   var harvest = Harvest(each(1..=15)), audit = StemAudit(harvest)
-  grip = Spot { limb: harvest.tree.branches[Int(Ribbon.gold)], along: 0.9 }
-  harvest.hand = Hand(harvest.tree, grip)
+  grip = on_branch(harvest.tree, :gold, 0.9)
+  take_hold(edit harvest, grip)
   across = Hand(harvest.tree, grip).across
   for step in 0..840 {
     pull_to(edit harvest, across * (if step % 240 < 120 { full_pull } else { -full_pull }))

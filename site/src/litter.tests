@@ -1,4 +1,4 @@
-import ./hand { Hand }
+import ./harvest_steps { first_bough, keep_time, take_hold }
 
 fn pass_time(edit litter: Litter, edit harvest: Harvest, seconds: Int) {
   for _ in 0..seconds * 30 {
@@ -10,9 +10,8 @@ fn pass_time(edit litter: Litter, edit harvest: Harvest, seconds: Int) {
 test "a shiver sheds leaves and no apples, a heave sheds neither, and fallen leaves go away" {
   (notch, sheds) = each((90, true), (8, false))
   var harvest = Harvest(each(1..=5)), litter = Litter()
-  var holding = Hand(harvest.tree, hand.grip_after(harvest.tree, 0))
-  holding.keep_time(notch)
-  harvest.hand = holding
+  take_hold(edit harvest, first_bough)
+  keep_time(edit harvest, notch)
   pass_time(edit litter, edit harvest, 8)
   expect if sheds { litter.leaves.size > 5 } else { litter.leaves.is_empty() }
   expect harvest.crop.tally().hanging == harvest.tree.fruit.size

@@ -1,31 +1,17 @@
 // Rounds of orders on real trees, without the page.
 import ./cyclist { Cyclist }
-import ./hand { Hand }
 import ./happening { Happening }
 import ./harvest { Harvest }
-import ./orchard { TreeNumber, orders_at }
+import ./harvest_steps {
+  first_bough, keep_time, on_branch, own_notches, shake_at, sweep, take_hold, with_orders,
+}
 import ./order { Order }
 import ./round { Round }
-import ./sway { Sway, tick }
-import ./tempo { Notch, notch_near, per_minute }
-import ./tree { Ribbon, Spot }
-
-const first_bough = Spot { limb: 1, along: 0.7 }
-
-fn with_orders(number: TreeNumber) -> Harvest { Harvest(number, orders: orders_at(number)) }
-
-fn first_tree() -> Harvest { with_orders(1) }
+import ./sway { tick }
+import ./tempo { per_minute }
+import ./tree { Ribbon }
 
 fn round_of(harvest: Harvest) -> Round { harvest.round else panic("it has no orders") }
-
-// Shakes for ten seconds, and waits for three.
-fn shake_at(edit harvest: Harvest, tempo: Int, grip: Spot = first_bough) -> List<Happening> {
-  harvest.hand = Hand(harvest.tree, grip)
-  if edit harvest.hand is some(holding) { holding.keep_time(notch_near(F64(tempo) / 60.0)) }
-  happenings = harvest.advance(10.0)
-  harvest.hand = none
-  happenings + harvest.advance(3.0)
-}
 
 // How many of a branch's apples were shaken off, and how many were knocked off.
 fn falls(harvest: Harvest, happenings: [Happening], ribbon: Ribbon) -> (Int, Int) {
@@ -40,7 +26,7 @@ fn is_beneath(harvest: Harvest, ribbon: Ribbon) -> Bool {
 }
 
 test "case 1: the cyclist waits beneath Blue, however long that takes" {
-  var harvest = first_tree()
+  var harvest = with_orders(1)
   _ = harvest.advance(5.0)
   x = harvest.cyclist.x
   expect is_beneath(harvest, :blue) and harvest.crop.tally().hanging == 41
@@ -50,7 +36,7 @@ test "case 1: the cyclist waits beneath Blue, however long that takes" {
 
 test "case 2: all four of Blue's apples are caught, however long the wait before" {
   set_time_limit(120s)
-  var harvest = first_tree()
+  var harvest = with_orders(1)
   _ = harvest.advance(0.37 * F64(each(0..40)))
   happenings = shake_at(edit harvest, 93)
   expect falls(harvest, happenings, :blue) == (3, 1) and harvest.crop.tally().in_basket == 4
@@ -62,7 +48,7 @@ test "case 2: all four of Blue's apples are caught, however long the wait before
 
 test "case 3: what White knocks off Violet, and drops after it's filled, isn't a stray" {
   set_time_limit(120s)
-  var harvest = first_tree()
+  var harvest = with_orders(1)
   _ = harvest.advance(0.7 * F64(each(0..10)))
   _ = shake_at(edit harvest, 93)
   happenings = shake_at(edit harvest, 74)
@@ -74,7 +60,7 @@ test "case 3: what White knocks off Violet, and drops after it's filled, isn't a
 
 test "case 4: Pink's seven apples are strays, and cost Blue a star" {
   set_time_limit(120s)
-  var harvest = first_tree()
+  var harvest = with_orders(1)
   _ = harvest.advance(0.7 * F64(each(0..10)))
   _ = shake_at(edit harvest, 117)
   expect round_of(harvest).open_order() == Order { ribbon: :blue, asked: 4, strays: 7 }
@@ -85,7 +71,7 @@ test "case 4: Pink's seven apples are strays, and cost Blue a star" {
 
 test "case 5: a branch that was stripped too early is missed as it opens" {
   set_time_limit(120s)
-  var harvest = first_tree()
+  var harvest = with_orders(1)
   _ = harvest.advance(0.7 * F64(each(0..10)))
   happenings = shake_at(edit harvest, 74)
   expect falls(harvest, happenings, :violet).1 > 0 and round_of(harvest).orders[0].strays == 9
@@ -97,9 +83,9 @@ test "case 5: a branch that was stripped too early is missed as it opens" {
 
 test "case 6: shaking Blue by Blue itself fills its order, with two stars" {
   set_time_limit(120s)
-  var harvest = first_tree()
+  var harvest = with_orders(1)
   _ = harvest.advance(0.7 * F64(each(0..10)))
-  _ = shake_at(edit harvest, 93, grip: Spot { limb: harvest.tree.branches[0], along: 0.7 })
+  _ = shake_at(edit harvest, 93, grip: on_branch(harvest.tree, :blue, 0.7))
   expect harvest.branches()[0].hanging == 0
   expect round_of(harvest).orders[0] == Order { ribbon: :blue, asked: 4, count: 4, was_held: true }
   expect round_of(harvest).stars() == 2
@@ -114,11 +100,11 @@ test "case 7: without orders, the cyclist rides up and down" {
 }
 
 test "the cyclist doesn't stir for strays" {
-  var harvest = first_tree()
+  var harvest = with_orders(1)
   _ = harvest.advance(5.0)
   x = harvest.cyclist.x
-  harvest.hand = Hand(harvest.tree, first_bough)
-  if edit harvest.hand is some(holding) { holding.keep_time(each(41, 57, 64, 71)) }
+  take_hold(edit harvest, first_bough)
+  keep_time(edit harvest, each(41, 57, 64, 71))
   for _ in 0..1200 {
     _ = harvest.advance(tick)
     expect harvest.cyclist.x.is_near(x, 0.01)
@@ -129,11 +115,11 @@ test "the cyclist doesn't stir for strays" {
 
 // The tempos of a tree's three ordered branches, under the full crop.
 fn ordered_tempos(harvest: Harvest) -> List<Int> {
-  rates = Sway(harvest.tree, harvest.crop).branch_rates
-  round_of(harvest).orders.map(order => per_minute(notch_near(rates[Int(order.ribbon)])))
+  notches = own_notches(harvest)
+  round_of(harvest).orders.map(order => per_minute(notches[Int(order.ribbon)]))
 }
 
-expect ordered_tempos(first_tree()) == [93, 74, 143]
+expect ordered_tempos(with_orders(1)) == [93, 74, 143]
 
 test "each tree's orders are from three branches, which aren't in order of tempo" {
   harvest = with_orders(each(1..=15))
@@ -158,13 +144,8 @@ test "on every tree, the steady hand earns nine stars at the branches' own tempo
 test "a blind sweep of the slider, either way, earns at most five stars" {
   set_time_limit(120s)
   var harvest = with_orders(each(1..=15))
-  is_rising = each(true, false)
-  harvest.hand = Hand(harvest.tree, first_bough)
-  for step in 0..=42 {
-    notch: Notch = if is_rising { 36 + step } else { 78 - step }
-    if edit harvest.hand is some(holding) { holding.keep_time(notch) }
-    _ = harvest.advance(1.5)
-  }
-
+  (first, last) = each((36, 78), (78, 36))
+  take_hold(edit harvest, first_bough)
+  _ = sweep(edit harvest, first, last, 1.5)
   expect round_of(harvest).stars() <= 5
 }

@@ -1,30 +1,19 @@
 // What a regrown tree keeps, on real trees and without the page.
 import random
-import ./hand { Hand }
 import ./happening { Happening }
 import ./harvest { Harvest }
+import ./harvest_steps { first_bough, keep_time, own_notches, shake, take_hold, trunk, with_orders }
 import ./orchard { TreeNumber, orders_at }
-import ./sway { Sway, tick }
-import ./tempo { Notch, notch_near }
-import ./tree { Ribbon, Spot }
-
-fn steady_hand(harvest: Harvest, limb: Size, notch: Notch) -> Hand {
-  var hand = Hand(harvest.tree, Spot { limb, along: 0.7 })
-  hand.keep_time(notch)
-  hand
-}
-
-fn own_notches(harvest: Harvest) -> List<Notch> {
-  Sway(harvest.tree, harvest.crop).branch_rates.map(notch_near)
-}
+import ./sway { tick }
+import ./tree { Ribbon }
 
 // A round that's left in mid-shake, once the rhythms of Gold and White have been found.
 fn scouted(number: TreeNumber) -> Harvest {
-  var harvest = Harvest(number, orders: orders_at(number))
+  var harvest = with_orders(number)
   notches = own_notches(harvest)
   for ribbon in [Ribbon.gold, :white] {
-    harvest.hand = steady_hand(harvest, 0, notches[Int(ribbon)])
-    _ = harvest.advance(9.0)
+    take_hold(edit harvest, trunk)
+    _ = shake(edit harvest, notches[Int(ribbon)], 9.0)
     expect harvest.ear.found.has(ribbon)
   }
 
@@ -58,7 +47,8 @@ test "a regrown tree plays tick for tick as a new one, but finds no rhythm a sec
   var rng = random.new(number), notches = own_notches(fresh), found_again = 0
   rng.shuffle(edit notches)
   for notch in notches + notches {
-    fresh.hand = steady_hand(fresh, rng.below(2), notch + rng.between(-1, 1))
+    take_hold(edit fresh, [trunk, first_bough][rng.below(2)])
+    keep_time(edit fresh, notch + rng.between(-1, 1))
     regrown.hand = fresh.hand
     for _ in 0..rng.between(400, 900) {
       happenings = fresh.advance(tick)

@@ -1,11 +1,12 @@
 // The rhythms that the page remembers when a tree regrows.
 import test_tabs { BrowserTab, becomes_true, css, open_blank_tab, role, wait }
 import ./grow
+import ./harvest_steps { on_branch }
 import ./helpers {
   counts, finish_shaking, is_ringed, open_page, open_round, point_at, shake_at, slip, start_shaking,
   tree_named,
 }
-import ./tree { Ribbon, Spot }
+import ./tree { Ribbon }
 
 with test_tabs
 
@@ -99,7 +100,7 @@ test "the caption doesn't speak of the last tree's rhythms" {
 // Grips a branch of the first tree, and leaves that grip for the steady hand.
 fn grip_branch(tab: BrowserTab, ribbon: Ribbon) {
   tree = grow.from_seed(1)
-  point_at(tab, tree.point(Spot { limb: tree.branches[Int(ribbon)], along: 0.7 }))
+  point_at(tab, tree.point(on_branch(tree, ribbon, 0.7)))
   tab.pointer_down()
   tab.pointer_up()
 }

@@ -1,14 +1,15 @@
 // Plays rounds at random, and scores them afresh by the rules' own words. The model shares no code
 // with round.stet, so that one slip can't change both.
 import random
-import ./hand { Hand }
 import ./happening { Happening }
 import ./harvest { Harvest }
+import ./harvest_steps {
+  first_bough, keep_time, on_branch, own_notches, take_hold, trunk, with_orders,
+}
 import ./orchard { TreeNumber, orders_at }
 import ./order { Order }
-import ./sway { Sway, tick }
-import ./tempo { notch_near }
-import ./tree { Ribbon, Spot }
+import ./sway { tick }
+import ./tree { Ribbon }
 
 // `owner` is the order that was open when the stem broke.
 type Fall { id: Size, ribbon: Ribbon, owner: Int, is_knocked: Bool, held: Ribbon? }
@@ -82,17 +83,16 @@ fn play_twins(
   seed: Int,
   watch: fn(Harvest, [Happening], Harvest, [Happening]),
 ) {
-  var ordered = Harvest(number, orders: orders_at(number)), free = Harvest(number)
+  var ordered = with_orders(number), free = Harvest(number)
   var rng = random.new(100 * seed + number)
-  rates = Sway(free.tree, free.crop).branch_rates
+  notches = own_notches(free)
   for shake in 0..100 {
     if shake >= 10 and ordered.ordered() is none { return }
     any_branch = Ribbon.all[rng.below(5)]
     ribbon = if rng.chance(0.5) { ordered.ordered() else any_branch } else { any_branch }
-    limb = [0, 1, free.tree.branches[Int(ribbon)]][rng.below(3)]
-    var hand = Hand(free.tree, Spot { limb, along: 0.7 })
-    hand.keep_time(notch_near(rates[Int(ribbon)]) + rng.between(-2, 3))
-    ordered.hand = if rng.chance(0.9) { hand } else { none }
+    take_hold(edit ordered, [trunk, first_bough, on_branch(free.tree, ribbon, 0.7)][rng.below(3)])
+    keep_time(edit ordered, notches[Int(ribbon)] + rng.between(-2, 3))
+    if not rng.chance(0.9) { ordered.hand = none }
     free.hand = ordered.hand
     for _ in 0..rng.between(200, 800) {
       (in_round, in_free) = (ordered.advance(tick), free.advance(tick))

@@ -1,14 +1,16 @@
 // What a player's hand does to the tree, measured on the limbs as they're drawn.
 import math { tau }
 import ./grow
-import ./hand { Hand, full_pull }
-import ./harvest { Harvest }
+import ./hand { full_pull }
 import ./happening { Happening }
-import ./plane { Vector, xy }
-import ./sway { Sway, tick }
+import ./harvest { Harvest }
+import ./harvest_steps {
+  grips_on, on_branch, own_rates, pull_to, shake, take_hold, trunk, upper_trunk,
+}
+import ./plane { xy }
+import ./sway { tick }
 import ./tempo { Notch, rate_of }
 import ./tree { Curve, Rank, Ribbon, Spot, Tree }
-import ./tugging { grips_on, pull_to }
 
 type Shaker = steady_hand | pointer
 
@@ -22,9 +24,9 @@ fn Span.include(edit self, value: F64) {
 fn Span.half(self) -> F64 { (@high - @low) / 2.0 }
 
 // How one limb has bent, and where its tip has been.
-type Sweep { rank: Rank, curl: Span = Span {}, x: Span = Span {}, y: Span = Span {} }
+type Swing { rank: Rank, curl: Span = Span {}, x: Span = Span {}, y: Span = Span {} }
 
-fn Sweep.include(edit self, curve: Curve) {
+fn Swing.include(edit self, curve: Curve) {
   tip = curve.point(1.0)
   @curl.include(curve.curl)
   @x.include(tip.x)
@@ -32,13 +34,13 @@ fn Sweep.include(edit self, curve: Curve) {
 }
 
 // These are each way from the middle of the swing, in radians and in meters.
-fn Sweep.bend(self) -> F64 { @curl.half() }
-fn Sweep.travel(self) -> F64 { xy(@x.half(), @y.half()).length() }
+fn Swing.bend(self) -> F64 { @curl.half() }
+fn Swing.travel(self) -> F64 { xy(@x.half(), @y.half()).length() }
 
-type Response { sweeps: List<Sweep>, happenings: List<Happening> = [] }
+type Response { swings: List<Swing>, happenings: List<Happening> = [] }
 
-fn Response.most(self, rank: Rank, measure: fn(Sweep) -> F64) -> F64 {
-  @sweeps.filter(sweep => sweep.rank == rank).map(measure).max() else panic("no limb has that rank")
+fn Response.most(self, rank: Rank, measure: fn(Swing) -> F64) -> F64 {
+  @swings.filter(swing => swing.rank == rank).map(measure).max() else panic("no limb has that rank")
 }
 
 fn Response.has_fall(self) -> Bool {
@@ -50,31 +52,27 @@ type Shaking { harvest: Harvest, shaker: Shaker, notch: Notch }
 
 fn Shaking.new(seed: Int, grip: Spot, shaker: Shaker, notch: Notch) -> Shaking {
   var harvest = Harvest(seed)
-  harvest.hand = Hand(harvest.tree, grip)
+  take_hold(edit harvest, grip)
   Shaking { harvest, shaker, notch }
 }
 
 fn Shaking.step(edit self) -> List<Happening> {
-  if edit @harvest.hand is some(holding) {
-    // The pointer's strokes are as long as the hand can follow.
-    stroke = holding.across * (1.5 * full_pull * (tau * rate_of(@notch) * @harvest.seconds).sin())
-    if @shaker == :pointer {
-      holding.move_by(stroke - holding.pull)
-    } else {
-      holding.keep_time(@notch)
-    }
-  }
+  if @shaker == :steady_hand { return shake(edit @harvest, @notch, tick) }
 
+  // The pointer's strokes are as long as the hand can follow.
+  across = @harvest.hand?.across else panic("the tree isn't held")
+  reach = 1.5 * full_pull * (tau * rate_of(@notch) * @harvest.seconds).sin()
+  pull_to(edit @harvest, across * reach)
   @harvest.advance(tick)
 }
 
 // Shakes on for `seconds`, and measures the limbs in the last `measured` of them.
 fn Shaking.run(edit self, seconds: Int, measured: Int) -> Response {
-  var response = Response { sweeps: @harvest.tree.limbs.map(limb => Sweep { rank: limb.rank }) }
+  var response = Response { swings: @harvest.tree.limbs.map(limb => Swing { rank: limb.rank }) }
   for step in 0..seconds * 120 {
     response.happenings += @step()
     if step < (seconds - measured) * 120 { continue }
-    for i, curve in @harvest.curves { response.sweeps[i].include(curve) }
+    for i, curve in @harvest.curves { response.swings[i].include(curve) }
   }
 
   response
@@ -91,16 +89,16 @@ test "a slow heave from any grip rocks the trunk, and drops no fruit from a lade
   for grip in grips_on(tree, ends) {
     var shaking = Shaking(tree.seed, grip, shaker, notch)
     response = shaking.run(6, 3)
-    trunk = response.sweeps[0].bend()
+    rock = response.swings[0].bend()
     expect not response.has_fall()
     if tree.limbs[grip.limb].rank == :branch {
       // A branch gives way, and so passes on less of the heave.
-      expect trunk > 0.015
+      expect rock > 0.015
     } else {
-      expect trunk > 0.1
+      expect rock > 0.1
 
       // A pointer that goes past a full pull turns round sharply, which rings the twigs as well.
-      if shaker == :steady_hand { expect trunk > response.most(:twig, Sweep.bend) }
+      if shaker == :steady_hand { expect rock > response.most(:twig, Swing.bend) }
     }
   }
 }
@@ -115,12 +113,12 @@ test "a quick shiver from any grip reaches only the twigs, and drops no fruit fr
   for grip in grips_on(tree, ends) {
     var shaking = Shaking(tree.seed, grip, shaker, notch)
     response = shaking.run(5, 1)
-    twig = response.most(:twig, Sweep.bend)
+    twig = response.most(:twig, Swing.bend)
     expect not response.has_fall()
-    expect twig > 0.05 and response.sweeps[0].bend() < 0.004
+    expect twig > 0.05 and response.swings[0].bend() < 0.004
     for rank in [Rank.trunk, :bough, :branch] {
-      expect response.most(rank, Sweep.travel) < 0.035
-        and response.most(rank, Sweep.bend) < twig / 5.0
+      expect response.most(rank, Swing.travel) < 0.035
+        and response.most(rank, Swing.bend) < twig / 5.0
     }
   }
 }
@@ -129,10 +127,9 @@ test "the hand is strong enough to shake fruit off any branch that it holds by t
   tree = grow.from_seed(each(1..=15))
   for ribbon in Ribbon.all {
     var harvest = Harvest(tree.seed), has_shed = false
-    harvest.hand = Hand(tree, Spot { limb: tree.branches[Int(ribbon)], along: 1.0 })
+    take_hold(edit harvest, on_branch(tree, ribbon, 1.0))
     for notch in 36..=78 {
-      if edit harvest.hand is some(holding) { holding.keep_time(notch) }
-      has_shed = harvest.advance(1.0)
+      has_shed = shake(edit harvest, notch, 1.0)
         .any(happening => happening is :dropped(id) and tree.ribbon_of(id) == ribbon)
       if has_shed { break }
     }
@@ -150,7 +147,7 @@ fn singled_out(tree: Tree, grip: Spot, notch: Notch) -> Ribbon? {
   // Taking a second at a time keeps most of a branch's rise from counting as swing.
   for _ in 0..8 {
     response = shaking.run(1, 1)
-    for i, limb in tree.branches { travels[i] = max(travels[i], response.sweeps[limb].travel()) }
+    for i, limb in tree.branches { travels[i] = max(travels[i], response.swings[limb].travel()) }
     for happening in response.happenings {
       if happening is :dropped(id) { shedders.push(tree.ribbon_of(id)) }
     }
@@ -168,7 +165,7 @@ test "each branch has a rhythm that loosens its fruit while the rest barely stir
   tree = grow.from_seed(each(1..=15))
   var notches = Map<Ribbon, List<Notch>>()
   for notch in 36..=76 {
-    ribbon = singled_out(tree, Spot { limb: 0, along: 0.8 }, notch) else continue
+    ribbon = singled_out(tree, upper_trunk, notch) else continue
     notches.get_or_insert(ribbon, []).push(notch)
   }
 
@@ -195,13 +192,13 @@ type Stroke = smooth | abrupt
 // Shakes the trunk by hand at `pitch` times a branch's rate, which quickens as it lightens. Returns
 // whether that finds its rhythm and brings down `apples` of its fruit within eight seconds.
 fn wakes(take harvest: Harvest, ribbon: Ribbon, stroke: Stroke, pitch: F64, apples: Int) -> Bool {
-  harvest.hand = Hand(harvest.tree, Spot { limb: 0, along: 0.7 })
+  take_hold(edit harvest, trunk)
   ids = harvest.tree.apples_on(ribbon)
   var phase = 0.0, rate = 0.0, load = 0
   while harvest.seconds < 8.0 {
     if harvest.crop.loads[0] != load {
       load = harvest.crop.loads[0]
-      rate = pitch * Sway(harvest.tree, harvest.crop).branch_rates[Int(ribbon)]
+      rate = pitch * own_rates(harvest)[Int(ribbon)]
     }
 
     phase += tau * rate * tick
@@ -217,7 +214,7 @@ fn wakes(take harvest: Harvest, ribbon: Ribbon, stroke: Stroke, pitch: F64, appl
 
 test "shaking by hand from 74 a minute finds White's rhythm and strips it, smoothly or abruptly" {
   laden = Harvest(1)
-  rate = Sway(laden.tree, laden.crop).branch_rates[Int(Ribbon.white)]
+  rate = own_rates(laden)[Int(Ribbon.white)]
   expect wakes(laden, :white, each(Stroke.all), 74.0 / 60.0 / rate, 9)
 }
 

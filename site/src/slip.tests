@@ -1,10 +1,11 @@
 import test_tabs { BrowserTab, becomes_true, css, role, wait }
 import ./grow
+import ./harvest_steps { on_branch }
 import ./helpers {
   color_at, counts, open_page, open_round, shake_at, slip, start_shaking, tree_named,
 }
 import ./plane { direction }
-import ./tree { Ribbon, Spot }
+import ./tree { Ribbon }
 
 with test_tabs
 
@@ -13,7 +14,7 @@ fn marked(tab: BrowserTab, seed: Int) -> List<Ribbon> {
   wait(200ms)
   tree = grow.from_seed(seed)
   Ribbon.all.filter(ribbon => {
-    tip = tree.point(Spot { limb: tree.branches[Int(ribbon)], along: 1.0 })
+    tip = tree.point(on_branch(tree, ribbon, 1.0))
 
     // An apple may hang in front of one of its points.
     [-1.26, 0.0, 1.26].any(angle => {

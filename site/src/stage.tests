@@ -1,6 +1,7 @@
 import test_tabs { BrowserTab, css, wait }
 import ./cyclist { basket_rim, lane }
 import ./grow
+import ./harvest_steps { upper_trunk }
 import ./helpers { color_at, counts, is_ringed, open_page, picture, pixel_of, point_at }
 import ./tree { Ribbon, Spot }
 
@@ -27,7 +28,7 @@ fn is_bark(tab: BrowserTab, point: Vector) -> Bool {
 test "a pull leans the tree that way, and it comes back when it's let go" {
   set_time_limit(120s)
   tab = open_page()
-  beside_trunk = grow.from_seed(1).point(Spot { limb: 0, along: 0.8 }) + xy(0.225, 0.0)
+  beside_trunk = grow.from_seed(1).point(upper_trunk) + xy(0.225, 0.0)
   expect not is_bark(tab, beside_trunk)
   point_at(tab, xy(0.0, 0.7))
   tab.pointer_down()

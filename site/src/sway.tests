@@ -1,5 +1,5 @@
-import math { tau }
 import ./grow
+import ./harvest_steps { upper_trunk }
 import ./plane { gravity, xy }
 import ./tree { Rank }
 
@@ -13,7 +13,7 @@ fn shake_trunk(tree: Tree, rate: F64) -> List<Reach> {
   newtons = 0.17 * tree.limbs[0].stiffness()
   for step in 0..800 {
     force = xy(newtons * (tau * rate * F64(step) * tick).sin(), 0.0)
-    sway.step(tree, [Push { spot: Spot { limb: 0, along: 0.8 }, force }])
+    sway.step(tree, [Push { spot: upper_trunk, force }])
     if step < 550 { continue }
     for i, curve in pose(tree, sway.bends) {
       travel = (curve.point(1.0) - tree.limbs[i].curve.point(1.0)).length()

@@ -1,20 +1,23 @@
-// What one tug does to a laden tree. The tests of heaving and shaking share its steps.
+// What one tug does to a laden tree.
 import math { tau }
-import random { Rng }
+import random
 import test_tabs { BrowserTab, css, wait }
 import ./dice
 import ./grow
 import ./hand { Hand, full_pull }
 import ./harvest { Harvest }
+import ./harvest_steps {
+  Ending, fallen_after, grips_on, on_branch, own_rates, pull_to, random_grip, take_hold,
+}
 import ./helpers { counts, open_page, point_at }
-import ./plane { Vector, direction }
-import ./sway { Sway, tick }
-import ./tree { Ribbon, Spot, Tree }
+import ./plane { direction }
+import ./sway { tick }
+import ./tree { Ribbon }
 
 // Pulls the first tree's Gold fully aside for four seconds, and keeps hold.
 fn pull_gold(tab: BrowserTab) {
   tree = grow.from_seed(1)
-  grip = Spot { limb: tree.branches[Int(Ribbon.gold)], along: 0.9 }
+  grip = on_branch(tree, :gold, 0.9)
   point_at(tab, tree.point(grip))
   tab.pointer_down()
   point_at(tab, tree.point(grip) + Hand(tree, grip).across)
@@ -50,49 +53,13 @@ test "Gold keeps its apples when Shake for me takes over from a pull" with test_
   expect counts(tab) == [41, 0, 0, 41]
 }
 
-// These places along each limb that can be held.
-pub fn grips_on(tree: Tree, alongs: [F64]) -> List<Spot> {
-  var grips = List<Spot>()
-  for limb, wood in tree.limbs {
-    if wood.rank is :trunk | :bough | :branch { grips += alongs.map(along => Spot { limb, along }) }
-  }
-
-  grips
-}
-
-pub fn random_grip(tree: Tree, edit rng: Rng) -> Spot {
-  grips = grips_on(tree, [dice.between(edit rng, 0.35, 1.0)])
-  grips[rng.below(grips.size)]
-}
-
-pub fn pull_to(edit harvest: Harvest, pull: Vector) {
-  if edit harvest.hand is some(holding) { holding.move_by(pull - holding.pull) }
-}
-
-// Shake for me starts from the same grip, unless Next bough was pressed first.
-pub type Ending = let_go | shake_for_me | shake_next_bough
-
-// Ends the hold on a copy of the harvest, and counts all that has fallen once the worst is over.
-pub fn fallen_after(take harvest: Harvest, ending: Ending) -> Int {
-  grip = harvest.hand?.spot else panic("the tree isn't held")
-  harvest.hand = match ending {
-    :let_go => none
-    :shake_for_me => Hand(harvest.tree, grip)
-    :shake_next_bough => Hand(harvest.tree, hand.grip_after(harvest.tree, grip.limb))
-  }
-
-  if edit harvest.hand is some(holding) { holding.keep_time(0) }
-  _ = harvest.advance(2.0)
-  harvest.crop.original_size - harvest.crop.tally().hanging
-}
-
 test "a full pull on any limb drops no fruit, whenever and however the hold ends" {
   set_time_limit(120s)
   laden = Harvest(each(1..=15))
   side = each(1.0, -1.0)
   for grip in grips_on(laden.tree, [0.35, 0.7, 1.0]) {
     var harvest = copy laden
-    harvest.hand = Hand(harvest.tree, grip)
+    take_hold(edit harvest, grip)
     pull_to(edit harvest, Hand(harvest.tree, grip).across * side)
     for seconds in [0.3, 1.0, 2.7] {
       _ = harvest.advance(seconds)
@@ -110,7 +77,7 @@ test "no tug drops fruit, whatever its grip, direction, distance and length" (lu
   for _ in 0..5 {
     var harvest = copy laden
     _ = harvest.advance(dice.between(edit rng, 0.0, 2.0))
-    harvest.hand = Hand(harvest.tree, random_grip(harvest.tree, edit rng))
+    take_hold(edit harvest, random_grip(harvest.tree, edit rng))
     distance = dice.between(edit rng, 0.0, 3.0 * full_pull)
     pull_to(edit harvest, direction(dice.between(edit rng, 0.0, tau)) * distance)
     _ = harvest.advance(dice.between(edit rng, 0.0, 5.0))
@@ -141,11 +108,11 @@ fn extremes_of(edit harvest: Harvest, limb: Size, count: Int) -> List<Extreme> {
 test "a branch that's let go springs back, and swings three times at about its own rhythm" {
   var harvest = Harvest(each(1..=15))
   ribbon = each(Ribbon.all)
-  grip = Spot { limb: harvest.tree.branches[Int(ribbon)], along: 0.9 }
-  harvest.hand = Hand(harvest.tree, grip)
+  grip = on_branch(harvest.tree, ribbon, 0.9)
+  take_hold(edit harvest, grip)
   pull_to(edit harvest, Hand(harvest.tree, grip).across)
   _ = harvest.advance(4.0)
-  rate = Sway(harvest.tree, harvest.crop).branch_rates[Int(ribbon)]
+  rate = own_rates(harvest)[Int(ribbon)]
   harvest.hand = none
   extremes = extremes_of(edit harvest, grip.limb, 7)
   expect extremes[0].seconds < 0.8
