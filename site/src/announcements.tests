@@ -1,5 +1,5 @@
 import test_tabs { BrowserTab, becomes_true, css, wait }
-import ./helpers { open_round, shake_at, slip, start_shaking, tree_named }
+import ./page_steps { dialog_titles, open_round, shake_at, slip, start_shaking, walk_to }
 
 with test_tabs
 
@@ -40,7 +40,7 @@ test "case 7: three that come together show in turn, and none shows with the sum
       wait(1s)
       expect showing(tab).size == 1
       wait(10s)
-      expect tab.texts(css("dialog h2")) == ["The round is over"]
+      expect dialog_titles(tab) == ["The round is over"]
       tab.click("Stay here")
       expect watch(tab, 4).is_empty()
     },
@@ -65,7 +65,7 @@ test "regrowing or leaving the tree clears those that are left" {
   set_time_limit(300s)
   tab = open_with_backlog()
   match each("Regrow", "Pick freely", "Orchard") {
-    "Orchard" => for label in ["Orchard", tree_named("Upright Reinette")] { tab.click(label) }
+    "Orchard" => walk_to(tab, "Upright Reinette")
     label => tab.click(label)
   }
 

@@ -1,15 +1,11 @@
-import json
 import test_tabs { BrowserTab, becomes_true, css, wait }
-import ./grow
-import ./helpers { counts, open_page, tree_named }
-import ./orchard { Best, Records }
+import ./orchard { Best }
+import ./page_steps {
+  counts, dialog_titles, full_crop, in_basket, open_page, picture, records_in_orchard,
+  start_shaking, store_records, tree_named, walk_to,
+}
 
 with test_tabs
-
-fn full_crop(seed: Int) -> List<Int> {
-  size = grow.from_seed(seed).fruit.size
-  [size, 0, 0, size]
-}
 
 test "a tree that's chosen in the orchard has its own address, and Back returns" {
   set_time_limit(120s)
@@ -30,11 +26,9 @@ test "a tree that's chosen in the orchard has its own address, and Back returns"
 test "choosing the same tree keeps its harvest, and regrowing in mid-fall starts afresh" {
   set_time_limit(120s)
   tab = open_page()
-  tab.type("Tempo", "41")
-  tab.click("Shake for me")
+  start_shaking(tab, 74)
   expect becomes_true(8s, () => counts(tab)[1] > 1)
-  tab.click("Orchard")
-  tab.click(tree_named("Round Pippin"))
+  walk_to(tab, "Round Pippin")
   expect counts(tab)[1] > 0
   tab.click("Regrow")
   wait(1s)
@@ -53,13 +47,12 @@ test "a whole harvest ends in a summary, and its record outlasts a reload" {
   }
 
   expect becomes_true(6s, () => tab.is_visible("Next tree"))
-  caught = tab.texts(css(".landings"))[0].cut(' ').0
+  caught = in_basket(tab)
   expect tab.texts(css(".summary dd")) == ["{caught} of {full_crop(7)[0]}", "5 of 5"]
   tab.click("Next tree")
   expect tab.address() == "/?tree=8" and counts(tab) == full_crop(8)
   tab.reload()
-  tab.click("Orchard")
-  expect tab.texts(css(".trees small"))[5..8]
+  expect records_in_orchard(tab)[5..8]
     == ["No record yet", "{caught} caught · 5 rhythms", "No record yet"]
 }
 
@@ -87,12 +80,12 @@ test "the keys in the help do what it says" {
   tab.press("m")
   expect tab.attribute("Sound", "aria-pressed") == "false"
   tab.press("?")
-  expect tab.texts(css("dialog h2")) == ["How to shake a tree"]
+  expect dialog_titles(tab) == ["How to shake a tree"]
   expect tab.texts(css("dialog strong"))[3..] == ["Take orders.", "Earn stars."]
   tab.press("escape")
   expect tab.is_visible("Shake for me")
   tab.press("o")
-  expect tab.texts(css("dialog h2")) == ["The orchard"]
+  expect dialog_titles(tab) == ["The orchard"]
 }
 
 test "on a phone, the tree and the steady hand's button are in view together" {
@@ -101,7 +94,7 @@ test "on a phone, the tree and the steady hand's button are in view together" {
   tab.resize(390, 800)
   expect not tab.overflows_horizontally(css("html"))
     and not tab.overflows_horizontally(css("aside"))
-  (tree, button) = (tab.bounding_box(css("#tree")), tab.bounding_box("Shake for me"))
+  (tree, button) = (tab.bounding_box(picture()), tab.bounding_box("Shake for me"))
   expect tree.width == 390.0
     and tree.y + tree.height < button.y
     and button.y + button.height <= 800.0
@@ -110,11 +103,11 @@ test "on a phone, the tree and the steady hand's button are in view together" {
 // What a person needs in order to play, and can't wholly see in a window of this size.
 fn out_of_view(tab: BrowserTab, width: Int, height: Int) -> List<Text> {
   tab.resize(width, height)
-  needs: List<Text> = [css("#tree"), "Tempo", "Shake for me", "Next bough"]
+  needs: List<Text> = [picture(), "Tempo", "Shake for me", "Next bough"]
   panel = tab.bounding_box(css("aside"))
   needs.filter(target => {
     box = tab.bounding_box(target)
-    bottom = if target == css("#tree") { F64(height) } else { panel.y + panel.height }
+    bottom = if target == picture() { F64(height) } else { panel.y + panel.height }
     not (0.0 <= box.x < box.x + box.width <= F64(width)
       and 0.0 <= box.y < box.y + box.height <= bottom <= F64(height))
   })
@@ -145,7 +138,7 @@ fn is_order_in_the_clear(tab: BrowserTab, width: Int, height: Int) -> Bool {
   0.0 <= slip.x < slip.x + slip.width <= F64(width)
     and 0.0 <= slip.y < slip.y + slip.height <= F64(height)
     and not tab.overflows_horizontally(css(".slip"))
-    and not slip.overlaps(tab.bounding_box(css("#tree")))
+    and not slip.overlaps(tab.bounding_box(picture()))
     and not slip.overlaps(tab.bounding_box(css("aside")))
 }
 
@@ -178,8 +171,7 @@ test "a huge record that was saved by hand doesn't break the orchard" {
   set_time_limit(120s)
   tab = open_page()
   tab.store(:local, "orchard", `{"bests":[{"tree":1,"caught":9223372036854775807,"rhythms":5}]}`)
-  tab.click("Orchard")
-  expect tab.texts(css(".trees small"))[0] == "9223372036854775807 caught · 5 rhythms"
+  expect records_in_orchard(tab)[0] == "9223372036854775807 caught · 5 rhythms"
 }
 
 test "the orchard lists whatever figures were saved, and says so just when there are none" {
@@ -188,9 +180,8 @@ test "the orchard lists whatever figures were saved, and says so just when there
   rhythms = figures[each(0..5)]
   bests = List.filled_by(5, i => Best { tree: i + 1, caught: figures[i], rhythms })
   tab = open_page()
-  tab.store(:local, "orchard", json.encode(Records { bests }))
-  tab.click("Orchard")
-  for i, text in tab.texts(css(".trees small"))[..5] {
+  store_records(tab, bests)
+  for i, text in records_in_orchard(tab)[..5] {
     expect if figures[i] == 0 and rhythms == 0 {
       text == "No record yet"
     } else {

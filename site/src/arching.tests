@@ -1,13 +1,13 @@
 // How the page times a stroke that arches, as a thumb's does.
 import math { tau }
 import random
-import test_tabs { BrowserTab, css, wait }
+import test_tabs { BrowserTab, wait }
 import ./dice
 import ./grow
 import ./hand { Hand }
 import ./harvest { Harvest }
 import ./harvest_steps { fallen_after, move_by, own_rates, random_grip, take_hold, trunk }
-import ./helpers { open_page, picture, pixel_of }
+import ./page_steps { caption, hold_at, open_page, picture, pixel_of, tempo_shown }
 import ./plane { Vector, direction, xy }
 import ./sway { Sway, tick }
 import ./tempo { Notch, rate_of }
@@ -23,15 +23,14 @@ fn open_phone() -> BrowserTab {
 // Sweeps the trunk 100 pixels to each side for ten seconds, with the ends `arch` pixels below the
 // middle. From the third second on, `watch` gets the page's tempo five times a second.
 fn sweep_trunk(tab: BrowserTab, per_minute: F64, arch: F64, watch: fn(Int)) {
-  grip = pixel_of(tab, grow.from_seed(1).point(trunk))
-  tab.point_at(picture(), grip.x, grip.y)
-  tab.pointer_down()
+  point = grow.from_seed(1).point(trunk)
+  grip = pixel_of(tab, point)
+  hold_at(tab, point)
   for frame in 1..=250 {
     side = (tau * per_minute / 60.0 * F64(frame) / 25.0).sin()
     tab.point_at(picture(), grip.x + 100.0 * side, grip.y + arch * side * side)
     wait(40ms)
-    if frame < 50 or frame % 5 != 0 { continue }
-    watch(tab.texts(css(".tempo b"))[0].to_int() else panic("the tempo isn't a number"))
+    if frame >= 50 and frame % 5 == 0 { watch(tempo_shown(tab)) }
   }
 }
 
@@ -49,11 +48,11 @@ test "an arched stroke at 74 is told that Blue's rhythm is quicker, never slower
   var captions = Set<Text>()
   sweep_trunk(tab, 74.0, 30.0, tempo => {
     expect 69 <= tempo <= 78
-    captions.extend(tab.texts(css(".caption")))
+    captions.add(caption(tab))
   })
 
   expect captions.has("White is swinging, but Blue's rhythm is quicker than this.")
-  expect not captions.any(caption => caption.contains("Blue's rhythm is slower"))
+  expect not captions.any(words => words.contains("Blue's rhythm is slower"))
 }
 
 // `reach` goes from the middle to one end, and `arch` is how far the ends bend away, as a share of

@@ -1,38 +1,26 @@
-import json
 import test_tabs { BrowserTab, becomes_true, css, wait }
-import ./grow
-import ./helpers { counts, open_page, open_round, point_at, shake_at, slip, start_shaking }
-import ./orchard { Best, Records }
+import ./orchard { Best }
+import ./page_steps {
+  counts, dialog_titles, end_round, grip_branch, in_basket, open_page, open_round,
+  records_in_orchard, shake_at, slip, stars_in_orchard, start_shaking, store_records,
+}
 import ./play { Summary }
-import ./tree { Spot }
 
 with test_tabs
-
-// The orchard's total, and then the stars at each tree that has any.
-fn stars_in_orchard(tab: BrowserTab) -> List<Text> {
-  tab.click("Orchard")
-  stars = tab.texts(css(".orchard .stars"))
-  tab.click("Close")
-  stars
-}
 
 test "case 6: Blue shaken by Blue earns two stars, and an abandoned round records only apples" {
   set_time_limit(180s)
   tab = open_page()
   tab.click("Take orders")
-  tree = grow.from_seed(1)
-  point_at(tab, tree.point(Spot { limb: tree.branches[0], along: 0.7 }))
-  tab.pointer_down()
-  tab.pointer_up()
+  grip_branch(tab, :blue)
   start_shaking(tab, 93)
   expect becomes_true(10s, () => tab.is_visible("Order 1, Blue, is filled: 2 stars."))
   expect becomes_true(5s, () => counts(tab) == [32, 0, 9, 41])
-  caught = tab.texts(css(".landings"))[0].cut(' ').0
+  caught = in_basket(tab)
   tab.click("Regrow")
   expect slip(tab) == ["Order 1 of 3 Blue 0 of 4 no strays"] and counts(tab) == [41, 0, 0, 41]
   expect stars_in_orchard(tab) == ["0 of 135 stars"]
-  tab.click("Orchard")
-  expect tab.texts(css(".trees small"))[0] == "{caught} caught · 0 rhythms"
+  expect records_in_orchard(tab)[0] == "{caught} caught · 0 rhythms"
 }
 
 test "case 7: a record from before there were orders is kept, and has no stars" {
@@ -42,8 +30,7 @@ test "case 7: a record from before there were orders is kept, and has no stars" 
   expect stars_in_orchard(tab) == ["0 of 135 stars"]
   shake_at(tab, 93)
   tab.reload()
-  tab.click("Orchard")
-  records = tab.texts(css(".trees small"))
+  records = records_in_orchard(tab)
   expect records[0] == "4 caught · 1 rhythm" and records[12] == "38 caught · 4 rhythms"
 }
 
@@ -51,16 +38,14 @@ test "a round is recorded the moment that it's over, even if the page is reloade
   set_time_limit(180s)
   tab = open_round()
   tab.store(:local, "orchard", `{"bests":[{"tree":2,"stars":0},{"tree":15,"stars":7}]}`)
-  for tempo in [74, 143] { shake_at(tab, tempo) }
-  start_shaking(tab, 93)
-  expect becomes_true(10s, () => slip(tab) == ["The round is over 2 of 9 stars"])
+  end_round(tab, [74, 143, 93], 2)
   tab.reload()
   expect stars_in_orchard(tab) == ["9 of 135 stars", "2 of 9 stars", "0 of 9 stars", "7 of 9 stars"]
 }
 
 // The summary's lines for the three orders, their stars, and then the total and the best.
 fn summary(tab: BrowserTab) -> List<List<Text>> {
-  expect tab.texts(css("dialog h2")) == ["The round is over"]
+  expect dialog_titles(tab) == ["The round is over"]
   stars = List.filled_by(3, i => {
     marks = ".round li:nth-child({i + 1}) .stars"
     "{tab.count(css("{marks} .earned"))}: {tab.name_of(css(marks))}"
@@ -110,7 +95,7 @@ test "after Stay here the rest is picked freely, and ends in the harvest's own s
 
   // Blue goes last, since its last five hold until the whole tree has been thinned.
   for tempo in [117, 175, 96] { shake_at(tab, tempo) }
-  expect tab.texts(css("dialog h2")) == ["The harvest is in"]
+  expect dialog_titles(tab) == ["The harvest is in"]
   expect before[2] == ["2 of 9", "2 of 9"] and slip(tab) == ["The round is over 2 of 9 stars"]
   tab.click("Try again")
   expect slip(tab) == ["Order 1 of 3 Blue 0 of 4 no strays"]
@@ -131,9 +116,7 @@ test "a round that leaves the tree bare has only its own summary" {
 test "regrowing just after the last order closes calls off the summary" {
   set_time_limit(300s)
   tab = open_round()
-  for tempo in [74, 143] { shake_at(tab, tempo) }
-  start_shaking(tab, 93)
-  expect becomes_true(10s, () => slip(tab) == ["The round is over 2 of 9 stars"])
+  end_round(tab, [74, 143, 93], 2)
   tab.click("Regrow")
   wait(3s)
   expect tab.count(css("dialog")) == 0 and stars_in_orchard(tab)[0] == "2 of 135 stars"
@@ -144,7 +127,7 @@ test "Space and Enter, meant for Stop shaking, leave the round's summary open" {
   tab = open_round()
   for tempo in [93, 74, 143] { shake_at(tab, tempo) }
   for key in ["space", "enter"] { tab.press(key) }
-  expect tab.address() == "/" and tab.texts(css("dialog h2")) == ["The round is over"]
+  expect tab.address() == "/" and dialog_titles(tab) == ["The round is over"]
   for key in ["tab", "tab"] { tab.press(key) }
   expect tab.is_focused("Try again")
   tab.press("enter")
@@ -158,9 +141,7 @@ fn open_at_the_end(summary: Summary) -> BrowserTab {
   tab.resize(320, 256)
   if summary == :of_round {
     tab.click("Take orders")
-    for tempo in [93, 74] { shake_at(tab, tempo) }
-    start_shaking(tab, 143)
-    expect becomes_true(10s, () => slip(tab)[0].starts_with("The round is over"))
+    end_round(tab, [93, 74, 143], 9)
   } else {
     for tempo in [74, 143, 117, 175] { shake_at(tab, tempo) }
     start_shaking(tab, 96)
@@ -234,7 +215,7 @@ test "every button's spoken name has all that it shows, whatever the records are
     stars: [none, some(0), some(7)][i / 4],
   })
 
-  tab.store(:local, "orchard", json.encode(Records { bests }))
+  store_records(tab, bests)
   for tempo in [93, 74, 143] { shake_at(tab, tempo) }
   expect_all_spoken(tab, "dialog button")
   tab.click("Stay here")

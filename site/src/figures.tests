@@ -1,5 +1,5 @@
 import test_tabs { becomes_true, css }
-import ./helpers { counts, open_page }
+import ./page_steps { counts, open_page, start_shaking }
 
 with test_tabs
 
@@ -19,8 +19,7 @@ test "each branch shows its apples, and their weight together with its wood's" {
 test "a branch that's shaken bare is lighter and higher, and the counts add up throughout" {
   set_time_limit(120s)
   tab = open_page()
-  tab.type("Tempo", "42")
-  tab.click("Shake for me")
+  start_shaking(tab, 76)
   expect becomes_true(8s, () => counts(tab)[1] > 1)
   [hanging, falling, gathered, crop] = counts(tab) else panic("there aren't four counts")
   expect hanging + falling + gathered == 41 and crop == 41
@@ -34,8 +33,7 @@ test "the gathered apples are split between the basket and the grass" {
   set_time_limit(120s)
   tab = open_page()
   expect tab.is_visible("0 in the basket · 0 in the grass")
-  tab.type("Tempo", "41")
-  tab.click("Shake for me")
+  start_shaking(tab, 74)
   expect becomes_true(8s, () => counts(tab)[2] >= 9)
   numbers = tab.texts(css(".landings"))[0].split(' ').list().filter_map(word => word.to_int())
   expect numbers.sum() == counts(tab)[2] and numbers[0] > numbers[1]

@@ -1,14 +1,14 @@
 // What slow heaves do to a laden tree, however abrupt they are.
 import math { tau }
 import random
-import test_tabs { BrowserTab, css, wait }
+import test_tabs { BrowserTab, wait }
 import ./dice
 import ./hand { Hand, full_pull }
 import ./harvest { Harvest }
 import ./harvest_steps {
   Ending, fallen_after, grips_on, move_by, on_branch, pull_to, random_grip, shake, take_hold,
 }
-import ./helpers { counts, open_page, point_at }
+import ./page_steps { caption, counts, hold_at, open_page, point_at, tempo_shown }
 import ./plane { Vector, direction, xy }
 import ./stem_audit { StemAudit }
 import ./sway { tick }
@@ -16,8 +16,7 @@ import ./tempo { Notch }
 
 // Holds the trunk, and flicks the pointer past a full pull to each side in turn.
 fn flick_trunk(tab: BrowserTab, rest: Duration, heaves: Int) {
-  point_at(tab, xy(0.0, 1.3))
-  tab.pointer_down()
+  hold_at(tab, xy(0.0, 1.3))
   for _ in 0..heaves {
     for side in [0.45, -0.45] {
       point_at(tab, xy(side, 1.3))
@@ -30,8 +29,8 @@ test "flicking tree 7's trunk 24 times a minute drops no fruit" with test_tabs {
   set_time_limit(120s)
   tab = open_page("/?tree=7")
   flick_trunk(tab, 1.25s, 8)
-  expect tab.texts(css(".tempo")) == ["24 shakes a minute"]
-  expect tab.has_text(css(".caption"), "Slow heaves rock the trunk")
+  expect tempo_shown(tab) == 24
+  expect caption(tab).contains("Slow heaves rock the trunk")
   expect counts(tab) == [40, 0, 0, 40]
 }
 
@@ -39,7 +38,7 @@ test "flicking tree 14's trunk 30 times a minute, and letting go, drops no fruit
   set_time_limit(120s)
   tab = open_page("/?tree=14")
   flick_trunk(tab, 1s, 10)
-  expect tab.texts(css(".tempo")) == ["30 shakes a minute"]
+  expect tempo_shown(tab) == 30
   tab.pointer_up()
   wait(5s)
   expect counts(tab) == [39, 0, 0, 39]

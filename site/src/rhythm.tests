@@ -1,8 +1,22 @@
 import test_tabs { BrowserTab, css, wait }
-import ./helpers { counts, open_page, point_at, shake_by_hand }
-import ./plane { xy }
+import ./page_steps {
+  caption, counts, hold_at, open_page, picture, pixel_of, start_shaking, swing_percent, tempo_shown,
+}
+import ./plane { Vector, xy }
 
 with test_tabs
+
+// Drags from side to side about a point, at 75 shakes a minute, and keeps hold.
+fn shake_by_hand(tab: BrowserTab, point: Vector, shakes: Int) {
+  pixel = pixel_of(tab, point)
+  hold_at(tab, point)
+  for _ in 0..shakes {
+    for side in [30.0, -30.0] {
+      tab.point_at(picture(), pixel.x + side, pixel.y)
+      wait(400ms)
+    }
+  }
+}
 
 test "the scale follows a hand's rhythm, and stays there for the steady hand" {
   set_time_limit(120s)
@@ -11,16 +25,15 @@ test "the scale follows a hand's rhythm, and stays there for the steady hand" {
   tab.pointer_up()
   tab.click("Shake for me")
   wait(200ms)
-  expect tab.texts(css(".tempo")) == ["76 shakes a minute"] and tab.value("Tempo") == "42"
+  expect tempo_shown(tab) == 76 and tab.value("Tempo") == "42"
 }
 
 test "the steady hand takes up a new tempo, and goes on shaking at the next bough" {
   set_time_limit(120s)
   tab = open_page()
-  tab.type("Tempo", "96")
-  tab.click("Shake for me")
+  start_shaking(tab, 360)
   wait(2s)
-  expect tab.texts(css(".tempo")) == ["360 shakes a minute"] and counts(tab)[0] == 41
+  expect tempo_shown(tab) == 360 and counts(tab)[0] == 41
   tab.type("Tempo", "42")
   tab.click("Next bough")
   wait(5s)
@@ -34,8 +47,7 @@ test "grabbing the tree takes over from the steady hand" {
   tab = open_page()
   tab.click("Shake for me")
   expect tab.is_visible("Stop shaking")
-  point_at(tab, xy(0.0, 1.0))
-  tab.pointer_down()
+  hold_at(tab, xy(0.0, 1.0))
   expect tab.is_visible("Shake for me")
   expect tab.is_visible("Now shake it to and fro, and keep a steady beat.")
 }
@@ -48,16 +60,14 @@ test "a branch's rhythm shows on its meter, in its row and on the chart" {
   set_time_limit(120s)
   tab = open_page()
   expect tab.is_visible("0 of 5 rhythms found")
-  tab.type("Tempo", "41")
-  tab.click("Shake for me")
+  start_shaking(tab, 74)
   wait(5s)
   expect tab.is_visible("1 of 5 rhythms found")
   expect tab.is_visible("You found White's rhythm: 74 a minute.")
-  expect tab.has_text(css(".caption"), "White ")
+  expect caption(tab).contains("White ")
   expect tab.texts(css("li.alone strong")) == ["White"]
     and tab.texts(css("li.alone .found")) == ["74"]
-  expect number_in(tab, css("[aria-label='White swing']"), "aria-valuenow") > 40.0
-  expect number_in(tab, css("[aria-label='Blue swing']"), "aria-valuenow") < 25.0
+  expect swing_percent(tab, :white) > 40 and swing_percent(tab, :blue) < 25
 
   // The cursor is the chart's first rect, and the bar for notch 0 is its second.
   bar = css(".scale rect:nth-child(43)")

@@ -1,8 +1,8 @@
-import test_tabs { BrowserTab, becomes_true, css, role, wait }
+import test_tabs { BrowserTab, becomes_true, role, wait }
 import ./grow
 import ./harvest_steps { on_branch }
-import ./helpers {
-  color_at, counts, open_page, open_round, shake_at, slip, start_shaking, tree_named,
+import ./page_steps {
+  caption, counts, has_color_of, open_page, open_round, shake_at, slip, start_shaking, walk_to,
 }
 import ./plane { direction }
 import ./tree { Ribbon }
@@ -17,10 +17,7 @@ fn marked(tab: BrowserTab, seed: Int) -> List<Ribbon> {
     tip = tree.point(on_branch(tree, ribbon, 1.0))
 
     // An apple may hang in front of one of its points.
-    [-1.26, 0.0, 1.26].any(angle => {
-      color = color_at(tab, tip + direction(angle) * 0.1)
-      "#{color.r.hex(2)}{color.g.hex(2)}{color.b.hex(2)}" == "{ribbon.color}"
-    })
+    [-1.26, 0.0, 1.26].any(angle => has_color_of(tab, tip + direction(angle) * 0.1, ribbon))
   })
 }
 
@@ -67,22 +64,18 @@ test "T and the button go between the two kinds of play, and each time regrow th
 test "another tree starts a new round, the same tree doesn't, and a reload picks freely" {
   set_time_limit(180s)
   tab = open_round()
-  tab.click("Orchard")
-  tab.click(tree_named("Upright Reinette"))
+  walk_to(tab, "Upright Reinette")
   expect slip(tab) == ["Order 1 of 3 Pink 0 of 4 no strays"] and marked(tab, 13) == [:pink]
   tab.click("Pick freely")
   expect slip(tab) == [] and marked(tab, 13) == [] and counts(tab) == [39, 0, 0, 39]
   tab.click("Take orders")
   tab.back()
   shake_at(tab, 117)
-  tab.click("Orchard")
-  tab.click(tree_named("Round Pippin"))
+  walk_to(tab, "Round Pippin")
   expect slip(tab) == ["Order 1 of 3 Blue 0 of 4 7 strays"]
   tab.reload()
   expect slip(tab) == [] and tab.is_visible("Take orders")
 }
-
-fn caption(tab: BrowserTab) -> Text { tab.texts(css(".caption"))[0] }
 
 test "case 4: when Pink answers, the caption points to Blue from whatever the tempo is now" {
   set_time_limit(180s)

@@ -2,7 +2,10 @@ import test_tabs { BrowserTab, css, wait }
 import ./cyclist { basket_rim, lane }
 import ./grow
 import ./harvest_steps { upper_trunk }
-import ./helpers { color_at, counts, is_ringed, open_page, picture, pixel_of, point_at }
+import ./page_steps {
+  bough_grips, color_at, counts, has_color_of, hold_at, is_held, open_page, picture, pixel_of,
+  point_at, rings_at, start_shaking,
+}
 import ./tree { Ribbon, Spot }
 
 with test_tabs
@@ -18,8 +21,6 @@ test "ripe apples are painted red and unripe ones green, each under its spur" {
   }
 }
 
-fn is_held(tab: BrowserTab) -> Bool { tab.count(css("#tree.held")) == 1 }
-
 fn is_bark(tab: BrowserTab, point: Vector) -> Bool {
   color = color_at(tab, point)
   color.a == 255 and 150 > color.r > color.g > color.b
@@ -30,8 +31,7 @@ test "a pull leans the tree that way, and it comes back when it's let go" {
   tab = open_page()
   beside_trunk = grow.from_seed(1).point(upper_trunk) + xy(0.225, 0.0)
   expect not is_bark(tab, beside_trunk)
-  point_at(tab, xy(0.0, 0.7))
-  tab.pointer_down()
+  hold_at(tab, xy(0.0, 0.7))
   point_at(tab, xy(1.0, 0.7))
   wait(3s)
   expect is_held(tab) and is_bark(tab, beside_trunk)
@@ -43,8 +43,7 @@ test "a pull leans the tree that way, and it comes back when it's let go" {
 test "a press on the meadow holds nothing, even if it's then dragged over the tree" {
   set_time_limit(120s)
   tab = open_page()
-  point_at(tab, xy(3.0, 0.2))
-  tab.pointer_down()
+  hold_at(tab, xy(3.0, 0.2))
   point_at(tab, xy(0.0, 1.0))
   expect not is_held(tab)
 }
@@ -74,8 +73,7 @@ test "caught apples are heaped in the basket" {
   set_time_limit(120s)
   tab = open_page()
   expect not has_apple_at_height(tab, basket_rim + 0.07)
-  tab.type("Tempo", "41")
-  tab.click("Shake for me")
+  start_shaking(tab, 74)
   wait(6s)
   expect counts(tab)[1] == 0 and has_apple_at_height(tab, basket_rim + 0.07)
 }
@@ -94,8 +92,7 @@ test "the cyclist stands wholly in the picture once she has caught White's apple
   tab = open_page()
   tab.resize(1280, 800)
   wait(each(0s, 2s))
-  tab.type("Tempo", "41")
-  tab.click("Shake for me")
+  start_shaking(tab, 74)
   wait(6s)
   expect tab.texts(css(".branches small"))[3].starts_with("0 apples")
   expect tab.is_visible("You found White's rhythm: 74 a minute.")
@@ -117,30 +114,26 @@ test "the ribbons in the picture run from left to right, in the list's order and
   tree = grow.from_seed(1)
   knots =
     tree.branches.map(limb => tree.point(Spot { limb, along: 0.36 })).sorted_by(knot => knot.x)
-  colors = knots.map(knot => color_at(tab, knot + xy(0.1, 0.035)))
-  expect colors.map(color => "#{color.r.hex(2)}{color.g.hex(2)}{color.b.hex(2)}")
-    == Ribbon.all.map(ribbon => "{ribbon.color}")
+  for i, ribbon in Ribbon.all { expect has_color_of(tab, knots[i] + xy(0.1, 0.035), ribbon) }
 }
 
 test "Next bough moves the ring to the next bough, and a pointer brings it to itself" {
   set_time_limit(120s)
   tab = open_page()
-  boughs = grow.from_seed(1).limbs.filter(limb => limb.rank == :bough)
-  grips = boughs.map(bough => bough.curve.point(0.7))
-  expect grips.map(grip => is_ringed(tab, grip)) == [true, false, false]
+  grips = bough_grips()
+  expect rings_at(tab, grips) == [true, false, false]
   tab.click("Next bough")
   wait(200ms)
-  expect grips.map(grip => is_ringed(tab, grip)) == [false, true, false]
+  expect rings_at(tab, grips) == [false, true, false]
   point_at(tab, grips[2])
   wait(200ms)
-  expect grips.map(grip => is_ringed(tab, grip)) == [false, false, true]
+  expect rings_at(tab, grips) == [false, false, true]
 }
 
 test "opening a dialog in the middle of a drag lets go of the tree" {
   set_time_limit(120s)
   tab = open_page()
-  point_at(tab, xy(0.0, 1.0))
-  tab.pointer_down()
+  hold_at(tab, xy(0.0, 1.0))
   expect is_held(tab)
   tab.press("?")
   expect not is_held(tab)

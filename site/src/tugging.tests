@@ -1,7 +1,7 @@
 // What one tug does to a laden tree.
 import math { tau }
 import random
-import test_tabs { BrowserTab, css, wait }
+import test_tabs { BrowserTab, wait }
 import ./dice
 import ./grow
 import ./hand { Hand, full_pull }
@@ -9,7 +9,7 @@ import ./harvest { Harvest }
 import ./harvest_steps {
   Ending, fallen_after, grips_on, on_branch, own_rates, pull_to, random_grip, take_hold,
 }
-import ./helpers { counts, open_page, point_at }
+import ./page_steps { counts, hold_at, is_held, open_page, point_at, swing_percent, tempo_shown }
 import ./plane { direction }
 import ./sway { tick }
 import ./tree { Ribbon }
@@ -18,26 +18,20 @@ import ./tree { Ribbon }
 fn pull_gold(tab: BrowserTab) {
   tree = grow.from_seed(1)
   grip = on_branch(tree, :gold, 0.9)
-  point_at(tab, tree.point(grip))
-  tab.pointer_down()
+  hold_at(tab, tree.point(grip))
   point_at(tab, tree.point(grip) + Hand(tree, grip).across)
   wait(4s)
-  expect tab.count(css("#tree.held")) == 1
-}
-
-fn gold_meter(tab: BrowserTab) -> Int {
-  percent = tab.attribute(css("[aria-label='Gold swing']"), "aria-valuenow")?.to_int()
-  percent else panic("the meter has no figure")
+  expect is_held(tab)
 }
 
 test "Gold swings when it's pulled aside and let go, but keeps its apples" with test_tabs {
   set_time_limit(120s)
   tab = open_page()
   pull_gold(tab)
-  held = gold_meter(tab)
+  held = swing_percent(tab, :gold)
   tab.pointer_up()
   wait(1s)
-  expect held < 5 and gold_meter(tab) > 15
+  expect held < 5 and swing_percent(tab, :gold) > 15
   wait(4s)
   expect counts(tab) == [41, 0, 0, 41] and tab.is_visible("0 of 5 rhythms found")
 }
@@ -49,7 +43,7 @@ test "Gold keeps its apples when Shake for me takes over from a pull" with test_
   pull_gold(tab)
   tab.press("s")
   wait(10s)
-  expect tab.is_visible("Stop shaking") and tab.texts(css(".tempo")) == ["23 shakes a minute"]
+  expect tab.is_visible("Stop shaking") and tempo_shown(tab) == 23
   expect counts(tab) == [41, 0, 0, 41]
 }
 

@@ -1,7 +1,10 @@
 // What can be seen and reached in a small window.
-import test_tabs { BoundingBox, BrowserTab, becomes_true, css, open_blank_tab }
+import test_tabs { BoundingBox, BrowserTab, becomes_true, css }
 import ./cyclist { lane }
-import ./helpers { open_page, picture, pixel_of, point_at, shake_at, slip, start_shaking }
+import ./page_steps {
+  caption, hold_at, is_held, open_page, open_window, picture, pixel_of, shake_at, slip,
+  start_shaking,
+}
 import ./plane { xy }
 
 with test_tabs
@@ -21,13 +24,13 @@ fn playing_area(tab: BrowserTab) -> BoundingBox {
 
 fn expect_playable(tab: BrowserTab, width: Int, height: Int) {
   window = BoundingBox { x: 0.0, y: 0.0, width: F64(width), height: F64(height) }
-  (tree, caption) = (tab.bounding_box(picture()), tab.bounding_box(css(".caption")))
+  (tree, advice) = (tab.bounding_box(picture()), tab.bounding_box(css(".caption")))
   expect min(tree.width, tree.height) >= 150.0 and is_within(tree, window)
-  expect is_within(caption, window) and not caption.overlaps(playing_area(tab))
+  expect is_within(advice, window) and not advice.overlaps(playing_area(tab))
   panel = tab.bounding_box(css("aside"))
-  expect is_within(panel, window) and not panel.overlaps(tree) and not panel.overlaps(caption)
+  expect is_within(panel, window) and not panel.overlaps(tree) and not panel.overlaps(advice)
   expect not tab.overflows_horizontally(css("html, aside, aside button, .caption"))
-  others = [tree, caption, panel]
+  others = [tree, advice, panel]
   for words in tab.bounding_boxes(css(".slip > *")) {
     expect is_within(words, window) and not others.any(other => other.overlaps(words))
   }
@@ -41,9 +44,8 @@ test "in a small, wide window the tree can be grabbed, the order read and the co
   tab.click("Take orders")
   expect slip(tab) == ["Order 1 of 3 Blue 0 of 4 no strays"]
   expect_playable(tab, width, height)
-  point_at(tab, xy(0.0, 1.0))
-  tab.pointer_down()
-  expect tab.count(css("#tree.held")) == 1
+  hold_at(tab, xy(0.0, 1.0))
+  expect is_held(tab)
   tab.pointer_up()
   tab.click("Shake for me")
   expect tab.is_visible("Stop shaking")
@@ -67,7 +69,7 @@ test "every window from 320 by 256 up is playable, and the longest caption doesn
 
   tab.resize(440, 400)
   start_shaking(tab, 175)
-  expect becomes_true(8s, () => tab.has_text(css(".caption"), "Violet has caught the rhythm!"))
+  expect becomes_true(8s, () => caption(tab).contains("Violet has caught the rhythm!"))
   for i, width in widths {
     tab.resize(width, height)
     expect_playable(tab, width, height)
@@ -85,11 +87,7 @@ fn expect_reachable(tab: BrowserTab, window: BoundingBox, controls: [Text]) {
 
 test "in the smallest windows, every control of the panel and the dialogs can be scrolled to" {
   set_time_limit(300s)
-  tab = open_blank_tab()
-  if each(true, false) { tab.add_touch_screen() }
-  tab.resize(320, 256)
-  tab.set_frame_rate(10)
-  tab.visit("/")
+  tab = open_window(320, 256, has_touch: each(true, false))
   tab.click("Take orders")
   for tempo in [74, 143, 93] { shake_at(tab, tempo) }
   window = BoundingBox { x: 0.0, y: 0.0, width: 320.0, height: 256.0 }
