@@ -1,8 +1,8 @@
-import test_tabs { BrowserTab, becomes_true, css, wait }
+import test_tabs { becomes_true, css, wait }
 import ./orchard { Best }
 import ./page_steps {
-  counts, dialog_titles, full_crop, in_basket, open_page, picture, records_in_orchard,
-  start_shaking, store_records, tree_named, walk_to,
+  counts, dialog_titles, full_crop, in_basket, open_page, records_in_orchard, start_shaking,
+  store_records, tree_named, walk_to,
 }
 
 with test_tabs
@@ -86,80 +86,6 @@ test "the keys in the help do what it says" {
   expect tab.is_visible("Shake for me")
   tab.press("o")
   expect dialog_titles(tab) == ["The orchard"]
-}
-
-test "on a phone, the tree and the steady hand's button are in view together" {
-  set_time_limit(120s)
-  tab = open_page()
-  tab.resize(390, 800)
-  expect not tab.overflows_horizontally(css("html"))
-    and not tab.overflows_horizontally(css("aside"))
-  (tree, button) = (tab.bounding_box(picture()), tab.bounding_box("Shake for me"))
-  expect tree.width == 390.0
-    and tree.y + tree.height < button.y
-    and button.y + button.height <= 800.0
-}
-
-// What a person needs in order to play, and can't wholly see in a window of this size.
-fn out_of_view(tab: BrowserTab, width: Int, height: Int) -> List<Text> {
-  tab.resize(width, height)
-  needs: List<Text> = [picture(), "Tempo", "Shake for me", "Next bough"]
-  panel = tab.bounding_box(css("aside"))
-  needs.filter(target => {
-    box = tab.bounding_box(target)
-    bottom = if target == picture() { F64(height) } else { panel.y + panel.height }
-    not (0.0 <= box.x < box.x + box.width <= F64(width)
-      and 0.0 <= box.y < box.y + box.height <= bottom <= F64(height))
-  })
-}
-
-test "on a phone held sideways, the tree and its controls are all in view" {
-  set_time_limit(120s)
-  expect out_of_view(open_page("/?tree=14"), 800, 380) == []
-}
-
-// The narrowest are what's left of a phone beside its browser's bars.
-const screens: List<(Int, Int)> = [
-  (280, 653), (320, 480), (320, 568), (330, 844), (360, 640), (360, 700), (375, 667), (390, 769),
-  (414, 736), (430, 932), (449, 900), (480, 854), (600, 960), (768, 1024),
-]
-
-test "the tree and its controls are in view on phones and tablets, either way up" {
-  set_time_limit(120s)
-  tab = open_page()
-  for (short, long) in screens {
-    expect out_of_view(tab, long, short) == [] and out_of_view(tab, short, long) == []
-  }
-}
-
-// Whether the order is wholly in the window, and lies over neither the picture nor the panel.
-fn is_order_in_the_clear(tab: BrowserTab, width: Int, height: Int) -> Bool {
-  slip = tab.bounding_box(css(".slip"))
-  0.0 <= slip.x < slip.x + slip.width <= F64(width)
-    and 0.0 <= slip.y < slip.y + slip.height <= F64(height)
-    and not tab.overflows_horizontally(css(".slip"))
-    and not slip.overlaps(tab.bounding_box(picture()))
-    and not slip.overlaps(tab.bounding_box(css("aside")))
-}
-
-test "case 8: the open order is in view with the tree and its controls, and hides none of them" {
-  set_time_limit(120s)
-  tab = open_page()
-  tab.click("Take orders")
-  for (short, long) in screens + [(390, 700), (380, 800), (310, 700), (1080, 1920)] {
-    for (width, height) in [(short, long), (long, short)] {
-      expect out_of_view(tab, width, height) == [] and is_order_in_the_clear(tab, width, height)
-    }
-  }
-}
-
-test "the masthead's buttons keep to one row beside the picture" {
-  set_time_limit(120s)
-  tab = open_page()
-  for label in ["Take orders", "Pick freely"] {
-    expect tab.bounding_box("Help").y.is_near(tab.bounding_box("Orchard").y, 2.0)
-    tab.click(label)
-  }
 }
 
 test "nothing that a person does at random breaks the page" {

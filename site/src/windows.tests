@@ -1,4 +1,4 @@
-// What can be seen and reached in a small window.
+// What can be seen and reached in a window of each size.
 import test_tabs { BoundingBox, BrowserTab, becomes_true, css }
 import ./cyclist { lane }
 import ./page_steps {
@@ -9,11 +9,16 @@ import ./plane { xy }
 
 with test_tabs
 
+// Resizes the window, and returns its box.
+fn resize(tab: BrowserTab, width: Int, height: Int) -> BoundingBox {
+  tab.resize(width, height)
+  BoundingBox { x: 0.0, y: 0.0, width: F64(width), height: F64(height) }
+}
+
+// A box with no area is within nothing.
 fn is_within(inner: BoundingBox, outer: BoundingBox) -> Bool {
-  outer.x <= inner.x
-    and inner.x + inner.width <= outer.x + outer.width
-    and outer.y <= inner.y
-    and inner.y + inner.height <= outer.y + outer.height
+  outer.x <= inner.x < inner.x + inner.width <= outer.x + outer.width
+    and outer.y <= inner.y < inner.y + inner.height <= outer.y + outer.height
 }
 
 // The part of the window where a branch or the basket can be, from the top of the picture down to
@@ -22,34 +27,40 @@ fn playing_area(tab: BrowserTab) -> BoundingBox {
   BoundingBox { ..tab.bounding_box(picture()), height: pixel_of(tab, xy(0.0, lane + 0.2)).y }
 }
 
-fn expect_playable(tab: BrowserTab, width: Int, height: Int) {
-  window = BoundingBox { x: 0.0, y: 0.0, width: F64(width), height: F64(height) }
+// The order is wholly in the window, and lies over nothing else.
+fn expect_order_readable(tab: BrowserTab, window: BoundingBox) {
+  others = [picture(), css(".caption"), css("aside")].map(target => tab.bounding_box(target))
+  expect not tab.overflows_horizontally(css(".slip"))
+  for box in [tab.bounding_box(css(".slip"))] + tab.bounding_boxes(css(".slip > *")) {
+    expect is_within(box, window) and not others.any(other => other.overlaps(box))
+  }
+}
+
+// These are the rules for every window from 320 by 256 up.
+fn expect_playable(tab: BrowserTab, window: BoundingBox) {
   (tree, advice) = (tab.bounding_box(picture()), tab.bounding_box(css(".caption")))
   expect min(tree.width, tree.height) >= 150.0 and is_within(tree, window)
   expect is_within(advice, window) and not advice.overlaps(playing_area(tab))
   panel = tab.bounding_box(css("aside"))
   expect is_within(panel, window) and not panel.overlaps(tree) and not panel.overlaps(advice)
   expect not tab.overflows_horizontally(css("html, aside, aside button, .caption"))
-  others = [tree, advice, panel]
-  for words in tab.bounding_boxes(css(".slip > *")) {
-    expect is_within(words, window) and not others.any(other => other.overlaps(words))
-  }
+  expect_order_readable(tab, window)
 }
 
 test "in a small, wide window the tree can be grabbed, the order read and the controls reached" {
   set_time_limit(120s)
   (width, height) = each((320, 256), (360, 320), (390, 360), (500, 480), (568, 320))
   tab = open_page()
-  tab.resize(width, height)
+  window = resize(tab, width, height)
   tab.click("Take orders")
   expect slip(tab) == ["Order 1 of 3 Blue 0 of 4 no strays"]
-  expect_playable(tab, width, height)
+  expect_playable(tab, window)
   hold_at(tab, xy(0.0, 1.0))
   expect is_held(tab)
   tab.pointer_up()
   tab.click("Shake for me")
   expect tab.is_visible("Stop shaking")
-  expect_playable(tab, width, height)
+  expect_playable(tab, window)
 }
 
 // These have the sizes on both sides of each change of layout.
@@ -62,8 +73,7 @@ test "every window from 320 by 256 up is playable, and the longest caption doesn
   tab = open_page("/?tree=9")
   tab.click("Take orders")
   pictures = widths.map(width => {
-    tab.resize(width, height)
-    expect_playable(tab, width, height)
+    expect_playable(tab, resize(tab, width, height))
     tab.bounding_box(picture())
   })
 
@@ -71,8 +81,7 @@ test "every window from 320 by 256 up is playable, and the longest caption doesn
   start_shaking(tab, 175)
   expect becomes_true(8s, () => caption(tab).contains("Violet has caught the rhythm!"))
   for i, width in widths {
-    tab.resize(width, height)
-    expect_playable(tab, width, height)
+    expect_playable(tab, resize(tab, width, height))
     expect tab.bounding_box(picture()) == pictures[i]
   }
 }
@@ -90,14 +99,12 @@ test "in the smallest windows, every control of the panel and the dialogs can be
   tab = open_window(320, 256, has_touch: each(true, false))
   tab.click("Take orders")
   for tempo in [74, 143, 93] { shake_at(tab, tempo) }
-  window = BoundingBox { x: 0.0, y: 0.0, width: 320.0, height: 256.0 }
-  expect_reachable(tab, window, ["Next tree", "Try again", "Stay here"])
+  expect_reachable(tab, resize(tab, 320, 256), ["Next tree", "Try again", "Stay here"])
   tab.click("Stay here")
   for (width, height) in [(320, 256), (320, 321), (320, 417), (561, 256)] {
-    tab.resize(width, height)
-    expect_playable(tab, width, height)
-    smallest = BoundingBox { ..window, width: F64(width), height: F64(height) }
-    expect_reachable(tab, smallest, [
+    window = resize(tab, width, height)
+    expect_playable(tab, window)
+    expect_reachable(tab, window, [
       "Tempo",
       "Shake for me",
       "Next bough",
@@ -110,10 +117,73 @@ test "in the smallest windows, every control of the panel and the dialogs can be
     ])
 
     tab.click("Orchard")
-    expect_reachable(tab, smallest, [css(".trees button:last-child"), "Close"])
+    expect_reachable(tab, window, [css(".trees button:last-child"), "Close"])
     tab.click("Close")
     tab.click("Help")
-    expect_reachable(tab, smallest, ["Close"])
+    expect_reachable(tab, window, ["Close"])
     tab.click("Close")
+  }
+}
+
+// All that a person needs in order to play can be seen whole, without scrolling.
+fn expect_controls_in_view(tab: BrowserTab, window: BoundingBox) {
+  panel = tab.bounding_box(css("aside"))
+  expect is_within(tab.bounding_box(picture()), window) and is_within(panel, window)
+  controls: List<Text> = ["Tempo", "Shake for me", "Next bough"]
+  expect controls.filter(control => not is_within(tab.bounding_box(control), panel)) == []
+}
+
+test "on a phone, the tree and the steady hand's button are in view together" {
+  set_time_limit(120s)
+  tab = open_page()
+  tab.resize(390, 800)
+  expect not tab.overflows_horizontally(css("html"))
+    and not tab.overflows_horizontally(css("aside"))
+  (tree, button) = (tab.bounding_box(picture()), tab.bounding_box("Shake for me"))
+  expect tree.width == 390.0
+    and tree.y + tree.height < button.y
+    and button.y + button.height <= 800.0
+}
+
+test "on a phone held sideways, the tree and its controls are all in view" {
+  set_time_limit(120s)
+  tab = open_page("/?tree=14")
+  expect_controls_in_view(tab, resize(tab, 800, 380))
+}
+
+// The narrowest are what's left of a phone beside its browser's bars.
+const screens: List<(Int, Int)> = [
+  (280, 653), (320, 480), (320, 568), (330, 844), (360, 640), (360, 700), (375, 667), (390, 769),
+  (414, 736), (430, 932), (449, 900), (480, 854), (600, 960), (768, 1024),
+]
+
+test "the tree and its controls are in view on phones and tablets, either way up" {
+  set_time_limit(120s)
+  tab = open_page()
+  for (short, long) in screens {
+    expect_controls_in_view(tab, resize(tab, long, short))
+    expect_controls_in_view(tab, resize(tab, short, long))
+  }
+}
+
+test "the open order is in view with the tree and its controls, and hides none of them" {
+  set_time_limit(120s)
+  tab = open_page()
+  tab.click("Take orders")
+  for (short, long) in screens + [(390, 700), (380, 800), (310, 700), (1080, 1920)] {
+    for (width, height) in [(short, long), (long, short)] {
+      window = resize(tab, width, height)
+      expect_controls_in_view(tab, window)
+      expect_order_readable(tab, window)
+    }
+  }
+}
+
+test "the masthead's buttons keep to one row beside the picture" {
+  set_time_limit(120s)
+  tab = open_page()
+  for label in ["Take orders", "Pick freely"] {
+    expect tab.bounding_box("Help").y.is_near(tab.bounding_box("Orchard").y, 2.0)
+    tab.click(label)
   }
 }
