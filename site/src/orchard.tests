@@ -1,3 +1,6 @@
+import test_tabs { becomes_true, css, wait }
+import ./page_steps { counts, full_crop, open_page, start_shaking, tree_named, walk_to }
+
 expect [name_of(1), name_of(7), name_of(15)]
   == ["Round Pippin", "Spreading Pearmain", "Weeping Reinette"]
 
@@ -5,25 +8,31 @@ expect after(1) == 2 and after(15) == 1
 expect number_from("15") == 15
 expect ["", "0", "16", "-3", "pear", "99999999999999999999"].all(text => number_from(text) == 1)
 
-test "a record only ever improves, and belongs to one tree" {
-  var records = Records {}
-  records.note(Best { tree: 2, caught: 30, rhythms: 3 })
-  records.note(Best { tree: 5, caught: 1, rhythms: 1 })
-  records.note(Best { tree: 2, caught: 12, rhythms: 5 })
-  expect records.best_at(2) == Best { tree: 2, caught: 30, rhythms: 5 }
-  expect records.best_at(5) == Best { tree: 5, caught: 1, rhythms: 1 }
-  expect records.best_at(1) == Best { tree: 1 }
+test "a tree that's chosen in the orchard has its own address, and Back returns" with test_tabs {
+  set_time_limit(120s)
+  tab = open_page("/?tree=pear")
+  tab.click("Shake for me")
+  tab.click("Orchard")
+  expect tab.count(css(".trees button")) == 15
+  tab.click(tree_named("Weeping Pippin"))
+  expect tab.address() == "/?tree=5" and tab.is_visible("Weeping Pippin · tree 5 of 15")
+  expect counts(tab) == full_crop(5) and full_crop(5) != full_crop(1)
+  expect tab.is_visible("Shake for me") and tab.count(css("dialog")) == 0
+  tab.reload()
+  expect counts(tab) == full_crop(5)
+  tab.back()
+  expect tab.is_visible("Round Pippin · tree 1 of 15") and counts(tab) == full_crop(1)
 }
 
-test "the best finished round is kept at each tree, whatever is noted later, and they're summed" {
-  var records = Records {}
-  records.note(Best { tree: 1, caught: 20, stars: 9 })
-  records.note(Best { tree: 1, caught: 9, stars: 5 })
-  records.note(Best { tree: 1, caught: 30 })
-  records.note(Best { tree: 7, stars: 0 })
-  records.note(Best { tree: 15, stars: 2 })
-  records.note(Best { tree: 15, stars: 4 })
-  expect records.best_at(1) == Best { tree: 1, caught: 30, stars: 9 }
-  expect records.best_at(7).stars == 0 and records.best_at(8).stars is none
-  expect records.total_stars() == 13 and all_stars == 135
+test "choosing the same tree keeps its harvest, and regrowing in mid-fall starts afresh"
+    with test_tabs {
+  set_time_limit(120s)
+  tab = open_page()
+  start_shaking(tab, 74)
+  expect becomes_true(8s, () => counts(tab)[1] > 1)
+  walk_to(tab, "Round Pippin")
+  expect counts(tab)[1] > 0
+  tab.click("Regrow")
+  wait(1s)
+  expect counts(tab) == full_crop(1) and tab.is_visible("Shake for me")
 }

@@ -166,6 +166,17 @@ pub fn is_chart_empty(tab: BrowserTab) -> Bool {
 
 pub fn dialog_titles(tab: BrowserTab) -> List<Text> { tab.texts(css("dialog h2")) }
 
+// A round's summary: the lines for the three orders, their stars, and then the total and the best.
+pub fn round_summary(tab: BrowserTab) -> List<List<Text>> {
+  expect dialog_titles(tab) == ["The round is over"]
+  stars = List.filled_by(3, i => {
+    marks = ".round li:nth-child({i + 1}) .stars"
+    "{tab.count(css("{marks} .earned"))}: {tab.name_of(css(marks))}"
+  })
+
+  [tab.texts(css(".round li :is(p, small)")), stars, tab.texts(css(".round dd"))]
+}
+
 // A tree's button in the orchard, whose whole name has its record too.
 pub fn tree_named(name: Str) -> Text { css(".trees button", showing: name) }
 
