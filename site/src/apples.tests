@@ -1,6 +1,8 @@
 import ./apple { Apple, Ripeness }
 import ./crop { Tally }
 import ./cyclist { basket_rim }
+import ./harvest { Harvest }
+import ./harvest_steps { shake, take_hold, trunk }
 import ./load { Wood }
 import ./plane { xy }
 
@@ -59,4 +61,20 @@ test "an apple ends in the basket just if it gets there before it touches the gr
   }
 
   expect crop.apples[0].place == :gathered(if is_in_time { :basket } else { :grass })
+}
+
+test "on tree 12, no apple bounces off the grass and into the basket" {
+  var harvest = Harvest(12), grounded = Set<Size>()
+  take_hold(edit harvest, trunk)
+  for notch in 36..=78 {
+    for _ in 0..60 {
+      _ = shake(edit harvest, notch, tick)
+      for id, body in harvest.apples.bodies {
+        if body.center.y <= 0.0 { grounded.add(id) }
+      }
+    }
+  }
+
+  expect grounded.size > 0 and harvest.apples.caught.size > 0
+  expect harvest.apples.caught.filter(id => grounded.has(id)) == []
 }

@@ -5,13 +5,11 @@ import test_tabs { BrowserTab, wait }
 import ./dice
 import ./grow
 import ./hand { Hand }
-import ./harvest { Harvest }
-import ./harvest_steps { fallen_after, move_by, own_rates, random_grip, take_hold, trunk }
+import ./harvest_steps { Stroke, trunk }
 import ./page_steps { caption, hold_at, open_page, picture, pixel_of, tempo_shown }
 import ./plane { Vector, direction, xy }
 import ./sway { Sway, tick }
 import ./tempo { Notch, rate_of }
-import ./tree { Ribbon }
 
 fn open_phone() -> BrowserTab {
   tab = open_page()
@@ -55,15 +53,6 @@ test "an arched stroke at 74 is told that Blue's rhythm is quicker, never slower
   expect not captions.any(words => words.contains("Blue's rhythm is slower"))
 }
 
-// `reach` goes from the middle to one end, and `arch` is how far the ends bend away, as a share of
-// that.
-data Stroke { reach: Vector, arch: F64 }
-
-// `side` runs from -1 to 1.
-fn Stroke.point(self, side: F64) -> Vector {
-  @reach * side + @reach.perpendicular() * (@arch * side * side)
-}
-
 // Whether a hand that follows `path` reads its tempo to within a notch, in every tick of the
 // five shakes after its first three. The path takes the angle through a shake.
 fn is_timed(sway: Sway, take hand: Hand, notch: Notch, path: fn(F64) -> Vector) -> Bool {
@@ -103,42 +92,4 @@ test "a shake is timed after a long drag in any direction, and so is a circle of
   hand.move_by(direction(tau * F64(each(0..8)) / 8.0) * 4.0)
   _ = hand.push(sway)
   expect is_timed(sway, hand, notch, angle => xy(size * angle.sin(), 0.0))
-}
-
-// Moves the pointer along a stroke for a tick. `side_at` takes the seconds since the harvest began.
-fn follow(edit harvest: Harvest, stroke: Stroke, side_at: fn(F64) -> F64) {
-  move = stroke.point(side_at(harvest.seconds + tick)) - stroke.point(side_at(harvest.seconds))
-  move_by(edit harvest, move)
-  _ = harvest.advance(tick)
-}
-
-test "a wide stroke with a full arch finds every rhythm from the trunk" {
-  set_time_limit(120s)
-  laden = Harvest(each(1..=15))
-  stroke = Stroke { reach: xy(2.0, 0.0), arch: each(1.0, -1.0) / 3.0 }
-  for i, rate in own_rates(laden) {
-    var harvest = copy laden
-    take_hold(edit harvest, trunk)
-    while harvest.seconds < 10.0 and not harvest.ear.found.has(Ribbon.all[i]) {
-      follow(edit harvest, stroke, seconds => (tau * rate * seconds).sin())
-    }
-
-    expect harvest.ear.found.has(Ribbon.all[i])
-  }
-}
-
-test "wide, arched heaves drop no fruit, whether they're smooth or abrupt" (luck: u32) {
-  set_time_limit(120s)
-  var rng = random.new(luck)
-  var harvest = Harvest(rng.between(1, 15))
-  take_hold(edit harvest, random_grip(harvest.tree, edit rng))
-  reach = direction(dice.between(edit rng, 0.0, tau)) * dice.between(edit rng, 0.5, 4.0)
-  stroke = Stroke { reach, arch: dice.jitter(edit rng, 1.0 / 3.0) }
-  rate = if rng.chance(0.5) { 0.5 } else { dice.between(edit rng, 0.3, 0.5) }
-  haste = dice.between(edit rng, 0.0, 4.0).exp2()
-  for _ in 0..rng.between(600, 1500) {
-    follow(edit harvest, stroke, seconds => (haste * (tau * rate * seconds).sin()).clamp(-1.0, 1.0))
-  }
-
-  expect fallen_after(harvest, :let_go) == 0
 }

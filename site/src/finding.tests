@@ -1,23 +1,98 @@
-// What the page says about rhythms, when a person changes grip or tempo in mid-swing.
+// When a rhythm is found, and the tempo that's shown for it. Finding them on a bare tree is in
+// harvest.tests, since only that can strip a tree without shaking it.
 import math { tau }
 import random { Rng }
+import test_tabs { becomes_true, css, wait }
 import ./advice
 import ./dice
-import ./hand { Hand }
+import ./hand { full_pull }
 import ./happening { Happening }
 import ./harvest { Harvest }
 import ./harvest_steps {
-  first_bough, keep_time, move_by, on_branch, own_notches, pull_to, shake, sweep, take_hold, trunk,
+  Stroke, first_bough, follow, keep_time, move_by, on_branch, outer_first_bough, own_notches,
+  own_rates, pull_to, ringing_rate, set_ringing, shake, sweep, take_hold, trunk,
 }
-import ./sway { Push, Sway, tick }
-import ./tempo { Notch, notch_near, rate_of }
-import ./tree { Ribbon, Spot }
+import ./page_steps {
+  counts, finish_shaking, found_tempos, grip_branch, open_small, shake_at, start_shaking,
+}
+import ./plane { xy }
+import ./sway { tick }
+import ./tempo { Notch, rate_of }
+import ./tree { Ribbon }
 
-// Swings a branch by its own tip, and lets it ring as the hand moves to the trunk.
-fn set_ringing(edit harvest: Harvest, ribbon: Ribbon) {
-  take_hold(edit harvest, on_branch(harvest.tree, ribbon, 0.9))
-  _ = shake(edit harvest, notch_near(ringing_rate(harvest, ribbon)), 4.0)
+type Manner = smooth | abrupt
+
+// Shakes the trunk by hand at `pitch` times a branch's rate, which quickens as it lightens. Returns
+// whether that finds its rhythm and brings down `apples` of its fruit within eight seconds.
+fn wakes(take harvest: Harvest, ribbon: Ribbon, manner: Manner, pitch: F64, apples: Int) -> Bool {
   take_hold(edit harvest, trunk)
+  ids = harvest.tree.apples_on(ribbon)
+  var phase = 0.0, rate = 0.0, load = 0
+  while harvest.seconds < 8.0 {
+    if harvest.crop.loads[0] != load {
+      load = harvest.crop.loads[0]
+      rate = pitch * own_rates(harvest)[Int(ribbon)]
+    }
+
+    phase += tau * rate * tick
+    reach = if manner == :smooth { phase.sin() } else { phase.sin().sign() }
+    pull_to(edit harvest, xy(full_pull * reach, 0.0))
+    _ = harvest.advance(tick)
+    fallen = ids.count(id => harvest.crop.apples[id].place != :hanging)
+    if fallen >= apples and harvest.ear.found.has(ribbon) { return true }
+  }
+
+  false
+}
+
+test "shaking by hand from 74 a minute finds White's rhythm and strips it, smoothly or abruptly" {
+  laden = Harvest(1)
+  rate = own_rates(laden)[Int(Ribbon.white)]
+  expect wakes(laden, :white, each(Manner.all), 74.0 / 60.0 / rate, 9)
+}
+
+test "every rhythm can be found by hand, and soon brings fruit down, smoothly or abruptly" {
+  set_time_limit(120s)
+  laden = Harvest(each(1..=15))
+  manner = each(Manner.all)
+  for ribbon in Ribbon.all {
+    expect [1.0, 1.03, 0.97, 1.06, 0.94].any(pitch => wakes(laden, ribbon, manner, pitch, 3))
+  }
+}
+
+test "a wide stroke with a full arch finds every rhythm from the trunk" {
+  set_time_limit(120s)
+  laden = Harvest(each(1..=15))
+  stroke = Stroke { reach: xy(2.0, 0.0), arch: each(1.0, -1.0) / 3.0 }
+  for i, rate in own_rates(laden) {
+    var harvest = copy laden
+    take_hold(edit harvest, trunk)
+    while harvest.seconds < 10.0 and not harvest.ear.found.has(Ribbon.all[i]) {
+      follow(edit harvest, stroke, seconds => (tau * rate * seconds).sin())
+    }
+
+    expect harvest.ear.found.has(Ribbon.all[i])
+  }
+}
+
+test "a person's uneven shaking is enough to find a rhythm and bring its fruit down" {
+  var harvest = Harvest(1), rng = random.new(each(0..10))
+  take_hold(edit harvest, outer_first_bough)
+  for stroke in 0..24 {
+    // Each stroke's time is out by up to a tenth, and its length by up to a third.
+    ticks = rng.between(43, 53)
+    length = dice.between(edit rng, 0.4, 0.8) * (if stroke % 2 == 0 { 1.0 } else { -1.0 })
+    for _ in 0..ticks {
+      move_by(edit harvest, xy(length / F64(ticks), 0.0))
+      _ = harvest.advance(tick)
+    }
+  }
+
+  expect harvest.ear.found.has(:white)
+  hanging = harvest.branches().map(branch => branch.hanging)
+  expect hanging[Int(Ribbon.white)] == 0
+    and hanging[Int(Ribbon.gold)] == 8
+    and hanging[Int(Ribbon.pink)] == 7
 }
 
 // White's rhythm on the first tree is at notch 41.
@@ -46,21 +121,6 @@ test "the tempo that the page opens with is too slow to be the rhythm of tree 5'
   expect harvest.ear.found.is_empty()
   _ = shake(edit harvest, 42, 5.0)
   expect harvest.found_tempo(:pink) == 42
-}
-
-// How many times a second a branch swings when it's tapped, with the fruit that it has now.
-fn ringing_rate(harvest: Harvest, ribbon: Ribbon) -> F64 {
-  limb = harvest.tree.branches[Int(ribbon)]
-  var sway = Sway(harvest.tree, harvest.crop), turns = List<F64>()
-  tip = Spot { limb, along: 1.0 }
-  sway.step(harvest.tree, [Push { spot: tip, force: Hand(harvest.tree, tip).across * 100.0 }])
-  for step in 0..360 {
-    was_rising = sway.speeds[limb] > 0.0
-    sway.step(harvest.tree, [])
-    if was_rising and sway.speeds[limb] <= 0.0 { turns.push(F64(step) * tick) }
-  }
-
-  F64(turns.size - 1) / (turns[turns.size - 1] - turns[0])
 }
 
 type Style = steady | jerky | pulling | resting
@@ -151,56 +211,51 @@ test "however the rhythms are found, each is kept as a tempo of its own that loo
   expect tempos == own_notches(regrown)
 }
 
-test "the chart doesn't credit a shiver with the swing that's left over from a branch's rhythm" {
-  var harvest = Harvest(1)
-  take_hold(edit harvest, first_bough)
-  _ = shake(edit harvest, 43, 6.0)
-  _ = shake(edit harvest, 96, 6.0)
-  expect harvest.ear.answers[43].swing > 2.0 and harvest.ear.answers[43].soloist == :white
-  expect harvest.ear.answers[96].swing < 0.3 and harvest.ear.answers[96].soloist is none
+test "one shake that finds two rhythms gives each branch its own" with test_tabs {
+  set_time_limit(180s)
+  tab = open_small(address: "/?tree=13")
+  shake_at(tab, 87)
+  expect found_tempos(tab) == ["White 98", "Violet 78"]
 }
 
-// Lets the tree come to rest, and then finds the top speed that a tempo gives to any branch's tip.
-fn top_speed_from_rest(take harvest: Harvest, notch: Notch, seconds: Int) -> F64 {
-  var calm = harvest, most = 0.0
-  calm.hand = none
-  _ = calm.advance(15.0)
-  take_hold(edit calm, trunk)
-  for _ in 0..seconds * 120 {
-    tips = Ribbon.all.map(ribbon => calm.curve_of(ribbon).point(1.0))
-    _ = shake(edit calm, notch, tick)
-    for i, ribbon in Ribbon.all {
-      most = max(most, (calm.curve_of(ribbon).point(1.0) - tips[i]).length() / tick)
-    }
-  }
-
-  most
+test "a shake that's too slow to loosen anything is told the branch's own tempo" with test_tabs {
+  set_time_limit(180s)
+  tab = open_small()
+  start_shaking(tab, 62)
+  expect becomes_true(10s, () => tab.count(css(".toast")) == 1)
+  expect tab.is_visible("You found White's rhythm: 74 a minute.")
+  finish_shaking(tab)
+  expect found_tempos(tab) == ["White 74"] and counts(tab) == [41, 0, 0, 41]
 }
 
-test "whatever was swinging before, a tempo's bar shows what that tempo does to a tree at rest" {
-  set_time_limit(120s)
-  seed = each(1..=15)
-  var rng = random.new(seed)
-  for ribbon in Ribbon.all {
-    var harvest = Harvest(seed)
-    rhythm = notch_near(ringing_rate(harvest, ribbon))
-    take_hold(edit harvest, trunk)
-    if rng.chance(0.5) {
-      set_ringing(edit harvest, ribbon)
-    } else {
-      _ = shake(edit harvest, rhythm, 6.0)
-    }
-
-    // Any tempo but those that would keep that branch going.
-    notch: Notch = (rhythm + rng.between(10, 87)) % 97
-    before = top_speed_from_rest(harvest, notch, 12)
-    _ = shake(edit harvest, notch, 12.0)
-
-    // Fruit that has fallen meanwhile changes what the tempo does.
-    after = top_speed_from_rest(harvest, notch, 12)
-    (least, most) = (min(before, after), max(before, after))
-
-    // A bar is a running mean, which ripples. A full one is 3.3 meters a second.
-    expect 0.8 * least - 0.1 < harvest.ear.answers[notch].swing < 1.4 * most + 0.3
+test "a sweep of the slider leaves each branch that it finds with its own tempo" with test_tabs {
+  set_time_limit(180s)
+  tab = open_small(address: "/?tree=4")
+  start_shaking(tab, 54)
+  for _ in 0..50 {
+    wait(250ms)
+    tab.press("right")
   }
+
+  for label in ["Stop shaking", "Take orders"] { tab.click(label) }
+  own: List<Text> = ["Blue 117", "Gold 93", "Pink 143", "White 76", "Violet 180"]
+  expect found_tempos(tab).filter(shown => not own.has(shown)) == []
+  tab.click("White's rhythm, 76 a minute")
+  tab.click("Shake for me")
+  expect becomes_true(10s, () => tab.is_visible("Order 1, White, is filled: 3 stars."))
+}
+
+test "a rhythm that's found once its branch is bare still fills that branch's order"
+    with test_tabs {
+  set_time_limit(180s)
+  tab = open_small()
+  grip_branch(tab, :blue)
+  shake_at(tab, 93)
+  tab.click("Next bough")
+  shake_at(tab, 117)
+  tab.click("Take orders")
+  expect found_tempos(tab) == ["Blue 93", "Pink 117"]
+  tab.click("Blue's rhythm, 93 a minute")
+  tab.click("Shake for me")
+  expect becomes_true(10s, () => tab.is_visible("Order 1, Blue, is filled: 3 stars."))
 }

@@ -1,7 +1,5 @@
-import random
-import ./dice
 import ./harvest_steps {
-  keep_time, move_by, outer_first_bough, shake, sweep, take_hold, trunk, upper_trunk,
+  keep_time, move_by, outer_first_bough, shake, sweep, take_hold, upper_trunk,
 }
 import ./limb_audit { LimbAudit }
 import ./stem_audit { StemAudit }
@@ -10,40 +8,6 @@ test "the breeze alone brings nothing down, however ripe" {
   var harvest = Harvest(each(1..=15))
   for id in 0..harvest.crop.apples.size { harvest.crop.ripen(id, 100) }
   expect harvest.advance(40.0) == []
-}
-
-test "each branch has a rhythm that shakes down its fruit and no other's" {
-  set_time_limit(120s)
-  seed = each(1..=15)
-  var singled_out = Set<Ribbon>()
-  for notch in 36..=76 {
-    var harvest = Harvest(seed), shaken = Set<Ribbon>()
-    take_hold(edit harvest, upper_trunk)
-    for happening in shake(edit harvest, notch, 8.0) {
-      :dropped(id) = happening else continue
-      shaken.add(harvest.tree.ribbon_of(id))
-    }
-
-    if shaken.size == 1 {
-      for ribbon in shaken { singled_out.add(ribbon) }
-    }
-  }
-
-  expect singled_out.size == 5
-}
-
-test "going through the rhythms a few times brings down the whole crop, and leaves only wood" {
-  set_time_limit(120s)
-  var harvest = Harvest(each(1..=15))
-  for spot in [outer_first_bough, upper_trunk, outer_first_bough, upper_trunk] {
-    if harvest.crop.tally().hanging == 0 { break }
-    take_hold(edit harvest, spot)
-    _ = sweep(edit harvest, 36, 78, 1.5)
-  }
-
-  _ = harvest.advance(5.0)
-  expect harvest.crop.tally().gathered() == harvest.tree.fruit.size
-  expect harvest.crop.loads[0] == harvest.tree.limbs.sum(limb => limb.grams())
 }
 
 // Plays a tree bare, and shows `watch` each tick: the pushes on the tree, and what came of them.
@@ -141,40 +105,4 @@ test "the cyclist rides on by while a heave moves every branch" {
   var harvest = Harvest(each(1..=15))
   take_hold(edit harvest, upper_trunk)
   expect not shake(edit harvest, 8, 12.0).has(:bell_rang)
-}
-
-test "a person's uneven shaking is enough to find a rhythm and bring its fruit down" {
-  var harvest = Harvest(1), rng = random.new(each(0..10))
-  take_hold(edit harvest, outer_first_bough)
-  for stroke in 0..24 {
-    // Each stroke's time is out by up to a tenth, and its length by up to a third.
-    ticks = rng.between(43, 53)
-    length = dice.between(edit rng, 0.4, 0.8) * (if stroke % 2 == 0 { 1.0 } else { -1.0 })
-    for _ in 0..ticks {
-      move_by(edit harvest, xy(length / F64(ticks), 0.0))
-      _ = harvest.advance(tick)
-    }
-  }
-
-  expect harvest.ear.found.has(:white)
-  hanging = harvest.branches().map(branch => branch.hanging)
-  expect hanging[Int(Ribbon.white)] == 0
-    and hanging[Int(Ribbon.gold)] == 8
-    and hanging[Int(Ribbon.pink)] == 7
-}
-
-test "on tree 12, no apple bounces off the grass and into the basket" {
-  var harvest = Harvest(12), grounded = Set<Size>()
-  take_hold(edit harvest, trunk)
-  for notch in 36..=78 {
-    for _ in 0..60 {
-      _ = shake(edit harvest, notch, tick)
-      for id, body in harvest.apples.bodies {
-        if body.center.y <= 0.0 { grounded.add(id) }
-      }
-    }
-  }
-
-  expect grounded.size > 0 and harvest.apples.caught.size > 0
-  expect harvest.apples.caught.filter(id => grounded.has(id)) == []
 }

@@ -6,7 +6,7 @@ import ./happening { Happening }
 import ./harvest { Harvest }
 import ./orchard { TreeNumber, orders_at }
 import ./plane { Vector }
-import ./sway { Sway }
+import ./sway { Push, Sway, tick }
 import ./tempo { Notch, notch_near }
 import ./tree { Ribbon, Spot, Tree }
 
@@ -104,4 +104,42 @@ pub fn fallen_after(take harvest: Harvest, ending: Ending) -> Int {
 
   _ = shake(edit harvest, 0, 2.0)
   harvest.crop.original_size - harvest.crop.tally().hanging
+}
+
+// `reach` goes from the middle to one end, and `arch` is how far the ends bend away, as a share of
+// that.
+pub data Stroke { reach: Vector, arch: F64 }
+
+// `side` runs from -1 to 1.
+pub fn Stroke.point(self, side: F64) -> Vector {
+  @reach * side + @reach.perpendicular() * (@arch * side * side)
+}
+
+// Moves the pointer along a stroke for a tick. `side_at` takes the seconds since the harvest began.
+pub fn follow(edit harvest: Harvest, stroke: Stroke, side_at: fn(F64) -> F64) {
+  move = stroke.point(side_at(harvest.seconds + tick)) - stroke.point(side_at(harvest.seconds))
+  move_by(edit harvest, move)
+  _ = harvest.advance(tick)
+}
+
+// How many times a second a branch swings when it's tapped, with the fruit that it has now.
+pub fn ringing_rate(harvest: Harvest, ribbon: Ribbon) -> F64 {
+  limb = harvest.tree.branches[Int(ribbon)]
+  var sway = Sway(harvest.tree, harvest.crop), turns = List<F64>()
+  tip = Spot { limb, along: 1.0 }
+  sway.step(harvest.tree, [Push { spot: tip, force: Hand(harvest.tree, tip).across * 100.0 }])
+  for step in 0..360 {
+    was_rising = sway.speeds[limb] > 0.0
+    sway.step(harvest.tree, [])
+    if was_rising and sway.speeds[limb] <= 0.0 { turns.push(F64(step) * tick) }
+  }
+
+  F64(turns.size - 1) / (turns[turns.size - 1] - turns[0])
+}
+
+// Swings a branch by its own tip, and lets it ring as the hand moves to the trunk.
+pub fn set_ringing(edit harvest: Harvest, ribbon: Ribbon) {
+  take_hold(edit harvest, on_branch(harvest.tree, ribbon, 0.9))
+  _ = shake(edit harvest, notch_near(ringing_rate(harvest, ribbon)), 4.0)
+  take_hold(edit harvest, trunk)
 }

@@ -3,16 +3,47 @@ import math { tau }
 import random
 import test_tabs { BrowserTab, wait }
 import ./dice
+import ./grow
 import ./hand { Hand, full_pull }
 import ./harvest { Harvest }
 import ./harvest_steps {
-  Ending, fallen_after, grips_on, move_by, on_branch, pull_to, random_grip, shake, take_hold,
+  Ending, Stroke, fallen_after, follow, grips_on, move_by, on_branch, pull_to, random_grip, shake,
+  take_hold,
 }
 import ./page_steps { caption, counts, hold_at, open_page, point_at, tempo_shown }
 import ./plane { Vector, direction, xy }
 import ./stem_audit { StemAudit }
 import ./sway { tick }
+import ./swing_gauge { Shaker, Shaking, Swing, ends, shake_trunk }
 import ./tempo { Notch }
+
+test "slow heaves rock the trunk, and bend it further than any twig" {
+  reaches = shake_trunk(grow.from_seed(each(1..6)), 0.47)
+  expect reaches[0].bend > 0.1
+  expect reaches.all(reach => reach.rank != :twig or reach.bend < reaches[0].bend)
+}
+
+test "a slow heave from any grip rocks the trunk, and drops no fruit from a laden tree" {
+  set_time_limit(120s)
+  tree = grow.from_seed(each(1..=15))
+  shaker = each(Shaker.steady_hand, Shaker.pointer)
+  notch: Notch = each(0, 8)
+  for grip in grips_on(tree, ends) {
+    var shaking = Shaking(tree.seed, grip, shaker, notch)
+    response = shaking.run(6, 3)
+    rock = response.swings[0].bend()
+    expect not response.has_fall()
+    if tree.limbs[grip.limb].rank == :branch {
+      // A branch gives way, and so passes on less of the heave.
+      expect rock > 0.015
+    } else {
+      expect rock > 0.1
+
+      // A pointer that goes past a full pull turns round sharply, which rings the twigs as well.
+      if shaker == :steady_hand { expect rock > response.most(:twig, Swing.bend) }
+    }
+  }
+}
 
 // Holds the trunk, and flicks the pointer past a full pull to each side in turn.
 fn flick_trunk(tab: BrowserTab, rest: Duration, heaves: Int) {
@@ -123,6 +154,22 @@ test "long flicks that go out by one arc and back by another drop no fruit" {
 
     expect fallen_after(harvest, :let_go) == 0
   }
+}
+
+test "wide, arched heaves drop no fruit, whether they're smooth or abrupt" (luck: u32) {
+  set_time_limit(120s)
+  var rng = random.new(luck)
+  var harvest = Harvest(rng.between(1, 15))
+  take_hold(edit harvest, random_grip(harvest.tree, edit rng))
+  reach = direction(dice.between(edit rng, 0.0, tau)) * dice.between(edit rng, 0.5, 4.0)
+  stroke = Stroke { reach, arch: dice.jitter(edit rng, 1.0 / 3.0) }
+  rate = if rng.chance(0.5) { 0.5 } else { dice.between(edit rng, 0.3, 0.5) }
+  haste = dice.between(edit rng, 0.0, 4.0).exp2()
+  for _ in 0..rng.between(600, 1500) {
+    follow(edit harvest, stroke, seconds => (haste * (tau * rate * seconds).sin()).clamp(-1.0, 1.0))
+  }
+
+  expect fallen_after(harvest, :let_go) == 0
 }
 
 test "stopping the steady hand at any point of a heave drops no fruit" {

@@ -152,54 +152,6 @@ test "a button leaves the grip on a branch too, whether or not it's being shaken
   expect becomes_true(8s, () => caption(tab).contains("You're holding Blue itself."))
 }
 
-test "a rhythm that's found once its branch is bare still fills that branch's order" {
-  set_time_limit(180s)
-  tab = open_small()
-  grip_branch(tab, :blue)
-  shake_at(tab, 93)
-  tab.click("Next bough")
-  shake_at(tab, 117)
-  tab.click("Take orders")
-  expect found_tempos(tab) == ["Blue 93", "Pink 117"]
-  tab.click(blues_button)
-  tab.click("Shake for me")
-  expect becomes_true(10s, () => tab.is_visible("Order 1, Blue, is filled: 3 stars."))
-}
-
-test "one shake that finds two rhythms gives each branch its own" {
-  set_time_limit(180s)
-  tab = open_small(address: "/?tree=13")
-  shake_at(tab, 87)
-  expect found_tempos(tab) == ["White 98", "Violet 78"]
-}
-
-test "a shake that's too slow to loosen anything is told the branch's own tempo" {
-  set_time_limit(180s)
-  tab = open_small()
-  start_shaking(tab, 62)
-  expect becomes_true(10s, () => tab.count(css(".toast")) == 1)
-  expect tab.is_visible("You found White's rhythm: 74 a minute.")
-  finish_shaking(tab)
-  expect found_tempos(tab) == ["White 74"] and counts(tab) == [41, 0, 0, 41]
-}
-
-test "a sweep of the slider leaves each branch that it finds with its own tempo" {
-  set_time_limit(180s)
-  tab = open_small(address: "/?tree=4")
-  start_shaking(tab, 54)
-  for _ in 0..50 {
-    wait(250ms)
-    tab.press("right")
-  }
-
-  for label in ["Stop shaking", "Take orders"] { tab.click(label) }
-  own: List<Text> = ["Blue 117", "Gold 93", "Pink 143", "White 76", "Violet 180"]
-  expect found_tempos(tab).filter(shown => not own.has(shown)) == []
-  tab.click("White's rhythm, 76 a minute")
-  tab.click("Shake for me")
-  expect becomes_true(10s, () => tab.is_visible("Order 1, White, is filled: 3 stars."))
-}
-
 test "a button fits a finger, and neither moves the rows nor covers a meter" {
   set_time_limit(180s)
   tab = open_window(320, 568, has_touch: each(true, false))

@@ -1,7 +1,5 @@
-import test_tabs { BrowserTab, css, wait }
-import ./page_steps {
-  caption, counts, hold_at, open_page, picture, pixel_of, start_shaking, swing_percent, tempo_shown,
-}
+import test_tabs { BrowserTab, wait }
+import ./page_steps { counts, hold_at, open_page, picture, pixel_of, start_shaking, tempo_shown }
 import ./plane { Vector, xy }
 
 with test_tabs
@@ -50,27 +48,4 @@ test "grabbing the tree takes over from the steady hand" {
   hold_at(tab, xy(0.0, 1.0))
   expect tab.is_visible("Shake for me")
   expect tab.is_visible("Now shake it to and fro, and keep a steady beat.")
-}
-
-fn number_in(tab: BrowserTab, target: Str, attribute: Str) -> F64 {
-  tab.attribute(target, attribute)?.to_float() else panic("that attribute isn't a number")
-}
-
-test "a branch's rhythm shows on its meter, in its row and on the chart" {
-  set_time_limit(120s)
-  tab = open_page()
-  expect tab.is_visible("0 of 5 rhythms found")
-  start_shaking(tab, 74)
-  wait(5s)
-  expect tab.is_visible("1 of 5 rhythms found")
-  expect tab.is_visible("You found White's rhythm: 74 a minute.")
-  expect caption(tab).contains("White ")
-  expect tab.texts(css("li.alone strong")) == ["White"]
-    and tab.texts(css("li.alone .found")) == ["74"]
-  expect swing_percent(tab, :white) > 40 and swing_percent(tab, :blue) < 25
-
-  // The cursor is the chart's first rect, and the bar for notch 0 is its second.
-  bar = css(".scale rect:nth-child(43)")
-  expect number_in(tab, bar, "x") == 40.6 and number_in(tab, bar, "height") > 10.0
-  expect tab.attribute(bar, "fill") == "#f7f5ee" and tab.count(css(".bar[height='0.6']")) == 96
 }

@@ -1,127 +1,10 @@
-// What a player's hand does to the tree, measured on the limbs as they're drawn.
-import math { tau }
+// What a branch's own rhythm brings down.
 import ./grow
-import ./hand { full_pull }
-import ./happening { Happening }
 import ./harvest { Harvest }
-import ./harvest_steps {
-  grips_on, on_branch, own_rates, pull_to, shake, take_hold, trunk, upper_trunk,
-}
-import ./plane { xy }
-import ./sway { tick }
-import ./tempo { Notch, rate_of }
-import ./tree { Curve, Rank, Ribbon, Spot, Tree }
-
-type Shaker = steady_hand | pointer
-
-// The least and the most of something that swings.
-type Span { low: F64 = F64.infinity(), high: F64 = -F64.infinity() }
-
-fn Span.include(edit self, value: F64) {
-  self = Span { low: min(@low, value), high: max(@high, value) }
-}
-
-fn Span.half(self) -> F64 { (@high - @low) / 2.0 }
-
-// How one limb has bent, and where its tip has been.
-type Swing { rank: Rank, curl: Span = Span {}, x: Span = Span {}, y: Span = Span {} }
-
-fn Swing.include(edit self, curve: Curve) {
-  tip = curve.point(1.0)
-  @curl.include(curve.curl)
-  @x.include(tip.x)
-  @y.include(tip.y)
-}
-
-// These are each way from the middle of the swing, in radians and in meters.
-fn Swing.bend(self) -> F64 { @curl.half() }
-fn Swing.travel(self) -> F64 { xy(@x.half(), @y.half()).length() }
-
-type Response { swings: List<Swing>, happenings: List<Happening> = [] }
-
-fn Response.most(self, rank: Rank, measure: fn(Swing) -> F64) -> F64 {
-  @swings.filter(swing => swing.rank == rank).map(measure).max() else panic("no limb has that rank")
-}
-
-fn Response.has_fall(self) -> Bool {
-  @happenings.any(happening => happening is :dropped(_) | :knocked_off(_))
-}
-
-// A tree that was laden when the hand took hold.
-type Shaking { harvest: Harvest, shaker: Shaker, notch: Notch }
-
-fn Shaking.new(seed: Int, grip: Spot, shaker: Shaker, notch: Notch) -> Shaking {
-  var harvest = Harvest(seed)
-  take_hold(edit harvest, grip)
-  Shaking { harvest, shaker, notch }
-}
-
-fn Shaking.step(edit self) -> List<Happening> {
-  if @shaker == :steady_hand { return shake(edit @harvest, @notch, tick) }
-
-  // The pointer's strokes are as long as the hand can follow.
-  across = @harvest.hand?.across else panic("the tree isn't held")
-  reach = 1.5 * full_pull * (tau * rate_of(@notch) * @harvest.seconds).sin()
-  pull_to(edit @harvest, across * reach)
-  @harvest.advance(tick)
-}
-
-// Shakes on for `seconds`, and measures the limbs in the last `measured` of them.
-fn Shaking.run(edit self, seconds: Int, measured: Int) -> Response {
-  var response = Response { swings: @harvest.tree.limbs.map(limb => Swing { rank: limb.rank }) }
-  for step in 0..seconds * 120 {
-    response.happenings += @step()
-    if step < (seconds - measured) * 120 { continue }
-    for i, curve in @harvest.curves { response.swings[i].include(curve) }
-  }
-
-  response
-}
-
-// Both ends of the stretch of a limb that can be held.
-const ends = [0.35, 1.0]
-
-test "a slow heave from any grip rocks the trunk, and drops no fruit from a laden tree" {
-  set_time_limit(120s)
-  tree = grow.from_seed(each(1..=15))
-  shaker = each(Shaker.steady_hand, Shaker.pointer)
-  notch: Notch = each(0, 8)
-  for grip in grips_on(tree, ends) {
-    var shaking = Shaking(tree.seed, grip, shaker, notch)
-    response = shaking.run(6, 3)
-    rock = response.swings[0].bend()
-    expect not response.has_fall()
-    if tree.limbs[grip.limb].rank == :branch {
-      // A branch gives way, and so passes on less of the heave.
-      expect rock > 0.015
-    } else {
-      expect rock > 0.1
-
-      // A pointer that goes past a full pull turns round sharply, which rings the twigs as well.
-      if shaker == :steady_hand { expect rock > response.most(:twig, Swing.bend) }
-    }
-  }
-}
-
-test "a quick shiver from any grip reaches only the twigs, and drops no fruit from a laden tree" {
-  set_time_limit(120s)
-  tree = grow.from_seed(each(1..=15))
-  shaker = each(Shaker.steady_hand, Shaker.pointer)
-
-  // The caption calls it a shiver from notch 79, and the twigs answer best near 90.
-  notch: Notch = each(79, 90, 96)
-  for grip in grips_on(tree, ends) {
-    var shaking = Shaking(tree.seed, grip, shaker, notch)
-    response = shaking.run(5, 1)
-    twig = response.most(:twig, Swing.bend)
-    expect not response.has_fall()
-    expect twig > 0.05 and response.swings[0].bend() < 0.004
-    for rank in [Rank.trunk, :bough, :branch] {
-      expect response.most(rank, Swing.travel) < 0.035
-        and response.most(rank, Swing.bend) < twig / 5.0
-    }
-  }
-}
+import ./harvest_steps { on_branch, outer_first_bough, shake, sweep, take_hold, upper_trunk }
+import ./swing_gauge { Shaking }
+import ./tempo { Notch }
+import ./tree { Ribbon, Spot, Tree }
 
 test "the hand is strong enough to shake fruit off any branch that it holds by the tip" {
   tree = grow.from_seed(each(1..=15))
@@ -187,42 +70,16 @@ test "each branch has a rhythm that loosens its fruit while the rest barely stir
   expect misses == if tree.seed == 7 { [(fork.limb, Ribbon.violet)] } else { [] }
 }
 
-type Stroke = smooth | abrupt
-
-// Shakes the trunk by hand at `pitch` times a branch's rate, which quickens as it lightens. Returns
-// whether that finds its rhythm and brings down `apples` of its fruit within eight seconds.
-fn wakes(take harvest: Harvest, ribbon: Ribbon, stroke: Stroke, pitch: F64, apples: Int) -> Bool {
-  take_hold(edit harvest, trunk)
-  ids = harvest.tree.apples_on(ribbon)
-  var phase = 0.0, rate = 0.0, load = 0
-  while harvest.seconds < 8.0 {
-    if harvest.crop.loads[0] != load {
-      load = harvest.crop.loads[0]
-      rate = pitch * own_rates(harvest)[Int(ribbon)]
-    }
-
-    phase += tau * rate * tick
-    reach = if stroke == :smooth { phase.sin() } else { phase.sin().sign() }
-    pull_to(edit harvest, xy(full_pull * reach, 0.0))
-    _ = harvest.advance(tick)
-    fallen = ids.count(id => harvest.crop.apples[id].place != :hanging)
-    if fallen >= apples and harvest.ear.found.has(ribbon) { return true }
-  }
-
-  false
-}
-
-test "shaking by hand from 74 a minute finds White's rhythm and strips it, smoothly or abruptly" {
-  laden = Harvest(1)
-  rate = own_rates(laden)[Int(Ribbon.white)]
-  expect wakes(laden, :white, each(Stroke.all), 74.0 / 60.0 / rate, 9)
-}
-
-test "every rhythm can be found by hand, and soon brings fruit down, smoothly or abruptly" {
+test "going through the rhythms a few times brings down the whole crop, and leaves only wood" {
   set_time_limit(120s)
-  laden = Harvest(each(1..=15))
-  stroke = each(Stroke.all)
-  for ribbon in Ribbon.all {
-    expect [1.0, 1.03, 0.97, 1.06, 0.94].any(pitch => wakes(laden, ribbon, stroke, pitch, 3))
+  var harvest = Harvest(each(1..=15))
+  for spot in [outer_first_bough, upper_trunk, outer_first_bough, upper_trunk] {
+    if harvest.crop.tally().hanging == 0 { break }
+    take_hold(edit harvest, spot)
+    _ = sweep(edit harvest, 36, 78, 1.5)
   }
+
+  _ = harvest.advance(5.0)
+  expect harvest.crop.tally().gathered() == harvest.tree.fruit.size
+  expect harvest.crop.loads[0] == harvest.tree.limbs.sum(limb => limb.grams())
 }

@@ -1,42 +1,5 @@
 import ./grow
-import ./harvest_steps { upper_trunk }
 import ./plane { gravity, xy }
-import ./tree { Rank }
-
-// The most that each limb bends, and the furthest that its tip strays, once a shake has settled.
-type Reach { rank: Rank, bend: F64 = 0.0, travel: F64 = 0.0 }
-
-fn shake_trunk(tree: Tree, rate: F64) -> List<Reach> {
-  var sway = Sway(tree, tree.crop()), reaches = tree.limbs.map(limb => Reach { rank: limb.rank })
-
-  // This is about as hard as a hand can pull.
-  newtons = 0.17 * tree.limbs[0].stiffness()
-  for step in 0..800 {
-    force = xy(newtons * (tau * rate * F64(step) * tick).sin(), 0.0)
-    sway.step(tree, [Push { spot: upper_trunk, force }])
-    if step < 550 { continue }
-    for i, curve in pose(tree, sway.bends) {
-      travel = (curve.point(1.0) - tree.limbs[i].curve.point(1.0)).length()
-      reaches[i].bend = max(reaches[i].bend, sway.bends[i].abs())
-      reaches[i].travel = max(reaches[i].travel, travel)
-    }
-  }
-
-  reaches
-}
-
-test "slow heaves rock the trunk, and bend it further than any twig" {
-  reaches = shake_trunk(grow.from_seed(each(1..6)), 0.47)
-  expect reaches[0].bend > 0.1
-  expect reaches.all(reach => reach.rank != :twig or reach.bend < reaches[0].bend)
-}
-
-test "quick shivers reach only the twigs" {
-  reaches = shake_trunk(grow.from_seed(each(1..6)), 5.0)
-  expect reaches[0].bend < 0.002
-  expect reaches.all(reach => reach.rank is :shoot | :twig or reach.travel < 0.02)
-  expect reaches.count(reach => reach.rank == :twig and reach.bend > 0.1) > 60
-}
 
 test "a tree that's left alone doesn't move" {
   tree = grow.from_seed(1)
