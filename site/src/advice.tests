@@ -1,3 +1,6 @@
+import test_tabs { becomes_true, wait }
+import ./page_steps { caption, open_round, open_small, shake_at, slip, start_shaking, walk_to }
+
 const laden = Branch { ribbon: :gold, hanging: 3, grams: 9000, rise: 0.0 }
 const from_a_bough = Shake { notch: 50, held: none, rhythms: [42, 50, 57, 64, 71] }
 
@@ -31,3 +34,38 @@ expect while_filling(from_a_bough, none, :pink).ends_with("watch for Pink to ans
 expect while_filling(from_a_bough, laden, :gold).starts_with("Gold has caught the rhythm")
 expect while_filling(from_a_bough, Branch { ..laden, hanging: 0 }, :gold).ends_with("way down.")
 expect while_filling(Shake { ..from_a_bough, held: :gold }, laden, :gold).contains("costs a star")
+
+test "when Pink answers, the caption points to Blue from whatever the tempo is now" with test_tabs {
+  set_time_limit(180s)
+  tab = open_round()
+  expect caption(tab) == "The cyclist wants Blue's apples. Shake down those alone."
+  start_shaking(tab, 117)
+  expect becomes_true(8s, () => caption(tab).starts_with("Pink"))
+  expect caption(tab) == "Pink is swinging, but Blue's rhythm is slower than this."
+  tab.type("Tempo", "20")
+  expect caption(tab) == "Pink is swinging, but Blue's rhythm is quicker than this."
+  tab.click("Regrow")
+  shake_at(tab, 117)
+  expect slip(tab) == ["Order 1 of 3 Blue 0 of 4 7 strays"]
+  start_shaking(tab, 93)
+  expect becomes_true(10s, () => tab.is_visible("Order 1, Blue, is filled: 2 stars."))
+  expect slip(tab) == ["Order 2 of 3 White 0 of 5 no strays"]
+}
+
+test "the caption stops urging Blue on in the very frame that White's order opens" with test_tabs {
+  set_time_limit(180s)
+  tab = open_round()
+  start_shaking(tab, 93)
+  expect becomes_true(8s, () => caption(tab).starts_with("Blue has caught the rhythm"))
+  always(() => slip(tab)[0].contains("Blue") or caption(tab).contains("White"), () => wait(6s))
+  expect caption(tab) == "Blue is swinging, but White's rhythm is slower than this."
+}
+
+test "the caption doesn't speak of the last tree's rhythms" with test_tabs {
+  set_time_limit(180s)
+  tab = open_small()
+  shake_at(tab, 93)
+  expect caption(tab).contains("Try another tempo.")
+  walk_to(tab, "Upright Reinette")
+  expect caption(tab).contains("Grab any bough and shake it.")
+}

@@ -16,11 +16,23 @@ fn watch(tab: BrowserTab, seconds: Int) -> Map<Text, Int> {
   tenths
 }
 
+test "an order that's missed as it opens is announced too" {
+  set_time_limit(180s)
+  tab = open_round()
+  shake_at(tab, 74)
+  expect slip(tab) == ["Order 1 of 3 Blue 0 of 4 9 strays"]
+  start_shaking(tab, 93)
+  expect becomes_true(10s, () => tab.is_visible("Order 1, Blue, is filled: 2 stars."))
+  expect slip(tab) == ["Order 3 of 3 Gold 0 of 6 no strays"]
+  wait(3s)
+  expect tab.is_visible("Order 2, White, is missed: 0 stars.")
+}
+
 const blue_filled = "Order 1, Blue, is filled: 2 stars."
 const white_missed = "Order 2, White, is missed: 0 stars."
 const blue_found = "You found Blue's rhythm: 93 a minute."
 
-test "case 7: three that come together show in turn, and none shows with the summary" {
+test "three that come together show in turn, and none shows with the summary" {
   set_time_limit(300s)
   tab = open_round()
   tab.resize(390, 700)
@@ -47,7 +59,7 @@ test "case 7: three that come together show in turn, and none shows with the sum
   )
 }
 
-// Stops with the first of case 7's three announcements showing, and the other two waiting.
+// Stops with the first of those three announcements showing, and the other two waiting.
 fn open_with_backlog() -> BrowserTab {
   tab = open_round()
   shake_at(tab, 74)

@@ -1,6 +1,6 @@
 import ./camera { Camera }
 import ./harvest { Harvest }
-import ./harvest_steps { shake, take_hold, trunk }
+import ./harvest_steps { shake, sweep, take_hold, trunk, upper_trunk }
 import ./plane { xy }
 
 // She starts with her basket at x = -2, and its rim is at y = 0.31.
@@ -72,6 +72,14 @@ test "wherever she's called and from wherever, she stands in view" (calls: [(i8,
   }
 
   expect watch.looks > 0
+}
+
+test "with one branch shaken at a time, the cyclist catches most of the crop" {
+  var harvest = Harvest(each(1..=15))
+  take_hold(edit harvest, upper_trunk)
+  _ = sweep(edit harvest, 36, 78, 2.0)
+  tally = harvest.crop.tally()
+  expect tally.in_basket > tally.in_grass and tally.in_basket == harvest.apples.caught.size
 }
 
 test "through a harvest of each tree she stands in view, and catches seven apples in eight" {

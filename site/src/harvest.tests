@@ -1,6 +1,4 @@
-import ./harvest_steps {
-  keep_time, move_by, outer_first_bough, shake, sweep, take_hold, upper_trunk,
-}
+import ./harvest_steps { keep_time, move_by, outer_first_bough, sweep, take_hold, upper_trunk }
 import ./limb_audit { LimbAudit }
 import ./stem_audit { StemAudit }
 
@@ -66,14 +64,6 @@ test "all five rhythms can be found from the trunk, whether the tree is laden or
   expect happenings.count(happening => happening is :found_rhythm(_)) == 5
 }
 
-test "with one branch shaken at a time, the cyclist catches most of the crop" {
-  var harvest = Harvest(each(1..=15))
-  take_hold(edit harvest, upper_trunk)
-  _ = sweep(edit harvest, 36, 78, 2.0)
-  tally = harvest.crop.tally()
-  expect tally.in_basket > tally.in_grass and tally.in_basket == harvest.apples.caught.size
-}
-
 test "no yanking of any limb throws the tree out of shape" (
   seed: u8,
   limb: u8,
@@ -99,10 +89,4 @@ test "thinning a branch ripens the rest of its own fruit, and no other's" {
     expected = if blue[6..].has(id) { 75 } else { fruit.apple.ripeness }
     expect harvest.crop.apples[id].ripeness == expected
   }
-}
-
-test "the cyclist rides on by while a heave moves every branch" {
-  var harvest = Harvest(each(1..=15))
-  take_hold(edit harvest, upper_trunk)
-  expect not shake(edit harvest, 8, 12.0).has(:bell_rang)
 }

@@ -6,6 +6,7 @@ import ./happening { Happening }
 import ./harvest { Harvest }
 import ./orchard { TreeNumber, orders_at }
 import ./plane { Vector }
+import ./round { Round }
 import ./sway { Push, Sway, tick }
 import ./tempo { Notch, notch_near }
 import ./tree { Ribbon, Spot, Tree }
@@ -142,4 +143,13 @@ pub fn set_ringing(edit harvest: Harvest, ribbon: Ribbon) {
   take_hold(edit harvest, on_branch(harvest.tree, ribbon, 0.9))
   _ = shake(edit harvest, notch_near(ringing_rate(harvest, ribbon)), 4.0)
   take_hold(edit harvest, trunk)
+}
+
+pub fn round_of(harvest: Harvest) -> Round { harvest.round else panic("it has no orders") }
+
+// Whether the cyclist's basket is under a branch's fruit.
+pub fn is_beneath(harvest: Harvest, ribbon: Ribbon) -> Bool {
+  places =
+    harvest.tree.apples_on(ribbon).map(id => harvest.tree.point(harvest.tree.fruit[id].spur()).x)
+  places.any(x => x < harvest.cyclist.x) and places.any(x => x > harvest.cyclist.x)
 }

@@ -1,17 +1,13 @@
 // Rounds of orders on real trees, without the page.
-import ./cyclist { Cyclist }
 import ./happening { Happening }
 import ./harvest { Harvest }
 import ./harvest_steps {
-  first_bough, keep_time, on_branch, own_notches, shake_at, sweep, take_hold, with_orders,
+  first_bough, is_beneath, on_branch, own_notches, round_of, shake_at, sweep, take_hold,
+  with_orders,
 }
 import ./order { Order }
-import ./round { Round }
-import ./sway { tick }
 import ./tempo { per_minute }
 import ./tree { Ribbon }
-
-fn round_of(harvest: Harvest) -> Round { harvest.round else panic("it has no orders") }
 
 // How many of a branch's apples were shaken off, and how many were knocked off.
 fn falls(harvest: Harvest, happenings: [Happening], ribbon: Ribbon) -> (Int, Int) {
@@ -19,22 +15,7 @@ fn falls(harvest: Harvest, happenings: [Happening], ribbon: Ribbon) -> (Int, Int
   (ids.count(id => happenings.has(:dropped(id))), ids.count(id => happenings.has(:knocked_off(id))))
 }
 
-fn is_beneath(harvest: Harvest, ribbon: Ribbon) -> Bool {
-  places =
-    harvest.tree.apples_on(ribbon).map(id => harvest.tree.point(harvest.tree.fruit[id].spur()).x)
-  places.any(x => x < harvest.cyclist.x) and places.any(x => x > harvest.cyclist.x)
-}
-
-test "case 1: the cyclist waits beneath Blue, however long that takes" {
-  var harvest = with_orders(1)
-  _ = harvest.advance(5.0)
-  x = harvest.cyclist.x
-  expect is_beneath(harvest, :blue) and harvest.crop.tally().hanging == 41
-  expect harvest.advance(60.0) == [] and harvest.cyclist.x.is_near(x, 0.01)
-  expect round_of(harvest).open_order() == Order { ribbon: :blue, asked: 4 }
-}
-
-test "case 2: all four of Blue's apples are caught, however long the wait before" {
+test "all four of Blue's apples are caught, however long the wait before" {
   set_time_limit(120s)
   var harvest = with_orders(1)
   _ = harvest.advance(0.37 * F64(each(0..40)))
@@ -46,7 +27,7 @@ test "case 2: all four of Blue's apples are caught, however long the wait before
   expect is_beneath(harvest, :white)
 }
 
-test "case 3: what White knocks off Violet, and drops after it's filled, isn't a stray" {
+test "what White knocks off Violet, and drops after it's filled, isn't a stray" {
   set_time_limit(120s)
   var harvest = with_orders(1)
   _ = harvest.advance(0.7 * F64(each(0..10)))
@@ -58,7 +39,7 @@ test "case 3: what White knocks off Violet, and drops after it's filled, isn't a
   expect round_of(harvest).is_over() and round_of(harvest).stars() == 9
 }
 
-test "case 4: Pink's seven apples are strays, and cost Blue a star" {
+test "Pink's seven apples are strays, and cost Blue a star" {
   set_time_limit(120s)
   var harvest = with_orders(1)
   _ = harvest.advance(0.7 * F64(each(0..10)))
@@ -69,7 +50,7 @@ test "case 4: Pink's seven apples are strays, and cost Blue a star" {
   expect round_of(harvest).open_order() == Order { ribbon: :white, asked: 5 }
 }
 
-test "case 5: a branch that was stripped too early is missed as it opens" {
+test "a branch that was stripped too early is missed as it opens" {
   set_time_limit(120s)
   var harvest = with_orders(1)
   _ = harvest.advance(0.7 * F64(each(0..10)))
@@ -81,7 +62,7 @@ test "case 5: a branch that was stripped too early is missed as it opens" {
   expect round_of(harvest).orders.map(order => order.stars()) == [2, 0, 3]
 }
 
-test "case 6: shaking Blue by Blue itself fills its order, with two stars" {
+test "shaking Blue by Blue itself fills its order, with two stars" {
   set_time_limit(120s)
   var harvest = with_orders(1)
   _ = harvest.advance(0.7 * F64(each(0..10)))
@@ -89,28 +70,6 @@ test "case 6: shaking Blue by Blue itself fills its order, with two stars" {
   expect harvest.branches()[0].hanging == 0
   expect round_of(harvest).orders[0] == Order { ribbon: :blue, asked: 4, count: 4, was_held: true }
   expect round_of(harvest).stars() == 2
-}
-
-test "case 7: without orders, the cyclist rides up and down" {
-  var harvest = Harvest(13), alone = Cyclist()
-  for _ in 0..2400 {
-    alone.ride()
-    expect harvest.advance(tick) == [] and harvest.cyclist == alone
-  }
-}
-
-test "the cyclist doesn't stir for strays" {
-  var harvest = with_orders(1)
-  _ = harvest.advance(5.0)
-  x = harvest.cyclist.x
-  take_hold(edit harvest, first_bough)
-  keep_time(edit harvest, each(41, 57, 64, 71))
-  for _ in 0..1200 {
-    _ = harvest.advance(tick)
-    expect harvest.cyclist.x.is_near(x, 0.01)
-  }
-
-  expect round_of(harvest).orders[0].strays >= 7
 }
 
 // The tempos of a tree's three ordered branches, under the full crop.

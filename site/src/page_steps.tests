@@ -111,6 +111,12 @@ pub fn shake_at(tab: BrowserTab, per_minute: Int) {
   finish_shaking(tab)
 }
 
+// Finds Blue's rhythm, and regrows the tree.
+pub fn scout_blue(tab: BrowserTab) {
+  shake_at(tab, 93)
+  tab.click("Regrow")
+}
+
 // Shakes at these tempos, and returns the moment that the last of them has ended the round.
 pub fn end_round(tab: BrowserTab, tempos: [Int; 3], stars: Int) {
   for tempo in tempos[..2] { shake_at(tab, tempo) }

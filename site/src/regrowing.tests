@@ -1,9 +1,14 @@
-// What a regrown tree keeps, on real trees and without the page.
+// What a regrown tree keeps, and what another tree or a reload forgets.
 import random
+import test_tabs { css, wait }
 import ./happening { Happening }
 import ./harvest { Harvest }
 import ./harvest_steps { first_bough, keep_time, own_notches, shake, take_hold, trunk, with_orders }
 import ./orchard { TreeNumber, orders_at }
+import ./page_steps {
+  counts, dialog_titles, found_tempos, grip_branch, has_no_rhythms, is_chart_empty, open_small,
+  records_in_orchard, scout_blue, shake_at, walk_to,
+}
 import ./sway { tick }
 import ./tree { Ribbon }
 
@@ -64,4 +69,65 @@ test "a regrown tree plays tick for tick as a new one, but finds no rhythm a sec
     expect regrown.found_tempo(ribbon)
       == (earlier.found_tempo(ribbon) else fresh.found_tempo(ribbon))
   }
+}
+
+test "each way of regrowing keeps the rhythms, and empties the chart" with test_tabs {
+  set_time_limit(180s)
+  tab = open_small()
+  for tempo in [117, 93] { shake_at(tab, tempo) }
+  expect not is_chart_empty(tab)
+  for label in ["Regrow", "Take orders", "Regrow", "Pick freely"] {
+    tab.click(label)
+    expect counts(tab) == [41, 0, 0, 41] and is_chart_empty(tab)
+    expect found_tempos(tab) == ["Blue 93", "Pink 117"] and tab.is_visible("2 of 5 rhythms found")
+  }
+}
+
+test "rhythms from before and after regrowing add up, in the list and the record" with test_tabs {
+  set_time_limit(180s)
+  tab = open_small()
+  for tempo in [93, 143] { shake_at(tab, tempo) }
+  tab.click("Regrow")
+  for tempo in [74, 175] { shake_at(tab, tempo) }
+  expect found_tempos(tab) == ["Blue 93", "Gold 143", "White 74", "Violet 175"]
+  expect tab.is_visible("4 of 5 rhythms found")
+    and records_in_orchard(tab)[0].ends_with(" · 4 rhythms")
+}
+
+test "the harvest's summary counts a rhythm that was found only before the tree regrew"
+    with test_tabs {
+  set_time_limit(300s)
+  tab = open_small()
+  scout_blue(tab)
+
+  // A branch's rhythm can't be found while it's held.
+  grip_branch(tab, :blue)
+  shake_at(tab, 93)
+  expect tab.texts(css(".branches small"))[0].starts_with("0 apples")
+  tab.click("Next bough")
+  for tempo in [74, 143, 117, 175] { shake_at(tab, tempo) }
+  expect dialog_titles(tab) == ["The harvest is in"]
+  expect tab.texts(css(".summary dd"))[1] == "5 of 5"
+}
+
+test "another tree or a reload forgets the rhythms, and keeps the record" with test_tabs {
+  set_time_limit(180s)
+  tab = open_small()
+  shake_at(tab, 93)
+  expect found_tempos(tab) == ["Blue 93"]
+  always(
+    () => not tab.has_text(css(".tree-name"), "tree 13") or has_no_rhythms(tab),
+    () => {
+      walk_to(tab, "Upright Reinette")
+      wait(1s)
+    },
+  )
+
+  expect tab.address() == "/?tree=13" and has_no_rhythms(tab)
+  walk_to(tab, "Round Pippin")
+  expect has_no_rhythms(tab) and records_in_orchard(tab)[0].ends_with(" · 1 rhythm")
+  shake_at(tab, 93)
+  expect found_tempos(tab) == ["Blue 93"]
+  tab.reload()
+  expect has_no_rhythms(tab)
 }

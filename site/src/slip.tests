@@ -2,7 +2,7 @@ import test_tabs { BrowserTab, becomes_true, role, wait }
 import ./grow
 import ./harvest_steps { on_branch }
 import ./page_steps {
-  caption, counts, has_color_of, open_page, open_round, shake_at, slip, start_shaking, walk_to,
+  counts, has_color_of, open_page, open_round, shake_at, slip, start_shaking, walk_to,
 }
 import ./plane { direction }
 import ./tree { Ribbon }
@@ -21,7 +21,7 @@ fn marked(tab: BrowserTab, seed: Int) -> List<Ribbon> {
   })
 }
 
-test "cases 1 and 2: Blue is ordered and marked, its filling is announced, and White opens" {
+test "Blue is ordered and marked, its filling is announced, and White opens" {
   set_time_limit(180s)
   tab = open_round()
   wait(5s)
@@ -31,18 +31,6 @@ test "cases 1 and 2: Blue is ordered and marked, its filling is announced, and W
   expect becomes_true(10s, () => slip(tab) == ["Order 1 of 3 Blue 1 of 4 no strays"])
   expect becomes_true(5s, () => tab.is_visible("Order 1, Blue, is filled: 3 stars."))
   expect slip(tab) == ["Order 2 of 3 White 0 of 5 no strays"] and marked(tab, 1) == [:white]
-}
-
-test "an order that's missed as it opens is announced too" {
-  set_time_limit(180s)
-  tab = open_round()
-  shake_at(tab, 74)
-  expect slip(tab) == ["Order 1 of 3 Blue 0 of 4 9 strays"]
-  start_shaking(tab, 93)
-  expect becomes_true(10s, () => tab.is_visible("Order 1, Blue, is filled: 2 stars."))
-  expect slip(tab) == ["Order 3 of 3 Gold 0 of 6 no strays"]
-  wait(3s)
-  expect tab.is_visible("Order 2, White, is missed: 0 stars.")
 }
 
 test "T and the button go between the two kinds of play, and each time regrow the tree" {
@@ -75,30 +63,4 @@ test "another tree starts a new round, the same tree doesn't, and a reload picks
   expect slip(tab) == ["Order 1 of 3 Blue 0 of 4 7 strays"]
   tab.reload()
   expect slip(tab) == [] and tab.is_visible("Take orders")
-}
-
-test "case 4: when Pink answers, the caption points to Blue from whatever the tempo is now" {
-  set_time_limit(180s)
-  tab = open_round()
-  expect caption(tab) == "The cyclist wants Blue's apples. Shake down those alone."
-  start_shaking(tab, 117)
-  expect becomes_true(8s, () => caption(tab).starts_with("Pink"))
-  expect caption(tab) == "Pink is swinging, but Blue's rhythm is slower than this."
-  tab.type("Tempo", "20")
-  expect caption(tab) == "Pink is swinging, but Blue's rhythm is quicker than this."
-  tab.click("Regrow")
-  shake_at(tab, 117)
-  expect slip(tab) == ["Order 1 of 3 Blue 0 of 4 7 strays"]
-  start_shaking(tab, 93)
-  expect becomes_true(10s, () => tab.is_visible("Order 1, Blue, is filled: 2 stars."))
-  expect slip(tab) == ["Order 2 of 3 White 0 of 5 no strays"]
-}
-
-test "the caption stops urging Blue on in the very frame that White's order opens" {
-  set_time_limit(180s)
-  tab = open_round()
-  start_shaking(tab, 93)
-  expect becomes_true(8s, () => caption(tab).starts_with("Blue has caught the rhythm"))
-  always(() => slip(tab)[0].contains("Blue") or caption(tab).contains("White"), () => wait(6s))
-  expect caption(tab) == "Blue is swinging, but White's rhythm is slower than this."
 }
