@@ -1,5 +1,8 @@
 import test_tabs { becomes_true, wait }
-import ./page_steps { caption, open_round, open_small, shake_at, slip, start_shaking, walk_to }
+import ./page_steps {
+  caption, hold_at, open_round, open_small, shake_at, slip, start_shaking, walk_to,
+}
+import ./plane { xy }
 
 const laden = Branch { ribbon: :gold, hanging: 3, grams: 9000, rise: 0.0 }
 const from_a_bough = Shake { notch: 50, held: none, rhythms: [42, 50, 57, 64, 71] }
@@ -34,6 +37,22 @@ expect while_filling(from_a_bough, none, :pink).ends_with("watch for Pink to ans
 expect while_filling(from_a_bough, laden, :gold).starts_with("Gold has caught the rhythm")
 expect while_filling(from_a_bough, Branch { ..laden, hanging: 0 }, :gold).ends_with("way down.")
 expect while_filling(Shake { ..from_a_bough, held: :gold }, laden, :gold).contains("costs a star")
+
+test "a branch that's held and bare is called bare if it's ordered, and otherwise held" {
+  (shake, bare) = (Shake { ..from_a_bough, held: :gold }, Branch { ..laden, hanging: 0 })
+  expect while_filling(shake, bare, :gold).ends_with("way down.")
+  expect while_shaking(shake, bare).starts_with("You're holding Gold")
+}
+
+test "with no beat to go by, the caption names the ordered branch, held or not" with test_tabs {
+  set_time_limit(120s)
+  tab = open_round()
+  hold_at(tab, xy(0.0, 1.0))
+  wait(2s)
+  expect caption(tab) == "Keep a steady beat, to and fro, and look for Blue's rhythm."
+  tab.pointer_up()
+  expect caption(tab) == "The cyclist wants Blue's apples. Shake down those alone."
+}
 
 test "when Pink answers, the caption points to Blue from whatever the tempo is now" with test_tabs {
   set_time_limit(180s)

@@ -1,7 +1,10 @@
 // What the keys do, and when they must do nothing.
 import test_tabs { BrowserTab, becomes_true, css, wait }
+import ./grow
+import ./harvest_steps { trunk }
 import ./page_steps {
-  counts, dialog_titles, end_round, open_page, open_round, shake_at, start_shaking,
+  bough_grips, counts, dialog_titles, end_round, hold_key, open_page, open_round, open_small,
+  rings_at, set_tempo, shake_at, start_shaking, tempo_shown,
 }
 import ./play { Summary }
 
@@ -28,6 +31,41 @@ test "the keys in the help do what it says" {
   expect tab.is_visible("Shake for me")
   tab.press("o")
   expect dialog_titles(tab) == ["The orchard"]
+}
+
+test "B moves the ring round the three boughs, then to the trunk, and back to the first bough" {
+  set_time_limit(120s)
+  tab = open_page()
+  grips = bough_grips() + [grow.from_seed(1).point(trunk)]
+  expect rings_at(tab, grips) == [true, false, false, false]
+  for ringed in [1, 2, 3, 0] {
+    tab.press("b")
+    wait(200ms)
+    expect rings_at(tab, grips) == List.filled_by(4, i => i == ringed)
+  }
+}
+
+test "S and M act just once when they're held down" {
+  set_time_limit(120s)
+  tab = open_small()
+  hold_key(tab, "s", 1)
+  wait(1s)
+  expect tab.is_visible("Stop shaking")
+  hold_key(tab, "m", 1)
+  expect tab.attribute("Sound", "aria-pressed") == "false"
+}
+
+test "an arrow that's held down goes on moving the slider, as far as its end" {
+  set_time_limit(120s)
+  tab = open_small()
+  focus = each("Tempo", "Next bough")
+  for (start, end) in [(90, 98), (350, 360)] {
+    set_tempo(tab, start)
+    expect tempo_shown(tab) == start
+    tab.focus(focus)
+    hold_key(tab, "right", 2)
+    expect tempo_shown(tab) == end
+  }
 }
 
 test "Space and Enter, meant for Stop shaking, leave the round's summary open" {

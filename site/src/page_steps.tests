@@ -94,8 +94,18 @@ pub fn rings_at(tab: BrowserTab, points: [Vector]) -> List<Bool> {
   })
 }
 
-pub fn start_shaking(tab: BrowserTab, per_minute: Int) {
+pub fn hold_key(tab: BrowserTab, key: Str, repeats: Int) {
+  tab.key_down(key)
+  for _ in 0..repeats { tab.key_repeat(key) }
+  tab.key_up(key)
+}
+
+pub fn set_tempo(tab: BrowserTab, per_minute: Int) {
   tab.type("Tempo", "{notch_near(F64(per_minute) / 60.0)}")
+}
+
+pub fn start_shaking(tab: BrowserTab, per_minute: Int) {
+  set_tempo(tab, per_minute)
   tab.click("Shake for me")
 }
 

@@ -2,7 +2,7 @@ import test_tabs { BrowserTab, becomes_true, role, wait }
 import ./grow
 import ./harvest_steps { on_branch }
 import ./page_steps {
-  counts, has_color_of, open_page, open_round, shake_at, slip, start_shaking, walk_to,
+  counts, has_color_of, hold_key, open_page, open_round, shake_at, slip, start_shaking, walk_to,
 }
 import ./plane { direction }
 import ./tree { Ribbon }
@@ -40,9 +40,7 @@ test "T and the button go between the two kinds of play, and each time regrow th
   for label in ["Pick freely", "Take orders"] {
     start_shaking(tab, 74)
     expect becomes_true(8s, () => counts(tab)[1] > 0)
-    tab.key_down("t")
-    tab.key_repeat("t")
-    tab.key_up("t")
+    hold_key(tab, "t", 1)
     expect tab.is_visible(label) and tab.is_visible("Shake for me") and counts(tab)[0] == 41
   }
 

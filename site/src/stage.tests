@@ -3,8 +3,8 @@ import ./cyclist { basket_rim, lane }
 import ./grow
 import ./harvest_steps { upper_trunk }
 import ./page_steps {
-  bough_grips, color_at, counts, has_color_of, hold_at, is_held, open_page, picture, pixel_of,
-  point_at, rings_at, start_shaking,
+  bough_grips, color_at, counts, found_tempos, has_color_of, hold_at, is_held, open_page,
+  open_small, picture, pixel_of, point_at, rings_at, start_shaking,
 }
 import ./tree { Ribbon, Spot }
 
@@ -137,4 +137,32 @@ test "opening a dialog in the middle of a drag lets go of the tree" {
   expect is_held(tab)
   tab.press("?")
   expect not is_held(tab)
+}
+
+test "a right click on the tree leaves the steady hand shaking, and a left click stops it" {
+  set_time_limit(120s)
+  tab = open_page()
+  tab.click("Shake for me")
+  point_at(tab, xy(0.0, 1.0))
+  tab.right_click(picture())
+  wait(1s)
+  expect tab.is_visible("Stop shaking")
+  point_at(tab, xy(0.0, 1.0))
+  tab.click(picture())
+  expect tab.is_visible("Shake for me") and not is_held(tab)
+}
+
+test "the tree waits while the tab is hidden, and the shaking then goes on" {
+  set_time_limit(120s)
+  tab = open_small()
+  start_shaking(tab, 74)
+  wait(1s)
+  tab.hide()
+  wait(30s)
+  tab.show()
+  wait(200ms)
+  expect counts(tab) == [41, 0, 0, 41] and tab.is_visible("Stop shaking")
+  wait(9s)
+  expect tab.texts(css(".branches small"))[3].starts_with("0 apples")
+  expect found_tempos(tab) == ["White 74"]
 }
