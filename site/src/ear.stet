@@ -8,18 +8,19 @@ import ./tree { Ribbon }
 pub const lively_swing = 0.8
 pub const full_swing = 3.3
 
-// A branch swings alone if it's lively, and no other has even this share of its swing.
+// A branch has a rival if another has even this share of its swing.
 const rival_share = 0.57
 
-pub fn alone_among(swings: [F64]) -> Size? {
+// The branch that swings alone: it has at least `least_swing`, and no rival.
+pub fn alone_among(swings: [F64], least_swing: F64 = lively_swing) -> Size? {
   claim if result is some(one) {
     one < swings.size
-      and swings[one] >= lively_swing
+      and swings[one] >= least_swing
       and every other, swing in swings { other == one or not (swing >= swings[one] * rival_share) }
   }
 
   for one, swing in swings {
-    if swing >= lively_swing and not has_rival(swings, one) { return one }
+    if swing >= least_swing and not has_rival(swings, one) { return one }
   }
 
   none

@@ -5,6 +5,7 @@ expect alone_among([0.3, 2.0, 1.13]) == 1
 expect alone_among([0.3, 2.0, 1.14]) is none
 expect alone_among([2.0, 2.0]) is none
 expect alone_among([0.0, 0.7, 0.0]) is none
+expect alone_among([0.0, 0.7, 0.0], least_swing: 0.4) == 1
 expect alone_among([]) is none
 
 const at_pinks_rhythm = Shake { notch: 34, held: none, rhythms: [70, 70, 34, 50, 60] }

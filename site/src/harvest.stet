@@ -1,9 +1,9 @@
 // Everything that happens at one tree, a tick at a time. It knows nothing of the page.
-import ./apples { Apples, falling_ids }
+import ./apples { Apples }
 import ./branches { Branch }
 import ./crop { Crop, has_lost_none, is_later }
-import ./cyclist { Cyclist, basket_rim }
-import ./ear { Ear, Shake, alone_among, hears_alike, knows_all_of }
+import ./cyclist { Cyclist }
+import ./ear { Ear, Shake, hears_alike, knows_all_of }
 import ./grow
 import ./hand { Hand }
 import ./happening { Happening }
@@ -11,6 +11,7 @@ import ./plane { Vector, xy }
 import ./release { Release }
 import ./round { Round, keeps_score, order_count }
 import ./sway { Push, Sway, pose, tick }
+import ./tactics { Lookout }
 import ./tempo { Notch, notch_near }
 import ./tree { Curve, Ribbon, Spot, Tree }
 
@@ -192,41 +193,20 @@ fn Harvest.hand_pushes(edit self) -> List<Push> {
 }
 
 fn Harvest.move_cyclist(edit self, edit happenings: List<Happening>) {
-  if (@next_to_land() else @likely_landing()) is some(x) {
+  lookout = Lookout {
+    cyclist: @cyclist,
+    tree: @tree,
+    crop: @crop,
+    bodies: @apples.bodies,
+    ear: @ear,
+  }
+
+  if lookout.next_stop(@round) is some(x) {
     if not @cyclist.is_called() { happenings.push(:bell_rang) }
     @cyclist.call_to(x)
   }
 
   @cyclist.ride()
-}
-
-// Once she has been called, the cyclist goes after the lowest apple that she could still catch.
-fn Harvest.next_to_land(self) -> F64? {
-  if not @cyclist.is_called() { return none }
-  bodies = falling_ids(@crop)
-    .filter(id => @is_worth_chasing(id))
-    .map(id => @apples.bodies[id])
-    .filter(body => body.center.y > basket_rim and not body.is_bruised)
-  bodies.min_by(body => body.center.y).map(body => body.center.x + 0.2 * body.velocity.x)
-}
-
-// While an order is open, only an apple that would count for it is.
-fn Harvest.is_worth_chasing(self, id: Size) -> Bool {
-  if @round is some(round) and not round.is_over() { round.awaits(id) } else { true }
-}
-
-// The middle of one branch's fruit, if it's ordered, or else plainly the next to drop any. The
-// cyclist ignores bare branches, and needs only half the swing that the ear does.
-fn Harvest.likely_landing(self) -> F64? {
-  swings = @ear.swings()
-  hanging = Ribbon.all.map(
-    ribbon => @tree.apples_on(ribbon).filter(id => @crop.apples[id].place == :hanging)
-  )
-  laden_swings =
-    List.filled_by(swings.size, i => if hanging[i].is_empty() { 0.0 } else { 2.0 * swings[i] })
-  ids = hanging[@ordered().map(ribbon => Int(ribbon)) else try alone_among(laden_swings)]
-  if ids.is_empty() { return none }
-  ids.sum(id => @tree.point(@tree.fruit[id].spur()).x) / F64(ids.size)
 }
 
 fn Harvest.move_apples(edit self, edit happenings: List<Happening>) {

@@ -1,5 +1,3 @@
-// Where the cyclist chooses to go.
-import ./cyclist { Cyclist }
 import ./harvest { Harvest }
 import ./harvest_steps {
   first_bough, is_beneath, keep_time, round_of, shake, take_hold, upper_trunk, with_orders,
