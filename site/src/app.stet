@@ -20,7 +20,7 @@ import ./stage { Stage }
 // No handler can take an apple off the tree, or land one, except through the simulation.
 claim never uses crop.Crop.pull except [apples.Apples.swing]
 claim never uses crop.Crop.gather except [apples.Apples.fall]
-claim never uses apples.Apples.swing except [harvest.Harvest.move_apples]
+claim never uses apples.Apples.swing except [harvest.Harvest.step]
 
 // Nor can one hand a tree another's rhythms.
 claim never uses ear.Ear.remembering except [harvest.Harvest.next]

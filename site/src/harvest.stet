@@ -48,7 +48,7 @@ pub type Harvest {
   claim every method { knows_all_of(@ear, old @ear) }
   claim every method { identical(@laden_tempos, old @laden_tempos) }
   claim every method { is_later(old @crop, @crop) }
-  claim every method except [advance, step, move_apples] { has_lost_none(old @crop, @crop) }
+  claim every method except [advance, step] { has_lost_none(old @crop, @crop) }
 
 // `orders` are the branches that the cyclist will ask for.
 pub fn Harvest.new(seed: Int, orders: [Ribbon; order_count]? = none) -> Harvest {
@@ -139,40 +139,51 @@ pub fn Harvest.advance(edit self, seconds: F64) -> List<Happening> {
   happenings
 }
 
+// The stages of a tick, in their order.
 fn Harvest.step(edit self) -> List<Happening> {
   // No tick leaves out the limbs or the stems.
   claim Sway.step.calls.size == 1 and Apples.swing.calls.size == 1
+
+  // Each apple swings from the point on its own limb where the picture has it.
+  claim every Apples.swing(_, _, points, _) returned _ {
+    every id, fruit in @tree.fruit { identical(points[id], @point(fruit.spur())) }
+  }
 
   var happenings = List<Happening>()
   @seconds += tick
   @move_limbs()
   @move_cyclist(edit happenings)
-  @move_apples(edit happenings)
+
+  // Once an apple has moved, Harvest's claims don't hold until the round and the limbs have caught
+  // up with the ledger. So these stages work on fields, and can't be methods.
+  (spurs, held) = (@spurs(), @held())
+  has_broken = @apples.swing(edit @crop, spurs, edit happenings)
+  @apples.fall(edit @crop, @cyclist, edit happenings)
+  if edit @round is some(round) { round.follow(@crop, edit happenings, held) }
+  if has_broken {
+    @sway.relieve(@tree, @crop)
+    thinned = @branches()
+    @ripen(thinned)
+    @note_bare(thinned)
+  }
+
   finds = @listen(happenings)
   happenings + finds
-}
-
-// Returns the rhythms that were found in this tick.
-fn Harvest.listen(edit self, happenings: [Happening]) -> List<Happening> {
-  shake = @shake()
-  var finds = List<Happening>()
-  if @ear.listen(tips_of(@tree, @curves), shake) is some(ribbon) {
-    finds.push(:found_rhythm(ribbon))
-  }
-
-  for happening in happenings {
-    if happening is :dropped(id) and @ear.note_drop(@tree.ribbon_of(id), shake) is some(ribbon) {
-      finds.push(:found_rhythm(ribbon))
-    }
-  }
-
-  finds
 }
 
 fn Harvest.move_limbs(edit self) {
   pushes = @breeze() + @hand_pushes()
   @sway.step(@tree, pushes)
   @curves = pose(@tree, @sway.bends)
+}
+
+// A breath of wind on each branch, which is far too light to bring an apple down.
+fn Harvest.breeze(self) -> List<Push> {
+  @tree.branches.map(limb => {
+    phase = @seconds - @tree.limbs[limb].curve.base.x * 0.6
+    gust = (phase * 0.9).sin() + 0.6 * (phase * 2.3).sin()
+    Push { spot: Spot { limb, along: 1.0 }, force: xy(1.3 * gust, 0.4 * gust) }
+  })
 }
 
 // The end of a hold is noticed here, so that there's no way to end one with a snap.
@@ -209,39 +220,41 @@ fn Harvest.move_cyclist(edit self, edit happenings: List<Happening>) {
   @cyclist.ride()
 }
 
-fn Harvest.move_apples(edit self, edit happenings: List<Happening>) {
-  // Each apple swings from the point on its own limb where the picture has it.
-  claim before Apples.swing(_, _, points, _) {
-    every id, fruit in (old @tree).fruit { identical(points[id], (old self).point(fruit.spur())) }
-  }
-
-  spurs = @tree.fruit.map(fruit => @point(fruit.spur()))
-  held = @held()
-  has_broken = @apples.swing(edit @crop, spurs, edit happenings)
-  @apples.fall(edit @crop, @cyclist, edit happenings)
-  if edit @round is some(round) { round.follow(@crop, edit happenings, held) }
-  if not has_broken { return }
-  @sway.relieve(@tree, @crop)
-  for branch in @branches() {
-    if branch.hanging == 0 { @ear.note_bare(branch.ribbon) } else { @ripen(branch) }
-  }
-}
+// Where each apple's spur is now.
+fn Harvest.spurs(self) -> List<Vector> { @tree.fruit.map(fruit => @point(fruit.spur())) }
 
 // No rhythm could loosen the greenest apples, but thinning ripens those that are left. That's
 // mostly so within a branch, and the tree as a whole joins in only once it's nearly bare.
-fn Harvest.ripen(edit self, branch: Branch) {
-  ids = @tree.apples_on(branch.ribbon)
-  off_branch = F64(ids.size - branch.hanging) / F64(ids.size - 1)
+fn Harvest.ripen(edit self, thinned: [Branch]) {
   off_tree = 1.0 - F64(@crop.tally().hanging) / F64(@crop.original_size)
-  least = (100.0 * max(off_branch, off_tree * off_tree)).to_int_clamped(0, 100)
-  for id in ids { @crop.ripen(id, least) }
+  for branch in thinned {
+    if branch.hanging == 0 { continue }
+    ids = @tree.apples_on(branch.ribbon)
+    off_branch = F64(ids.size - branch.hanging) / F64(ids.size - 1)
+    least = (100.0 * max(off_branch, off_tree * off_tree)).to_int_clamped(0, 100)
+    for id in ids { @crop.ripen(id, least) }
+  }
 }
 
-// A breath of wind on each branch, which is far too light to bring an apple down.
-fn Harvest.breeze(self) -> List<Push> {
-  @tree.branches.map(limb => {
-    phase = @seconds - @tree.limbs[limb].curve.base.x * 0.6
-    gust = (phase * 0.9).sin() + 0.6 * (phase * 2.3).sin()
-    Push { spot: Spot { limb, along: 1.0 }, force: xy(1.3 * gust, 0.4 * gust) }
-  })
+fn Harvest.note_bare(edit self, thinned: [Branch]) {
+  for branch in thinned {
+    if branch.hanging == 0 { @ear.note_bare(branch.ribbon) }
+  }
+}
+
+// Returns the rhythms that were found in this tick.
+fn Harvest.listen(edit self, happenings: [Happening]) -> List<Happening> {
+  shake = @shake()
+  var finds = List<Happening>()
+  if @ear.listen(tips_of(@tree, @curves), shake) is some(ribbon) {
+    finds.push(:found_rhythm(ribbon))
+  }
+
+  for happening in happenings {
+    if happening is :dropped(id) and @ear.note_drop(@tree.ribbon_of(id), shake) is some(ribbon) {
+      finds.push(:found_rhythm(ribbon))
+    }
+  }
+
+  finds
 }

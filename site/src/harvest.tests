@@ -84,7 +84,7 @@ test "thinning a branch ripens the rest of its own fruit, and no other's" {
   blue = harvest.tree.apples_on(:blue)
   expect blue.size == 9
   for id in blue[..6] { _ = harvest.crop.pull(id, 50_000) }
-  for branch in harvest.branches() { harvest.ripen(branch) }
+  harvest.ripen(harvest.branches())
   for id, fruit in harvest.tree.fruit {
     expected = if blue[6..].has(id) { 75 } else { fruit.apple.ripeness }
     expect harvest.crop.apples[id].ripeness == expected
