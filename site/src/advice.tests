@@ -7,41 +7,46 @@ import ./plane { xy }
 const laden = Branch { ribbon: :gold, hanging: 3, grams: 9000, rise: 0.0 }
 const from_a_bough = Shake { notch: 50, held: none, rhythms: [42, 50, 57, 64, 71] }
 
-expect at_rest(1, 5) == "You have all five rhythms, and 1 apple to go."
-expect at_rest(0, 4).starts_with("The tree is bare")
-expect at_rest(0, 5).starts_with("This tree is done")
-expect while_shaking(Shake { ..from_a_bough, notch: 8 }, none).starts_with("Slow heaves")
-expect while_shaking(Shake { ..from_a_bough, notch: 90 }, none).starts_with("Quick shivers")
-expect while_shaking(from_a_bough, none).starts_with("Stay at each tempo")
-expect while_shaking(from_a_bough, laden).starts_with("Gold has caught the rhythm")
-expect while_shaking(from_a_bough, Branch { ..laden, hanging: 0 }).starts_with("Gold is bare")
+expect at_rest(1, 5, none) == "You have all five rhythms, and 1 apple to go."
+expect at_rest(0, 4, none).starts_with("The tree is bare")
+expect at_rest(0, 5, none).starts_with("This tree is done")
+expect while_searching(Shake { ..from_a_bough, notch: 8 }, none).starts_with("Slow heaves")
+expect while_searching(Shake { ..from_a_bough, notch: 90 }, none).starts_with("Quick shivers")
+expect while_searching(from_a_bough, none).starts_with("Stay at each tempo")
+expect while_answered(from_a_bough, laden, none).starts_with("Gold has caught the rhythm")
 
-expect while_shaking(Shake { ..from_a_bough, held: :gold }, laden)
+expect while_answered(from_a_bough, Branch { ..laden, hanging: 0 }, none)
+  .starts_with("Gold is bare")
+
+expect while_answered(Shake { ..from_a_bough, held: :gold }, laden, none)
   .starts_with("You're holding Gold")
 
-expect while_shaking(Shake { ..from_a_bough, notch: 43 }, laden).ends_with("quicker than this.")
-expect while_shaking(Shake { ..from_a_bough, notch: 57 }, laden).ends_with("slower than this.")
+expect while_answered(Shake { ..from_a_bough, notch: 43 }, laden, none)
+  .ends_with("quicker than this.")
+
+expect while_answered(Shake { ..from_a_bough, notch: 57 }, laden, none)
+  .ends_with("slower than this.")
 
 test "when another branch answers, however it's held or laden, the advice points to the order" {
   shake = Shake { ..from_a_bough, held: each(none, some(Ribbon.gold), some(Ribbon.blue)) }
   soloist = Branch { ..laden, hanging: each(0, 3) }
-  expect while_filling(shake, soloist, :blue)
+  expect while_answered(shake, soloist, :blue)
     == "Gold is swinging, but Blue's rhythm is slower than this."
-  expect while_filling(Shake { ..shake, notch: 56 }, soloist, :pink)
+  expect while_answered(Shake { ..shake, notch: 56 }, soloist, :pink)
     == "Gold is swinging, but Pink's rhythm is quicker than this."
-  expect while_filling(Shake { ..shake, notch: 57 }, soloist, :pink)
+  expect while_answered(Shake { ..shake, notch: 57 }, soloist, :pink)
     == "Gold is swinging, but Pink's rhythm is just this tempo."
 }
 
-expect while_filling(from_a_bough, none, :pink).ends_with("watch for Pink to answer.")
-expect while_filling(from_a_bough, laden, :gold).starts_with("Gold has caught the rhythm")
-expect while_filling(from_a_bough, Branch { ..laden, hanging: 0 }, :gold).ends_with("way down.")
-expect while_filling(Shake { ..from_a_bough, held: :gold }, laden, :gold).contains("costs a star")
+expect while_searching(from_a_bough, :pink).ends_with("watch for Pink to answer.")
+expect while_answered(from_a_bough, laden, :gold).starts_with("Gold has caught the rhythm")
+expect while_answered(from_a_bough, Branch { ..laden, hanging: 0 }, :gold).ends_with("way down.")
+expect while_answered(Shake { ..from_a_bough, held: :gold }, laden, :gold).contains("costs a star")
 
 test "a branch that's held and bare is called bare if it's ordered, and otherwise held" {
   (shake, bare) = (Shake { ..from_a_bough, held: :gold }, Branch { ..laden, hanging: 0 })
-  expect while_filling(shake, bare, :gold).ends_with("way down.")
-  expect while_shaking(shake, bare).starts_with("You're holding Gold")
+  expect while_answered(shake, bare, :gold).ends_with("way down.")
+  expect while_answered(shake, bare, none).starts_with("You're holding Gold")
 }
 
 test "with no beat to go by, the caption names the ordered branch, held or not" with test_tabs {
