@@ -5,7 +5,7 @@ import widgets/toasts
 import widgets/tooltips
 import ./apples
 import ./crop
-import ./dialogs { OrchardDialog, RoundDialog, SummaryDialog }
+import ./dialogs { HarvestSummary, OrchardDialog, RoundSummary }
 import ./ear
 import ./figures { BranchList, CropCount }
 import ./harvest
@@ -72,9 +72,9 @@ view Page() {
       some(:orchard) => <OrchardDialog on.close={@overlay = none}/>
       some(:help) => <HelpDialog on.close={@overlay = none}/>
       none => {
-        if play.summary == :of_harvest { <SummaryDialog/> }
+        if play.summary == :of_harvest { <HarvestSummary/> }
         if play.summary == :of_round and play.harvest.round is some(round) {
-          <RoundDialog round={round}/>
+          <RoundSummary round={round}/>
         }
       }
     }

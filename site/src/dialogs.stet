@@ -59,7 +59,7 @@ fn show_portrait(canvas: HTMLCanvasElement, seed: Int) {
   ResizeObserver(_ => portrait.paint(pen, brush.fit(canvas), grow.from_seed(seed))).observe(canvas)
 }
 
-pub view SummaryDialog() {
+pub view HarvestSummary() {
   live crop = play.harvest.crop.original_size
   live caught = play.harvest.crop.tally().in_basket
   live best = play.records.best_at(play.tree_number).caught
@@ -84,7 +84,7 @@ pub view SummaryDialog() {
   </dialog.Dialog>
 }
 
-pub view RoundDialog(round: Round) {
+pub view RoundSummary(round: Round) {
   live best = play.records.best_at(play.tree_number).stars else round.stars()
 
   <dialog.Dialog

@@ -42,6 +42,14 @@ const apples_to_find = 4
 // A tempo passes for a branch's rhythm within this many notches. The branches are about 7 apart.
 const rhythm_slack = 6
 
+// A tip is in time with the hand if its own tempo is at most this many notches off. That's under
+// half the way to the next branch's rhythm, so one that still rings at that isn't counted.
+const timing_slack = 3
+
+// The tree has settled to a new tempo once `recent_notch` is under this many notches from it. So a
+// nudge of the slider, or a hand that wavers, loses no time, but a jump to another rhythm does.
+const settling_slack = 3.0
+
 // The hand's rhythm, and the branch that it's holding, if it isn't on the trunk or a bough.
 // `rhythms` has each branch's own, with the fruit that it has now.
 pub data Shake { notch: Notch, held: Ribbon?, rhythms: List<Notch> }
@@ -67,7 +75,7 @@ fn Tip.swing(self) -> F64 { (2.0 * @mean_squared_speed).sqrt() }
 
 // A branch that's still ringing from an earlier tempo, or from a pluck, keeps its own time.
 fn Tip.keeps_time_with(self, notch: Notch) -> Bool {
-  @meter.rate() is some(rate) and (notch_near(rate) - notch).abs() <= 3
+  @meter.rate() is some(rate) and (notch_near(rate) - notch).abs() <= timing_slack
 }
 
 pub type Ear {
@@ -132,7 +140,7 @@ pub fn Ear.listen(edit self, points: [Vector], shake: Shake?) -> Ribbon? {
 
   // Just after a change of rhythm, the tree is still answering the one before.
   @recent_notch = mix(@recent_notch, F64(hand.notch), tick / 0.7)
-  is_settled = (@recent_notch - F64(hand.notch)).abs() < 3.0
+  is_settled = (@recent_notch - F64(hand.notch)).abs() < settling_slack
   if is_settled { @note_answer(hand.notch) }
 
   @solo_seconds = if is_settled and @soloist is some(ribbon) and hand.suits(ribbon) {

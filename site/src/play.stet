@@ -26,7 +26,8 @@ live is_round_over = @harvest.round?.is_over() else false
 pub type Summary = of_harvest | of_round
 pub var summary: Summary? = none
 
-// Whether a person has stayed after a round, with apples left to pick.
+// Whether a person has stayed after a round, with apples left to pick. While orders are being
+// taken, the harvest gets a summary only if this is true.
 var is_picking_on = false
 
 // The pointer that's holding the tree, and where it last was.
@@ -46,7 +47,7 @@ pub live is_steady = @harvest.hand?.is_steady() else false
 pub fn advance(seconds: F64) {
   for happening in @harvest.advance(seconds) {
     sound.play(happening)
-    if happening is :found_rhythm(ribbon) { announce(ribbon) }
+    if happening is :found_rhythm(ribbon) { announce_rhythm(ribbon) }
     if happening is :closed_order(place, order) { announce_closing(place, order) }
     if happening is :found_rhythm(_) | :caught | :closed_order(_, _) { save_record() }
   }
@@ -57,7 +58,7 @@ pub fn advance(seconds: F64) {
   @notch = @harvest.hand?.notch() else @notch
 }
 
-fn announce(ribbon: Ribbon) {
+fn announce_rhythm(ribbon: Ribbon) {
   found = @harvest.found_tempo(ribbon) else return
   announcements.show("You found {ribbon.label}'s rhythm: {per_minute(found)} a minute.", :success)
 }
@@ -128,6 +129,7 @@ fn sum_up(summary: Summary) {
 }
 
 pub fn close_summary() {
+  // A tree that's already bare has had its summary, and this keeps it from getting a second.
   @is_picking_on = @summary == :of_round and @harvest.crop.tally().hanging > 0
   @summary = none
 }

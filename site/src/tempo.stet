@@ -1,4 +1,4 @@
-// The scale of rhythms, and a meter that finds the rhythm of a hand.
+// The scale of rhythms, and a meter that finds the rhythm of anything that goes to and fro.
 import ./plane { Vector }
 import ./sway { tick }
 
@@ -17,40 +17,43 @@ pub fn notch_near(rate: F64) -> Notch {
   ((rate / slowest_rate).log2() * 24.0).round().to_int_clamped(0, top_notch)
 }
 
-// A hand has turned round once it has come back by this many meters. Any less is a tremor.
+// A value has turned round once it has come back by this much. Any less is a tremor. That's 6 cm of
+// a pointer's travel, or 6 cm a second of a tip's velocity.
 const least_stroke = 0.06
 
-// When a stroke ended, and its length in meters.
+// When a stroke ended, and its length.
 type Turn { seconds: F64, stroke: F64 }
 
-// Times the strokes of a hand, in whichever direction they run.
+// Times the strokes of a vector, in whichever direction they run. A hand gives it the pointer's
+// position, and the ear a tip's velocity. Its lengths are in the units of what it's given.
 pub type Meter {
-  // It also counts as turning round to go this many meters aside, and get no further.
-  least_swerve: F64,
+  // It also counts as turning round to go this far aside, and get no further. If this is none, only
+  // coming back does.
+  least_swerve: F64?,
   seconds: F64 = 0.0,
   stroke_start: Vector = plane.zero,
   furthest: Vector = plane.zero,
-  // When the hand last turned round, for up to two whole shakes.
+  // When the value last turned round, for up to two whole shakes.
   turns: List<Turn> = [],
 }
 
-pub fn Meter.new(least_swerve: F64 = F64.infinity()) -> Meter { Meter { least_swerve } }
+pub fn Meter.new(least_swerve: F64? = none) -> Meter { Meter { least_swerve } }
 
-// Takes the hand's position in the next tick.
-pub fn Meter.observe(edit self, position: Vector) {
+// Takes the value in the next tick.
+pub fn Meter.observe(edit self, value: Vector) {
   @seconds += tick
-  (stroke, back) = (@furthest - @stroke_start, @furthest - position)
-  is_further = (position - @stroke_start).length() > stroke.length()
-  has_swerved = not is_further and back.length() > @least_swerve
+  (stroke, back) = (@furthest - @stroke_start, @furthest - value)
+  is_further = (value - @stroke_start).length() > stroke.length()
+  has_swerved = not is_further and @least_swerve is some(least) and back.length() > least
   if back.dot(stroke.normalize_or_zero()) > least_stroke or has_swerved {
-    (@stroke_start, @furthest) = (@furthest, position)
+    (@stroke_start, @furthest) = (@furthest, value)
     @turns.push(Turn { seconds: @seconds, stroke: stroke.length() })
     if @turns.size > 5 { _ = @turns.remove(0) }
   } else if is_further {
-    @furthest = position
+    @furthest = value
   }
 
-  // A hand that misses a whole shake has stopped.
+  // Once a whole shake has been missed, the rhythm is over.
   if @turns.last() is some(last) and @seconds - last.seconds > 1.0 / (@rate() else slowest_rate) {
     @turns.clear()
   }
