@@ -187,3 +187,55 @@ test "the masthead's buttons keep to one row beside the picture" {
     tab.click(label)
   }
 }
+
+type Frame = beside | stacked | cramped
+
+fn frame_of(tab: BrowserTab) -> Frame {
+  (tree, panel) = (tab.bounding_box(picture()), tab.bounding_box(css("aside")))
+  if panel.y >= tree.y + tree.height { return :stacked }
+  if tab.bounding_box(css(".caption")).width > tree.width { :cramped } else { :beside }
+}
+
+table Part | selector: Str {
+  title    | ".masthead"
+  counts   | "[aria-label='The crop']"
+  controls | ".rhythm"
+  branches | "section:has(.branches)"
+}
+
+fn top_of(tab: BrowserTab, part: Part) -> F64 {
+  tab.bounding_box(css(part.selector)).y - tab.bounding_box(css("aside")).y
+}
+
+const roomy_order: List<Part> = [:title, :counts, :controls, :branches]
+const counts_later: List<Part> = [:title, :controls, :counts, :branches]
+const controls_first: List<Part> = [:controls, :title, :counts, :branches]
+
+test "on each side of every limit, a window gets its frame, its panel's order and its spacing" {
+  set_time_limit(120s)
+  tab = open_page()
+  layouts: List<(Int, Int, Frame, List<Part>, Bool)> = [
+    (1000, 449, :beside, roomy_order, false),
+    (1000, 448, :beside, counts_later, true),
+    (1000, 305, :beside, counts_later, true),
+    (1000, 304, :beside, controls_first, true),
+    (632, 500, :beside, roomy_order, false),
+    (631, 500, :beside, controls_first, false),
+    (561, 500, :beside, controls_first, false),
+    (560, 500, :cramped, controls_first, false),
+    (500, 500, :stacked, controls_first, false),
+    (897, 1000, :beside, roomy_order, false),
+    (896, 1000, :stacked, counts_later, false),
+    (390, 769, :stacked, counts_later, false),
+    (390, 768, :stacked, controls_first, false),
+    (390, 417, :stacked, controls_first, true),
+    (390, 416, :cramped, controls_first, true),
+  ]
+
+  for (width, height, frame, order, is_snug) in layouts {
+    tab.resize(width, height)
+    tab.scroll_by(css("aside"), 0.0, -1000.0)
+    expect frame_of(tab) == frame and Part.all.sorted_by(part => top_of(tab, part)) == order
+    expect top_of(tab, order[0]).round() == if is_snug { 8.0 } else { 18.0 }
+  }
+}
