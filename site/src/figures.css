@@ -30,12 +30,3 @@
 }
 .swing { grid-column: 1 / -1; height: 4px; border-radius: 2px; background: var(--rule) }
 .swing div { height: 100%; border-radius: inherit; background: currentColor }
-
-/* A narrow panel has the counts two by two, and a branch's figures on a line of their own. */
-@container panel (width < 15rem) {
-  .sum { grid-template-columns: 1fr 1fr }
-  header { display: grid }
-  .branches li { grid-template-columns: 1fr auto }
-  .branches small, .swing { grid-column: 1 / -1; order: 1 }
-  .found { margin-block: 0 }
-}

@@ -8,7 +8,7 @@ import ./tempo { per_minute }
 pub view CropCount() {
   live tally = play.harvest.crop.tally()
 
-  <section aria-label="The crop">
+  <section class="counts" aria-label="The crop">
     <dl class="sum">
       <div><dt>"hanging"</dt><dd>"{@tally.hanging}"</dd></div>
       <div><dt>"falling"</dt><dd>"{@tally.falling}"</dd></div>
@@ -24,7 +24,7 @@ pub view CropCount() {
 pub view BranchList() {
   live branches = play.harvest.branches()
 
-  <section>
+  <section class="branch-list">
     <header>
       <h2>"Branches"</h2>
       <small>"{play.harvest.ear.found.size} of {@branches.size} rhythms found"</small>

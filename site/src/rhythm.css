@@ -9,13 +9,3 @@ input { width: 100%; margin: 0 }
 /* The margin is half the slider's thumb, so that each bar stands over its own tempo. */
 .scale svg { width: calc(100% - 0.8rem); margin: 0 0.4rem }
 .cursor { fill: var(--rule) }
-
-@container panel (width < 18rem) {
-  .buttons button { gap: 0.25rem; padding-inline: 0.3rem }
-}
-
-/* The heading is left to screen readers, or a long tempo would wrap and push the slider down. */
-@container panel (width < 15rem) {
-  h2 { position: absolute; clip-path: inset(50%) }
-  .buttons { grid-template-columns: 1fr }
-}

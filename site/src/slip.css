@@ -1,4 +1,3 @@
-.order { grid-area: order }
 .slip {
   display: flex;
   flex-wrap: wrap;
